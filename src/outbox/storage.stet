@@ -1,0 +1,81 @@
+// The outbox on disk: a folder with one file for each window's queue, which is replaced whole.
+pub module
+
+import codec
+import io
+import json
+import ./queue { Queue }
+
+pub port Storage {
+  load() readonly within forever -> loaded(List<Queue>) | failed(LogLine)
+
+  // The queue outlasts a power cut once this returns `saved`.
+  save(queue: Queue) keeps within forever -> saved | failed(LogLine)
+}
+
+// The outbox can't be read or written. A save that fails may still have been made.
+pub data Unusable { reason: LogLine }
+
+pub fn load() -> List<Queue> {
+  match Storage.load() {
+    :loaded(queues) => queues
+    :failed(reason) => fail Unusable { reason }
+    :timed_out | :canceled | :malformed => fail Unusable { reason: "reading was interrupted" }
+  }
+}
+
+pub fn save(queue: Queue) {
+  claim if succeeds { Storage.save returned :saved }
+
+  match Storage.save(queue) {
+    :saved => {}
+    :failed(reason) => fail Unusable { reason }
+    :timed_out | :canceled | :malformed => fail Unusable { reason: "saving was interrupted" }
+  }
+}
+
+pub data Folder { path: Path }
+
+// Waits until no other run is changing the outbox, and keeps them out until the lock is dropped.
+pub fn Folder.lock(self) -> io.Lock {
+  {
+    lock = io.lock("{@path}/")
+
+    // A run that was killed during a save may have left a file that reads as new, but that a power
+    // cut would take back. Nothing may be mailed on the strength of such a file.
+    io.sync(@path)
+    lock
+  } catch e {
+    fail Unusable { reason: "{e}" }
+  }
+}
+
+pub fn Folder.create_if_missing(self) {
+  io.make_folders(@path) catch e { fail Unusable { reason: "{e}" } }
+}
+
+pub Folder is Storage {
+  fn load(self) -> Storage.load {
+    var queues = List<Queue>()
+    names = io.list_names(@path) catch e { return :failed("{e}") }
+    for name in names.filter(is_queue_file) {
+      saved = io.read("{@path}/{name}") catch e { return :failed("{e}") }
+      queue = json.decode_saved<Queue>(saved) catch e { return :failed("{name} is damaged: {e}") }
+      if name != file_name(queue) { return :failed("{name} isn't named after its window") }
+      queues.push(queue)
+    }
+
+    :loaded(queues)
+  }
+
+  fn save(self, queue: Queue) -> Storage.save {
+    io.save("{@path}/{file_name(queue)}", json.encode(queue)) catch e { return :failed("{e}") }
+    :saved
+  }
+}
+
+// In hex, any id is a file name, and ids stay apart on a disk that ignores case.
+fn file_name(queue: Queue) -> Text { "{codec.hex(queue.window)}.queue" }
+
+// This leaves out the hidden file of an unfinished save.
+fn is_queue_file(name: Text) -> Bool { name.ends_with(".queue") and not name.starts_with(".") }

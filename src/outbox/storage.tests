@@ -1,0 +1,55 @@
+import io
+import system { FakeDisk }
+import windows { WindowId }
+import windows/samples { revision }
+
+with Fs, Disk, FileInfo, FileControl = FakeDisk.new(), Storage = Folder { path: "outbox" }
+
+fn saved_queue(window: WindowId) -> Queue {
+  Folder { path: "outbox" }.create_if_missing()
+  var queue = Queue(window)
+  _ = queue.add(revision(window, 1), Moment.epoch())
+  save(queue)
+  queue
+}
+
+fn complaint() -> Text {
+  _ = load() catch e { return "{e.reason}" }
+  "none"
+}
+
+test "queues read back, whatever their windows are called" {
+  ids: List<WindowId> = ["../up", "DB", "db", "é".repeat(50)]
+  queues = ids.map(saved_queue)
+  io.save("outbox/README", "not a queue")
+  expect load() == queues
+}
+
+test "a power cut during a save leaves the old queue or the new one" {
+  before = saved_queue("db")
+  var after = copy before
+  after.settle_next(:accepted)
+
+  Disk.power_loss_after = each(0..10)
+  was_saved = {
+    save(after)
+    true
+  } catch _ {
+    false
+  }
+
+  Disk.restart(each(0..10))
+  expect load() == [after] or (not was_saved and load() == [before])
+}
+
+test "a damaged queue is never taken for an empty one" {
+  _ = saved_queue("db")
+  io.save("outbox/6462.queue", each("", `{"window":"db","entries":[`))
+  expect complaint().starts_with(`"6462.queue" is damaged: `)
+}
+
+test "a copy of a queue under another name is refused" {
+  _ = saved_queue("db")
+  io.copy_file("outbox/6462.queue", "outbox/old.queue")
+  expect complaint() == `"old.queue" isn't named after its window`
+}
