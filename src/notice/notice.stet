@@ -1,0 +1,106 @@
+// Writes the mail that announces a revision.
+pub module
+
+import smtp
+import time
+import windows { Revision, RevisionNumber, WindowId }
+import ./identity
+
+pub data Addresses { sender: smtp.Address, subscribers: smtp.Address }
+
+// `text` is the whole message, with its headers.
+pub type Notice {
+  pub readonly window: WindowId,
+  pub readonly number: RevisionNumber,
+  pub readonly text: Text,
+}
+
+// `previous` is the last revision that subscribers were sent. Nothing here reads the clock, so a
+// notice that is written again is the same mail.
+pub fn write(
+  revision: Revision,
+  previous: Revision?,
+  date: Moment,
+  addresses: Addresses,
+) -> Notice {
+  claim result.window == revision.window and result.number == revision.number
+
+  // The library only needs this for a mail that has several parts or no Message-ID.
+  unused_unique_id = "window-notice"
+  var text = ""
+  compose(revision, previous, addresses).write(date, unused_unique_id, edit text) catch e {
+    panic("a revision's id and title are fit for a header: {e}")
+  }
+
+  Notice { window: revision.window, number: revision.number, text }
+}
+
+fn compose(revision: Revision, previous: Revision?, addresses: Addresses) -> smtp.Mail {
+  claim result.message_id == identity.message_id(revision.window, revision.number)
+
+  var headers: List<smtp.Header> = [smtp.Header { name: "Auto-Submitted", value: "auto-generated" }]
+  if previous is some(earlier) {
+    parent = "<{identity.message_id(earlier.window, earlier.number)}>"
+    headers.push(smtp.Header { name: "In-Reply-To", value: parent })
+  }
+
+  smtp.Mail {
+    sender: smtp.Mailbox { name: "", address: addresses.sender },
+    to: [smtp.Mailbox { name: "", address: addresses.subscribers }],
+    subject: "Maintenance: {revision.title} (revision {revision.number})",
+    text: body(revision, previous),
+    headers,
+    message_id: identity.message_id(revision.window, revision.number),
+  }
+}
+
+fn body(revision: Revision, previous: Revision?) -> Text {
+  services = if revision.services.is_empty() { "none" } else { revision.services.join(", ") }
+  var text = """
+    {revision.title}
+
+    Window:   {revision.window}, revision {revision.number}
+    Starts:   {readable(revision.start)}
+    Ends:     {readable(revision.end)}
+    Services: {services}
+
+    """
+
+  if previous is some(earlier) {
+    text.add("\nSince revision {earlier.number}:\n")
+    for change in changes(earlier, revision) { text.add("- {change}\n") }
+  }
+
+  if not revision.note.is_blank() { text.add("\n{revision.note}\n") }
+
+  text
+}
+
+fn changes(was: Revision, now: Revision) -> List<Text> {
+  var lines = List<Text>()
+  if now.title != was.title { lines.push("The title was: {was.title}") }
+  if now.start != was.start { lines.push("It starts {moved(was.start, now.start)}.") }
+  if now.end != was.end { lines.push("It ends {moved(was.end, now.end)}.") }
+
+  services_before = Set.of(was.services)
+  services_now = Set.of(now.services)
+  for service in services_now.difference(services_before) { lines.push("Now affected: {service}") }
+  for service in services_before.difference(services_now) {
+    lines.push("No longer affected: {service}")
+  }
+
+  if now.note != was.note { lines.push("The note has changed.") }
+  if lines.is_empty() { lines.push("Nothing has changed.") }
+
+  lines
+}
+
+fn moved(was: Moment, now: Moment) -> Text {
+  "{if now > was { "later" } else { "earlier" }} than {readable(was)}"
+}
+
+// Returns a time such as 2027-03-06 22:00 UTC, with seconds only if it has any.
+fn readable(moment: Moment) -> Text {
+  exact = time.format(moment).replace("T", " ").trim_suffix("Z")
+  "{exact.trim_suffix(".000").trim_suffix(":00")} UTC"
+}

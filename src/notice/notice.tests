@@ -1,0 +1,83 @@
+import smtp
+import windows/samples { at, revision }
+
+fn address(text: Str) -> smtp.Address { smtp.Address.parse(text) else panic("a valid address") }
+
+fn addresses(sender: Str = "ops@example.com") -> Addresses {
+  Addresses { sender: address(sender), subscribers: address("announce@example.com") }
+}
+
+fn headers(notice: Notice) -> Text { notice.text.cut_text("\r\n\r\n").0.replace("\r\n ", " ") }
+
+test "a first notice gives the whole window" {
+  notice = write(revision("db", 1), none, at("2027-03-01T09:00:00Z"), addresses())
+  expect notice.text.replace("\r\n", "\n") == """
+    Date: Mon, 01 Mar 2027 09:00:00 +0000
+    From: ops@example.com
+    To: announce@example.com
+    Subject: Maintenance: Database upgrade (revision 1)
+    Message-ID: <1.6462@window-notices.invalid>
+    Auto-Submitted: auto-generated
+    MIME-Version: 1.0
+    Content-Type: text/plain; charset=us-ascii
+    Content-Transfer-Encoding: 7bit
+
+    Database upgrade
+
+    Window:   db, revision 1
+    Starts:   2027-03-06 22:00 UTC
+    Ends:     2027-03-07 02:00 UTC
+    Services: api, billing
+
+    """
+}
+
+test "a later notice says what changed, and follows the last one in its thread" {
+  revised = Revision {
+    ..revision("db", 3),
+    start: at("2027-03-06T21:30:15Z"),
+    end: at("2027-03-07T04:00:00Z"),
+    services: ["search", "api"],
+    note: "The copy is slower than we hoped.",
+  }
+
+  expect body(revised, revision("db", 1)) == """
+    Database upgrade
+
+    Window:   db, revision 3
+    Starts:   2027-03-06 21:30:15 UTC
+    Ends:     2027-03-07 04:00 UTC
+    Services: search, api
+
+    Since revision 1:
+    - It starts earlier than 2027-03-06 22:00 UTC.
+    - It ends later than 2027-03-07 02:00 UTC.
+    - Now affected: search
+    - No longer affected: billing
+    - The note has changed.
+
+    The copy is slower than we hoped.
+
+    """
+
+  notice = write(revised, revision("db", 1), Moment.epoch(), addresses())
+  expect headers(notice).lines().has("In-Reply-To: <1.6462@window-notices.invalid>")
+}
+
+expect changes(revision("db", 1), revision("db", 2)) == ["Nothing has changed."]
+
+expect changes(revision("db", 1), Revision { ..revision("db", 2), title: "Off" })
+  == ["The title was: Database upgrade"]
+
+test "any revision can be written, with the one identity of its window and number" (
+  published: Revision,
+  previous: Revision?,
+  date: Moment,
+  has_new_sender: Bool,
+) {
+  sender = if has_new_sender { "noc@example.org" } else { "ops@example.com" }
+  notice = write(published, previous, date, addresses(sender))
+  expect notice.text.is_ascii()
+  expect headers(notice).lines().filter(line => line.starts_with("Message-ID:"))
+    == ["Message-ID: <{identity.message_id(published.window, published.number)}>"]
+}
