@@ -8,3 +8,4 @@ limits src/main.stet
 folder src/windows restricted
 folder src/notice restricted
 folder src/outbox trusted
+folder src/relay trusted

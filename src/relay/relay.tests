@@ -1,0 +1,115 @@
+import fake_net
+import notice
+import settings
+import smtp
+import test_peers { Step, with_peers }
+import windows { Revision }
+import windows/samples { revision }
+
+with fake_net
+
+// The points at which a relay speaks.
+table Turn | usual_reply: Str {
+  greeting | "220 ready"
+  hello    | "250 hello"
+  sender   | "250 ok"
+  to       | "250 ok"
+  data     | "354 go on"
+  body     | "250 queued"
+}
+
+type Misstep = says(Text) | hangs_up | resets | stalls
+
+type Transcript { outcome: Relay.send, heard: List<Text> }
+
+fn smtp_relay() -> SmtpRelay {
+  SmtpRelay {
+    peer: settings.parse_peer("relay:25") else panic("a valid peer"),
+    addresses: Addresses {
+      sender: smtp.Address.parse("ops@example.com") else panic("a valid address"),
+      subscribers: smtp.Address.parse("announce@example.com") else panic("a valid address"),
+    },
+  }
+}
+
+fn reply(turn: Turn, fault: (Turn, Misstep)?) -> List<Step> {
+  if fault is not some((at, misstep)) or at != turn {
+    return [test_peers.send(1, "{turn.usual_reply}\r\n")]
+  }
+
+  match misstep {
+    :says(text) => [test_peers.send(1, "{text}\r\n")]
+    :hangs_up => [Step { action: :close }]
+    :resets => [Step { action: :reset }]
+    :stalls => []
+  }
+}
+
+// Sends a notice to a relay that behaves well, but for one fault.
+fn send_with(fault: (Turn, Misstep)?, note: Str = "") -> Transcript {
+  relay = smtp_relay()
+  mail = notice.write(Revision { ..revision("db", 1), note }, none, Moment.epoch(), relay.addresses)
+  var turns = 0, heard = List<Text>()
+  run = with_peers(
+    1h,
+    [test_peers.Server { port: 25 }],
+    [],
+    (event, received) => {
+      if event.kind is not :opened {
+        end = if Turn.all.get(turns) == :body { "\r\n.\r\n" } else { "\r\n" }
+        said = test_peers.read_until(edit received, end) else return []
+        heard.push(said.utf8_lossy())
+      }
+
+      turn = Turn.all.get(turns) else return []
+      turns += 1
+      reply(turn, fault)
+    },
+    () => with Relay = relay { Relay.send(mail) },
+  )
+
+  Transcript { outcome: run.result else panic("the conversation ends by itself"), heard }
+}
+
+test "a notice is handed over whole" {
+  sent = send_with(none, note: "Before\n.\nAfter")
+  expect sent.outcome is :accepted
+  [hello, sender, to, data, body, quit] = sent.heard else panic("{sent.heard}")
+  expect [hello, sender, to, data, quit] == [
+    "EHLO example.com",
+    "MAIL FROM:<ops@example.com>",
+    "RCPT TO:<announce@example.com>",
+    "DATA",
+    "QUIT",
+  ]
+  expect body.ends_with("Before\r\n..\r\nAfter")
+}
+
+test "trouble before the notice means that the relay is unavailable" {
+  turn: Turn = each(:greeting, :hello, :sender, :to)
+  misstep: Misstep = each(:says("421 busy"), :says("what?"), :hangs_up, :resets, :stalls)
+  expect send_with((turn, misstep)).outcome is :unavailable(_)
+}
+
+test "a refusal of the notice has the relay's words" {
+  code = each(451, 554)
+  outcome = send_with((each(Turn.data, Turn.body), :says("{code} not that"))).outcome
+  expect outcome is :refused(reason) and "{reason}" == "the relay answered {code} \"not that\""
+}
+
+test "a notice is unconfirmed if its last line gets no clear answer" {
+  misstep: Misstep =
+    each(:says("what?"), :says("299 hm"), :says("250-and"), :hangs_up, :resets, :stalls)
+  expect send_with((:body, misstep)).outcome is :unconfirmed(_)
+}
+
+test "only a yes to the last line counts as acceptance" {
+  code = each(200..600)
+  expect (send_with((:body, :says("{code} so"))).outcome is :accepted) == (250 <= code <= 252)
+}
+
+test "a relay that answers out of turn gets no notice" {
+  sent = send_with((each(Turn.greeting, Turn.data), :says("250 ok\r\n250 ok\r\n250 queued")))
+  expect sent.outcome is :unavailable(_) | :refused(_)
+  expect not sent.heard.any(said => said.contains("Message-ID"))
+}
