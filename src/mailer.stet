@@ -1,0 +1,79 @@
+// Queues new revisions, and mails those that are waiting. This module decides the order of saves
+// and sends, and reaches the disk and the relay only through their ports.
+import notice { Addresses }
+import relay { Relay }
+import windows { Revision, RevisionNumber, WindowId }
+import outbox/queue { Queue }
+import outbox/storage
+
+// What happened to a revision during a run.
+pub type Event =
+  | mailed
+  | reworded
+  | overtaken(by: RevisionNumber)
+  | refused(LogLine)
+  | unconfirmed(LogLine)
+  | relay_unavailable(LogLine)
+
+// Saves every new revision in the outbox, and then mails all that is waiting there. The caller
+// holds the outbox's lock.
+pub fn run(
+  published: Map<WindowId, List<Revision>>,
+  addresses: Addresses,
+  report: fn(WindowId, RevisionNumber, Event),
+) {
+  var queues = Map.of(storage.load(), queue => (queue.window, queue))
+  for window, revisions in published {
+    edit queue = queues.get_or_insert(window, Queue(window))
+    enqueue(edit queue, revisions, report)
+  }
+
+  for _, queue in queues {
+    held =
+      mail_waiting(queue, addresses, number => report(queue.window, number, :mailed)) else continue
+    report(queue.window, held.number, held.reason)
+    if held.reason is :relay_unavailable(_) { return }
+  }
+}
+
+fn enqueue(edit queue: Queue, revisions: [Revision], report: fn(WindowId, RevisionNumber, Event)) {
+  size_before = queue.entries.size
+  for revision in revisions {
+    match queue.add(revision, Clock.now()) {
+      :queued | :known => {}
+      :reworded => report(queue.window, revision.number, :reworded)
+      :overtaken(later) => report(queue.window, revision.number, :overtaken(later))
+    }
+  }
+
+  if queue.entries.size > size_before { storage.save(queue) }
+}
+
+// The revision that its window's later ones have to wait for, until the next run.
+type Holdup { number: RevisionNumber, reason: Event }
+
+// Mails a window's waiting revisions in order. Each acceptance is saved before the next revision
+// is sent, since a crash could otherwise lead to the earlier one being sent after it.
+fn mail_waiting(saved: Queue, addresses: Addresses, on_mailed: fn(RevisionNumber)) -> Holdup? {
+  var queue = copy saved
+  while queue.next() is some(entry) {
+    number = entry.revision.number
+    mail = notice.write(entry.revision, queue.last_accepted(), entry.queued_at, addresses)
+    match Relay.send(mail) {
+      :accepted => {}
+      :refused(why) => return Holdup { number, reason: :refused(why) }
+      :unconfirmed(why) => return Holdup { number, reason: :unconfirmed(why) }
+      :unavailable(why) => return Holdup { number, reason: :relay_unavailable(why) }
+      :timed_out | :canceled | :malformed => return Holdup {
+        number,
+        reason: :unconfirmed("sending was interrupted"),
+      }
+    }
+
+    queue.settle_next(:accepted)
+    storage.save(queue)
+    on_mailed(number)
+  }
+
+  none
+}

@@ -1,0 +1,176 @@
+import notice { Notice }
+import smtp
+import tasks
+import outbox/queue { State }
+import outbox/storage { Storage }
+import windows/samples { revision }
+
+shared type FakeStorage { queues: Map<Text, Queue> = Map() }
+
+FakeStorage is Storage {
+  fn load(self) -> Storage.load { :loaded(@queues.values()) }
+
+  fn save(edit self, queue: Queue) -> Storage.save {
+    @queues[queue.window] = queue
+    :saved
+  }
+}
+
+type WillingRelay {}
+
+WillingRelay is Relay {
+  fn send(self, _notice: Notice) -> Relay.send { :accepted }
+}
+
+with Storage = FakeStorage {}, Relay = WillingRelay {}
+
+fn address(text: Str) -> smtp.Address { smtp.Address.parse(text) else panic("a valid address") }
+
+// Runs the mailer with these revisions in the windows file, and returns what it reported.
+fn run_with(revisions: [Revision]) -> List<Text> {
+  var published = Map<WindowId, List<Revision>>(), events = List<Text>()
+  for one in revisions { published.get_or_insert(one.window, []).push(one) }
+  addresses = Addresses { sender: address("a@example.com"), subscribers: address("b@example.com") }
+  run(
+    published,
+    addresses,
+    (window, number, event) => events.push("{window} {number} {kind(event)}"),
+  )
+  events
+}
+
+fn kind(event: Event) -> Str {
+  match event {
+    :mailed => "mailed"
+    :reworded => "reworded"
+    :overtaken(_) => "overtaken"
+    :refused(_) => "refused"
+    :unconfirmed(_) => "unconfirmed"
+    :relay_unavailable(_) => "unavailable"
+  }
+}
+
+fn three_revisions() -> List<Revision> {
+  [revision("db", 1), revision("db", 2), revision("dns", 1)]
+}
+
+fn sent() -> List<Text> {
+  Relay.send.calls.map(call => "{call.args.notice.window} {call.args.notice.number}")
+}
+
+fn is_in(queue: Queue, mail: Notice, state: State) -> Bool {
+  queue.window == mail.window
+    and queue.entries.any(entry => entry.revision.number == mail.number and entry.state == state)
+}
+
+fn expect_saves_and_sends_in_order() {
+  // An entry is saved before it is sent.
+  expect before Relay.send(mail) {
+    any Storage.save(queue) returned outcome { outcome is :saved and is_in(queue, mail, :waiting) }
+  }
+
+  // It is marked only after the relay has accepted it.
+  expect before Storage.save(queue) {
+    every entry in queue.entries {
+      entry.state is not :accepted
+        or any Relay.send(mail) returned outcome {
+          outcome is :accepted
+            and mail.window == queue.window
+            and mail.number == entry.revision.number
+        }
+    }
+  }
+
+  // Once it is marked, it isn't sent again.
+  expect before Relay.send(mail) {
+    every Storage.save(queue) returned outcome {
+      outcome is not :saved or not is_in(queue, mail, :accepted)
+    }
+  }
+
+  // Nor is it sent after a later revision, even one that the relay may not have taken.
+  expect before Relay.send(mail) {
+    every Relay.send(earlier) returned _ {
+      earlier.window != mail.window or earlier.number <= mail.number
+    }
+  }
+}
+
+test "each revision is mailed once" {
+  expect run_with(three_revisions()) == ["db 1 mailed", "db 2 mailed", "dns 1 mailed"]
+  saves = Storage.save.calls.size
+  expect run_with(three_revisions()) == []
+  expect Storage.save.calls.size == saves
+  expect run_with([revision("db", 3)]) == ["db 3 mailed"]
+  expect sent() == ["db 1", "db 2", "dns 1", "db 3"]
+  expect_saves_and_sends_in_order()
+}
+
+test "a notice that isn't accepted holds up only its window, and is sent again unchanged" {
+  Relay.send.answer_next(each(:refused("no"), :unconfirmed("hm"), :timed_out))
+  _ = run_with(three_revisions())
+  expect sent() == ["db 1", "dns 1"]
+
+  _ = tasks.sleep(1h)
+  expect run_with([]) == ["db 1 mailed", "db 2 mailed"]
+  expect Relay.send.calls[2].args.notice.text == Relay.send.calls[0].args.notice.text
+  expect_saves_and_sends_in_order()
+}
+
+test "an unavailable relay is tried once, and everything stays queued" {
+  Relay.send.answer_next(:unavailable("down"))
+  expect run_with(three_revisions()) == ["db 1 unavailable"]
+  expect run_with([]) == ["db 1 mailed", "db 2 mailed", "dns 1 mailed"]
+}
+
+test "nothing is sent if it can't be queued" {
+  Storage.save.answer_next(each(:failed("full"), :timed_out))
+  expect run_with(three_revisions()) fails storage.Unusable { .. }
+  expect Relay.send never called
+}
+
+test "nothing more is sent if an acceptance can't be recorded" {
+  Storage.save.answer_next(:saved)
+  Storage.save.answer_next(:failed("full"))
+  expect run_with([revision("db", 1), revision("db", 2)]) fails storage.Unusable { .. }
+  expect sent() == ["db 1"]
+}
+
+test "a reworded or late revision is reported, and holds nothing up" {
+  _ = run_with([revision("db", 1), revision("db", 3)])
+  reworded = Revision { ..revision("db", 1), title: "Oops" }
+  expect run_with([reworded, revision("db", 2), revision("db", 4)])
+    == ["db 1 reworded", "db 2 overtaken", "db 4 mailed"]
+}
+
+type Answer = accepts | refuses | loses_reply | is_down
+type Round { revisions: List<(Bool, u8)>, answers: List<Answer>, has_full_disk: Bool }
+
+test "whatever is published and answered, the rules hold and the outbox drains" (
+  rounds: List<Round>,
+) {
+  for round in rounds {
+    for answer in round.answers {
+      Relay.send.answer_next(match answer {
+        :accepts => :accepted
+        :refuses => :refused("no")
+        :loses_reply => :unconfirmed("hm")
+        :is_down => :unavailable("down")
+      })
+    }
+
+    if round.has_full_disk { Storage.save.answer_next(:failed("full")) }
+    published = round.revisions.map(
+      ((is_db, number)) => revision(if is_db { "db" } else { "dns" }, number % 8)
+    )
+    _ = run_with(published.sorted_by(one => one.number)) catch storage.Unusable { .. } { [] }
+  }
+
+  // Each further run uses up at least one of the faults that are left.
+  for _ in 0..=rounds.sum(round => round.answers.size + 1) {
+    _ = run_with([]) catch storage.Unusable { .. } { [] }
+  }
+
+  expect storage.load().all(queue => queue.next() is none)
+  expect_saves_and_sends_in_order()
+}
