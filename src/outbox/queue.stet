@@ -12,16 +12,27 @@ pub data Entry { revision: Revision, queued_at: Moment, state: State }
 
 pub type Queue { pub readonly window: WindowId, pub readonly entries: List<Entry> = [] }
   claim every entry in @entries { entry.revision.window == @window }
-  // Entries are in order of revision, and none is settled while an earlier one waits.
-  claim every later in 0..@entries.size {
-    every earlier in 0..later {
-      @entries[earlier].revision.number < @entries[later].revision.number
-        and (@entries[earlier].state is not :waiting or @entries[later].state is :waiting)
-    }
-  }
+  claim every at in 1..@entries.size { may_follow(@entries[at - 1], @entries[at]) }
   claim every method { keeps_history(old self, self) }
 
 pub Queue is Json { is_saved = true }
+
+// Entries are in order of revision, and none is settled while an earlier one waits.
+fn may_follow(earlier: Entry, later: Entry) -> Bool {
+  earlier.revision.number < later.revision.number
+    and (earlier.state is not :waiting or later.state is :waiting)
+}
+
+// The claim on Queue compares only neighbors, so that it's quick to test when a queue is read.
+proof fn all_pairs_in_order(entries: [Entry]) {
+  require every at in 1..entries.size { may_follow(entries[at - 1], entries[at]) }
+
+  claim every later in 0..entries.size {
+    every earlier in 0..later { may_follow(entries[earlier], entries[later]) }
+  }
+
+  if entries.size > 0 { all_pairs_in_order(entries[..entries.size - 1]) }
+}
 
 // No entry is lost or reworded, and one that is settled stays as it is.
 pub spec fn keeps_history(was: Queue, now: Queue) -> Bool {
@@ -54,6 +65,7 @@ pub fn Queue.add(edit self, revision: Revision, now: Moment) -> Addition {
     @entries == old @entries
   }
 
+  proof all_pairs_in_order(@entries)
   if @entries.last() is some(latest) and latest.revision.number >= revision.number {
     same = @entries.first_where(entry => entry.revision.number == revision.number)
       else return :overtaken(latest.revision.number)
@@ -76,6 +88,7 @@ pub fn Queue.next(self) -> Entry? {
     }
   }
 
+  proof all_pairs_in_order(@entries)
   @entries.first_where(entry => entry.state is :waiting)
 }
 
@@ -88,6 +101,7 @@ pub fn Queue.settle_next(edit self, outcome: State) {
     @entries[at].state == if (old self).next() == entry { outcome } else { entry.state }
   }
 
+  proof all_pairs_in_order(@entries)
   at = @entries.find_where(entry => entry.state is :waiting) else panic("an entry is waiting")
   @entries[at].state = outcome
 }
