@@ -1,8 +1,9 @@
 // These tests run the real main on a simulated machine, beside a relay.
 import json
+import tasks
 import server/scenarios {
-  CommandResult, Checkpoint, OutgoingCall, mail_relay_address, remove_file, run_command, set_peer,
-  write_file,
+  CommandResult, Checkpoint, OutgoingCall, becomes_true, mail_relay_address, power_loss,
+  remove_file, run_command, set_peer, start_command, wait, write_file,
 }
 import windows/samples { revision }
 
@@ -101,5 +102,83 @@ test "a wrong command line exits with 2" {
     expect result.exit_code == 2 and result.stderr.contains("must be one email address")
     expect run_command("send windows.json").exit_code == 2
     expect run_command("--help").stdout.contains("usage")
+  })
+}
+
+// Subscribers have all three notices, in order, and any copies are of the same mail.
+fn expect_all_mailed_in_order() {
+  var ids = mailed_ids().filter(id => id != dns_1)
+  ids.dedup()
+  expect ids == [db_1, db_2] and mailed_ids().has(dns_1)
+  for copies in inbox().group_by(mail => mail.header("message-id")).values() {
+    expect copies.all(mail => mail.text == copies[0].text)
+  }
+}
+
+fn publish_three() {
+  publish([revision("db", 1), revision("db", 2), revision("dns", 1)])
+}
+
+test "whatever fails during a run, the next one finishes the job" {
+  with_tool(() => {
+    publish_three()
+    first = simulate(() => run_send())
+    expect run_send().exit_code == 0
+    expect_all_mailed_in_order()
+
+    // What was reported as mailed had been recorded, so it wasn't sent again.
+    for (name, id) in [
+      ("db revision 1", db_1),
+      ("db revision 2", db_2),
+      ("dns revision 1", dns_1),
+    ] {
+      if first.stdout.contains(name) { expect mailed_ids().count(mailed => mailed == id) == 1 }
+    }
+
+    power_loss()
+    expect run_send() == CommandResult {}
+  })
+}
+
+test "a power cut after any failure doesn't bring back an earlier revision" {
+  with_tool(() => {
+    publish_three()
+    _ = simulate(() => run_send())
+
+    // This run is cut off as soon as the relay has something from it.
+    mailed_before = inbox().size
+    set_peer("smtp", :slow(1s), optional: true)
+    _ = start_command(send_command())
+    _ = becomes_true(5s, () => inbox().size > mailed_before)
+    power_loss()
+
+    set_peer("smtp", :ok)
+    wait(5s)
+    expect run_send().exit_code == 0
+    expect_all_mailed_in_order()
+  })
+}
+
+test "a notice whose reply is lost is sent again as the same mail" {
+  with_tool(() => {
+    publish_three()
+    set_peer("smtp", :drop)
+    result = run_send()
+    expect result.exit_code == 1 and result.stderr.contains("db revision 1 may have been mailed")
+
+    set_peer("smtp", :ok)
+    wait(1h)
+    expect run_send().exit_code == 0
+    expect mailed_ids() == [db_1, dns_1, db_1, db_2, dns_1]
+    expect_all_mailed_in_order()
+  })
+}
+
+test "runs at the same time mail each revision once" {
+  with_tool(() => {
+    publish_three()
+    results = simulate(only: [], () => tasks.map_index(3, _ => run_send()))
+    expect results.all(result => result.exit_code == 0)
+    expect mailed_ids() == [db_1, db_2, dns_1]
   })
 }
