@@ -3,7 +3,7 @@
 import notice { Addresses }
 import relay { Relay }
 import windows { Revision, RevisionNumber, WindowId }
-import outbox/queue { Queue }
+import outbox/queue { Queue, keeps_history }
 import outbox/storage
 
 // What happened to a revision during a run.
@@ -55,8 +55,61 @@ type Holdup { number: RevisionNumber, reason: Event }
 // Mails a window's waiting revisions in order. Each acceptance is saved before the next revision
 // is sent, since a crash could otherwise lead to the earlier one being sent after it.
 fn mail_waiting(saved: Queue, addresses: Addresses, on_mailed: fn(RevisionNumber)) -> Holdup? {
+  // Only a revision that was waiting is sent, so never one whose acceptance is recorded.
+  claim before Relay.send(mail) {
+    mail.window == saved.window and is_waiting(saved, mail.number)
+  }
+
+  // It is later than every revision that was settled, or that has been sent since.
+  claim before Relay.send(mail) {
+    every entry in saved.entries {
+      entry.state is :waiting or entry.revision.number < mail.number
+    }
+  }
+
+  claim before Relay.send(mail) {
+    every Relay.send(earlier) returned outcome {
+      outcome is :accepted and earlier.number < mail.number
+    }
+  }
+
+  // Nothing more is sent until an acceptance has been saved.
+  claim before Relay.send(_) {
+    every Relay.send(earlier) returned _ {
+      any storage.save(queue) returned _ { is_accepted(queue, earlier.number) }
+    }
+  }
+
+  // A waiting revision is marked only if the relay has accepted it.
+  claim before storage.save(queue) {
+    every at, entry in queue.entries {
+      entry.state is :waiting
+        or saved.entries.get(at)?.state == entry.state
+        or relay_accepted(entry.revision.number)
+    }
+  }
+
+  // Unless it reports a holdup, every waiting revision has been accepted.
+  claim if succeeds and result is none {
+    every entry in saved.entries {
+      entry.state is not :waiting or relay_accepted(entry.revision.number)
+    }
+  }
+
+  // No save loses anything.
+  claim before storage.save(queue) { keeps_history(saved, queue) }
+
   var queue = copy saved
   while queue.next() is some(entry) {
+    invariant keeps_history(saved, queue) and queue.entries.size == saved.entries.size
+    invariant every at, entry in saved.entries {
+      queue.entries[at].state == entry.state or relay_accepted(entry.revision.number)
+    }
+
+    invariant every Relay.send(earlier) returned outcome {
+      outcome is :accepted and is_accepted(queue, earlier.number)
+    }
+
     number = entry.revision.number
     mail = notice.write(entry.revision, queue.last_accepted(), entry.queued_at, addresses)
     match Relay.send(mail) {
@@ -76,4 +129,16 @@ fn mail_waiting(saved: Queue, addresses: Addresses, on_mailed: fn(RevisionNumber
   }
 
   none
+}
+
+spec fn is_waiting(queue: Queue, number: Int) -> Bool {
+  any entry in queue.entries { entry.revision.number == number and entry.state is :waiting }
+}
+
+spec fn is_accepted(queue: Queue, number: Int) -> Bool {
+  any entry in queue.entries { entry.revision.number == number and entry.state is :accepted }
+}
+
+spec fn relay_accepted(number: Int) -> Bool {
+  any Relay.send(mail) returned outcome { outcome is :accepted and mail.number == number }
 }

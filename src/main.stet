@@ -10,6 +10,9 @@ import windows { Revision, RevisionNumber, WindowId }
 import outbox/storage { Storage }
 import ./mailer
 
+// The claims of `mail_waiting` cover every notice, since nothing else sends one.
+claim never uses Relay.send except [mailer.mail_waiting]
+
 const exit_needs_attention: u8 = 1
 const exit_outbox_unusable: u8 = 3
 
