@@ -2,11 +2,11 @@
 import cli
 import io
 import notice { Addresses }
-import relay { Relay, SmtpRelay }
+import relay { Login, Relay, Security, SmtpRelay }
 import settings
 import smtp
 import system
-import windows { Revision, RevisionNumber, WindowId }
+import windows { Line, Revision, RevisionNumber, WindowId }
 import outbox/storage { Storage }
 import ./mailer
 
@@ -21,11 +21,13 @@ type Command =
   | send(windows: cli.File, Send)  // queue the file's new revisions, and mail all that are waiting
 
 data Send {
-  outbox: cli.File,      // the folder that records what is queued and mailed
-  relay: settings.Peer,  // the SMTP relay
-  from: Address,         // the sender
-  to: Address,           // the subscribers' mailing list
-}
+  outbox: cli.File,           // the folder that records what is queued and mailed
+  relay: settings.Peer,       // the SMTP relay
+  from: Address,              // the sender
+  to: Address,                // the subscribers' mailing list
+  tls: Security = :starttls,  // how the connection to the relay is secured
+  user: Line?,                // sign in as this user, with the password in $SMTP_PASSWORD
+} where user is none or tls is not :off, "--user needs TLS, so that nobody can read the password"
 
 type Address = Text where smtp.Address.parse(it) is not none, "must be one email address"
 
@@ -36,6 +38,8 @@ Send is cli.Cli {
   relay as "--relay HOST:PORT"
   from as "--from ADDRESS"
   to as "--to ADDRESS"
+  tls as "--tls"
+  user as "--user NAME"
 }
 
 fn main() -> u8 {
@@ -53,6 +57,7 @@ fn run(command: Command) -> u8 {
 }
 
 fn send(windows_file: Path, options: Send) -> u8 {
+  smtp_relay = relay_of(options) catch e { return cli.report(e) }
   folder = storage.Folder { path: options.outbox.path() }
   folder.create_if_missing()
   _lock = folder.lock()
@@ -66,8 +71,8 @@ fn send(windows_file: Path, options: Send) -> u8 {
     Map<WindowId, List<Revision>>()
   }
 
-  addresses = Addresses { sender: parsed(options.from), subscribers: parsed(options.to) }
-  with Storage = folder, Relay = SmtpRelay { peer: options.relay, addresses } {
+  addresses = smtp_relay.addresses
+  with Storage = folder, Relay = smtp_relay {
     mailer.run(published, addresses, (window, number, event) => {
       name = "{window} revision {number}"
       if problem(event) is some(reason) {
@@ -80,6 +85,18 @@ fn send(windows_file: Path, options: Send) -> u8 {
   }
 
   if needs_attention { exit_needs_attention } else { 0 }
+}
+
+fn relay_of(options: Send) -> SmtpRelay {
+  var login: Login? = none
+  if options.user is some(user) {
+    password = settings.secret("SMTP_PASSWORD")
+      else fail cli.invalid("window-notices", "--user needs a password in SMTP_PASSWORD")
+    login = Login { user, password }
+  }
+
+  addresses = Addresses { sender: parsed(options.from), subscribers: parsed(options.to) }
+  SmtpRelay { peer: options.relay, security: options.tls, login, addresses }
 }
 
 fn parsed(address: Address) -> smtp.Address {

@@ -3,7 +3,7 @@ import json
 import tasks
 import server/scenarios {
   CommandResult, Checkpoint, OutgoingCall, becomes_true, mail_relay_address, power_loss,
-  remove_file, run_command, set_peer, start_command, wait, write_file,
+  remove_file, run_command, set_certificate_problem, set_peer, start_command, wait, write_file,
 }
 import windows/samples { revision }
 
@@ -13,9 +13,9 @@ const db_1 = "<1.6462@window-notices.invalid>"
 const db_2 = "<2.6462@window-notices.invalid>"
 const dns_1 = "<1.646e73@window-notices.invalid>"
 
-fn with_tool(scene: fn()) {
+fn with_tool(settings: [Str] = [], scene: fn()) {
   _ = mail_relay_address("smtp")
-  scenarios.run(main, autostart: false, scene)
+  scenarios.run(main, autostart: false, settings: settings, scene)
 }
 
 fn publish(revisions: List<Revision>) { write_file("windows.json", json.encode(revisions)) }
@@ -102,6 +102,32 @@ test "a wrong command line exits with 2" {
     expect result.exit_code == 2 and result.stderr.contains("must be one email address")
     expect run_command("send windows.json").exit_code == 2
     expect run_command("--help").stdout.contains("usage")
+  })
+}
+
+test "nothing is sent to a relay whose certificate can't be trusted" {
+  with_tool(() => {
+    publish([revision("db", 1)])
+    set_certificate_problem("smtp", :wrong_host)
+    result = run_send()
+    expect result.exit_code == 1 and result.stderr.contains("TLS failed")
+    expect mailed_ids() == []
+  })
+}
+
+test "a login needs TLS and a password" {
+  with_tool(() => {
+    expect run_command("{send_command()} --user ops --tls off").stderr.contains("--user needs TLS")
+    result = run_command("{send_command()} --user ops")
+    expect result.exit_code == 2 and result.stderr.contains("SMTP_PASSWORD")
+  })
+}
+
+test "a notice is mailed after signing in" {
+  with_tool(["SMTP_PASSWORD=hunter2"], () => {
+    publish([revision("db", 1)])
+    expect run_command("{send_command()} --user ops")
+      == CommandResult { stdout: "mailed db revision 1\n" }
   })
 }
 

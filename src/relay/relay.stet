@@ -6,6 +6,7 @@ import notice { Addresses, Notice }
 import settings
 import smtp
 import tasks
+import tls { Tls }
 
 // The first is for all that comes before the notice's last line. The second is RFC 5321's for the
 // reply to it: the relay has the notice by then, so giving up sooner would only cause more copies.
@@ -20,7 +21,17 @@ pub port Relay {
     -> accepted | refused(LogLine) | unconfirmed(LogLine) | unavailable(LogLine)
 }
 
-pub data SmtpRelay { peer: settings.Peer, addresses: Addresses }
+// When TLS begins: after STARTTLS, which the relay then has to offer, from the start, or never.
+pub type Security = starttls | implicit | off
+
+pub data Login { user: Text, password: settings.Secret }
+
+pub data SmtpRelay {
+  peer: settings.Peer,
+  security: Security,
+  login: Login? = none,
+  addresses: Addresses,
+}
 
 pub SmtpRelay is Relay {
   fn send(self, notice: Notice) -> Relay.send {
@@ -43,7 +54,12 @@ type Setback { reason: LogLine, is_refusal: Bool = false }
 
 fn SmtpRelay.new_client(self) -> smtp.Client? {
   domain = try @addresses.sender.as_str().cut_last('@').1
-  options = smtp.Options { start_tls: :never }
+  options = smtp.Options {
+    start_tls: if @security is :off { :never } else { :required },
+    implicit_tls: @security is :implicit,
+    sign_in: if @login is none { :never } else { :password },
+  }
+
   smtp.Client.new(domain, @addresses.sender, [@addresses.subscribers], options)
 }
 
@@ -51,10 +67,7 @@ fn SmtpRelay.new_client(self) -> smtp.Client? {
 fn SmtpRelay.converse(self, edit client: smtp.Client, notice: Notice) {
   connection = net.connect(@peer.host, @peer.port) catch e { fail Setback { reason: "{e}" } }
   var out = List<u8>()
-  tasks.limit_waits(handover_timeout, () => {
-    step = exchange(connection, edit client, edit out)
-    if step is not :send_body { fail setback(client, step) }
-  })
+  tasks.limit_waits(handover_timeout, () => @ask_to_send(connection, edit client, edit out))
 
   if not client.write_data(notice.text, edit out) { panic("the client has asked for the body") }
   _ = client.end_data(edit out)
@@ -63,6 +76,38 @@ fn SmtpRelay.converse(self, edit client: smtp.Client, notice: Notice) {
 
   // This is the QUIT. The notice is accepted whether or not that arrives.
   tasks.limit_waits(5s, () => connection.add(out)) catch _ {}
+}
+
+// Secures the connection, signs in and gives the addresses. Returns once the relay wants the
+// notice.
+fn SmtpRelay.ask_to_send(self, connection: net.Conn, edit client: smtp.Client, edit out: List<u8>) {
+  if @security is :implicit { @secure(connection) }
+
+  var step = smtp.Step.need_input
+  while step is not :send_body {
+    step = match step {
+      :need_input => exchange(connection, edit client, edit out)
+      :start_tls => {
+        @secure(connection)
+        client.confirm_tls(edit out)
+      }
+      :sign_in => {
+        login = @login else panic("the client signs in only if there's a login")
+        client.sign_in(login.user, login.password.expose(), edit out)
+      }
+      else => fail setback(client, step)
+    }
+  }
+}
+
+fn SmtpRelay.secure(self, connection: net.Conn) {
+  outcome = Tls.connect(connection, @peer.host, [], none, none)
+  match outcome {
+    :secured => {}
+    :refused(_) | :timed_out | :canceled | :malformed => {
+      fail Setback { reason: "TLS failed: {tls.describe_connect(outcome)}" }
+    }
+  }
 }
 
 // Sends what is in `out` and answers the relay's replies, until the client needs something else.
@@ -85,6 +130,8 @@ fn exchange(connection: net.Conn, edit client: smtp.Client, edit out: List<u8>) 
 fn setback(client: smtp.Client, step: smtp.Step) -> Setback {
   :failed(failure) = step else panic("the client takes no step that its options rule out")
   reason: LogLine = match failure {
+    // The relay's words are left out here, since they may repeat the password.
+    :refused if client.stage() is :sign_in => "the relay refused the login with {client.code}"
     :refused => "the relay answered {client.code} {client.last_reply_text}"
     :malformed => "the relay's answer wasn't SMTP: {client.last_reply_text}"
     :no_tls => "the relay doesn't offer STARTTLS"

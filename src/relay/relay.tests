@@ -3,10 +3,11 @@ import notice
 import settings
 import smtp
 import test_peers { Step, with_peers }
+import tls
 import windows { Revision }
 import windows/samples { revision }
 
-with fake_net
+with fake_net, Tls = tls.Off {}
 
 // The points at which a relay speaks.
 table Turn | usual_reply: Str {
@@ -22,9 +23,10 @@ type Misstep = says(Text) | hangs_up | resets | stalls
 
 type Transcript { outcome: Relay.send, heard: List<Text> }
 
-fn smtp_relay() -> SmtpRelay {
+fn smtp_relay(security: Security) -> SmtpRelay {
   SmtpRelay {
     peer: settings.parse_peer("relay:25") else panic("a valid peer"),
+    security,
     addresses: Addresses {
       sender: smtp.Address.parse("ops@example.com") else panic("a valid address"),
       subscribers: smtp.Address.parse("announce@example.com") else panic("a valid address"),
@@ -46,8 +48,8 @@ fn reply(turn: Turn, fault: (Turn, Misstep)?) -> List<Step> {
 }
 
 // Sends a notice to a relay that behaves well, but for one fault.
-fn send_with(fault: (Turn, Misstep)?, note: Str = "") -> Transcript {
-  relay = smtp_relay()
+fn send_with(fault: (Turn, Misstep)?, note: Str = "", security: Security = :off) -> Transcript {
+  relay = smtp_relay(security)
   mail = notice.write(Revision { ..revision("db", 1), note }, none, Moment.epoch(), relay.addresses)
   var turns = 0, heard = List<Text>()
   run = with_peers(
@@ -112,4 +114,10 @@ test "a relay that answers out of turn gets no notice" {
   sent = send_with((each(Turn.greeting, Turn.data), :says("250 ok\r\n250 ok\r\n250 queued")))
   expect sent.outcome is :unavailable(_) | :refused(_)
   expect not sent.heard.any(said => said.contains("Message-ID"))
+}
+
+test "a relay that doesn't offer STARTTLS is told nothing" {
+  sent = send_with(none, security: :starttls)
+  expect sent.outcome is :unavailable(reason) and "{reason}" == "the relay doesn't offer STARTTLS"
+  expect not sent.heard.any(said => said.starts_with("MAIL"))
 }
