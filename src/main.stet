@@ -19,6 +19,7 @@ const exit_outbox_unusable: u8 = 3
 // Mails one notice for each revision of a maintenance window.
 type Command =
   | send(windows: cli.File, Send)  // queue the file's new revisions, and mail all that are waiting
+  | status(Outbox)                 // list every revision in the outbox, and what became of it
 
 data Send {
   outbox: cli.File,           // the folder that records what is queued and mailed
@@ -29,9 +30,14 @@ data Send {
   user: Line?,                // sign in as this user, with the password in $SMTP_PASSWORD
 } where user is none or tls is not :off, "--user needs TLS, so that nobody can read the password"
 
+data Outbox {
+  outbox: cli.File,  // the folder that records what is queued and mailed
+}
+
 type Address = Text where smtp.Address.parse(it) is not none, "must be one email address"
 
 Command is cli.Cli
+Outbox is cli.Cli { outbox as "--outbox DIR" }
 
 Send is cli.Cli {
   outbox as "--outbox DIR"
@@ -53,6 +59,7 @@ fn main() -> u8 {
 fn run(command: Command) -> u8 {
   match command {
     :send(file, options) => send(file.path(), options)
+    :status(options) => status(storage.Folder { path: options.outbox.path() })
   }
 }
 
@@ -85,6 +92,18 @@ fn send(windows_file: Path, options: Send) -> u8 {
   }
 
   if needs_attention { exit_needs_attention } else { 0 }
+}
+
+// This takes no lock, so that it answers while a run is waiting for the relay.
+fn status(folder: storage.Folder) -> u8 {
+  queues = with Storage = folder { storage.load() }
+  for queue in queues {
+    for entry in queue.entries {
+      Console.print("{queue.window} revision {entry.revision.number}: {entry.state.name}")
+    }
+  }
+
+  0
 }
 
 fn relay_of(options: Send) -> SmtpRelay {

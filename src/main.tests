@@ -96,6 +96,22 @@ test "a damaged outbox stops the run, and nothing is mailed again" {
   })
 }
 
+test "status lists each revision, even while a run is sending" {
+  with_tool(() => {
+    expect run_command("status --outbox outbox").exit_code == 3
+    publish([revision("db", 1)])
+    _ = run_send()
+
+    publish([revision("db", 2)])
+    set_peer("smtp", :stall)
+    sender = start_command(send_command())
+    wait(5s)
+    expect run_command("status --outbox outbox")
+      == CommandResult { stdout: "db revision 1: accepted\ndb revision 2: waiting\n" }
+    expect sender.wait_for_exit(16m) == 1
+  })
+}
+
 test "a wrong command line exits with 2" {
   with_tool(() => {
     result = run_command(send_command().replace("announce@", "a@example.com,b@"))
