@@ -7,6 +7,7 @@ import settings
 import smtp
 import system
 import windows { Line, Revision, RevisionNumber, WindowId }
+import outbox/queue { Queue }
 import outbox/storage { Storage }
 import ./mailer
 
@@ -19,7 +20,8 @@ const exit_outbox_unusable: u8 = 3
 // Mails one notice for each revision of a maintenance window.
 type Command =
   | send(windows: cli.File, Send)  // queue the file's new revisions, and mail all that are waiting
-  | status(Outbox)                 // list every revision in the outbox, and what became of it
+  | status(Outbox)  // list every revision in the outbox, and what became of it
+  | skip(window: WindowId, revision: RevisionNumber, Outbox)  // give up a notice that is stuck
 
 data Send {
   outbox: cli.File,           // the folder that records what is queued and mailed
@@ -60,6 +62,8 @@ fn run(command: Command) -> u8 {
   match command {
     :send(file, options) => send(file.path(), options)
     :status(options) => status(storage.Folder { path: options.outbox.path() })
+    :skip(window, number, options) =>
+      skip(storage.Folder { path: options.outbox.path() }, window, number)
   }
 }
 
@@ -103,6 +107,23 @@ fn status(folder: storage.Folder) -> u8 {
     }
   }
 
+  0
+}
+
+fn skip(folder: storage.Folder, window: WindowId, number: RevisionNumber) -> u8 {
+  _lock = folder.lock()
+  name = "{window} revision {number}"
+  with Storage = folder {
+    var queue = copy storage.load().first_where(each => each.window == window) else Queue(window)
+    if not queue.skip(number) {
+      complain("{system.unquoted_line(name)} isn't the next one waiting in its window")
+      return exit_needs_attention
+    }
+
+    storage.save(queue)
+  }
+
+  Console.print("skipped {name}")
   0
 }
 

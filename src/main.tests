@@ -112,6 +112,40 @@ test "status lists each revision, even while a run is sending" {
   })
 }
 
+// Leaves the three revisions waiting in the outbox.
+fn queue_three() {
+  publish_three()
+  set_peer("smtp", :down)
+  expect run_send().exit_code == 1
+  set_peer("smtp", :ok)
+}
+
+test "a skipped revision is never mailed, and no longer holds up its window" {
+  with_tool(() => {
+    queue_three()
+    expect run_command("skip db 2 --outbox outbox") == CommandResult {
+      exit_code: 1,
+      stderr: complaint("db revision 2 isn't the next one waiting in its window"),
+    }
+
+    expect run_command("skip web 1 --outbox outbox").exit_code == 1
+    expect run_command("skip db 1 --outbox outbox")
+      == CommandResult { stdout: "skipped db revision 1\n" }
+    expect run_send().exit_code == 0
+    expect mailed_ids() == [db_2, dns_1]
+  })
+}
+
+test "a revision is skipped or mailed, and not both, when the two commands race" {
+  with_tool(() => {
+    queue_three()
+    commands = [send_command(), "skip db 1 --outbox outbox"]
+    results = simulate(only: [], () => tasks.map_index(2, i => run_command(commands[i])))
+    expect mailed_ids()
+      == if results[1].exit_code == 0 { [db_2, dns_1] } else { [db_1, db_2, dns_1] }
+  })
+}
+
 test "a wrong command line exits with 2" {
   with_tool(() => {
     result = run_command(send_command().replace("announce@", "a@example.com,b@"))

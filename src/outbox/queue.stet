@@ -6,7 +6,8 @@ import json { Json }
 import windows { Revision, RevisionNumber, WindowId }
 
 // An entry is `waiting` until the relay's acceptance is recorded, so it may have been sent already.
-pub type State = waiting | accepted
+// It is `skipped` if the operator has given it up.
+pub type State = waiting | accepted | skipped
 
 pub data Entry { revision: Revision, queued_at: Moment, state: State }
 
@@ -104,6 +105,20 @@ pub fn Queue.settle_next(edit self, outcome: State) {
   proof all_pairs_in_order(@entries)
   at = @entries.find_where(entry => entry.state is :waiting) else panic("an entry is waiting")
   @entries[at].state = outcome
+}
+
+// Gives up a revision, if it is the one that `next` returns. Returns whether it was.
+pub fn Queue.skip(edit self, number: RevisionNumber) -> Bool {
+  claim result == ((old self).next()?.revision.number == number)
+  claim @entries.size == (old @entries).size
+  claim every at, entry in old @entries {
+    @entries[at].state
+      == if result and entry.revision.number == number { :skipped } else { entry.state }
+  }
+
+  if @next()?.revision.number != number { return false }
+  @settle_next(:skipped)
+  true
 }
 
 // Returns the latest revision that subscribers are known to have been sent.

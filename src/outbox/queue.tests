@@ -32,6 +32,15 @@ test "only a revision above all the others is queued" {
   expect queue == before
 }
 
+test "only the next revision can be skipped, and subscribers aren't taken to know it" {
+  var queue = queue_of([1, 2, 3])
+  queue.settle_next(:accepted)
+  expect not queue.skip(each(1, 3, 4))
+  expect queue.skip(2)
+  expect queue.next()?.revision == revision("db", 3)
+  expect queue.last_accepted() == revision("db", 1)
+}
+
 test "any revision is still known after its queue is saved and read" (published: Revision) {
   var queue = Queue(published.window)
   expect queue.add(published, now) == :queued
