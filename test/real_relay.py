@@ -1,0 +1,157 @@
+#!/usr/bin/env python3
+"""Runs the built program, $PROGRAM, against an SMTP relay on the loopback address."""
+import base64
+import email
+import email.policy
+import json
+import os
+import socket
+import ssl
+import subprocess
+import threading
+
+
+class Relay:
+    """Takes one connection at a time. `on_mail` is called before it confirms a mail."""
+
+    def __init__(self, tls="off", context=None):
+        self.tls, self.context = tls, context
+        self.mails, self.logins, self.on_mail = [], [], lambda: None
+        self.listener = socket.create_server(("127.0.0.1", 0))
+        threading.Thread(target=self.serve, daemon=True).start()
+
+    def serve(self):
+        while True:
+            with self.listener.accept()[0] as connection:
+                connection.settimeout(30)
+                try:
+                    self.greet(connection)
+                except OSError:
+                    pass  # The program was killed, or refused the certificate.
+
+    def greet(self, connection):
+        if self.tls == "implicit":
+            connection = self.context.wrap_socket(connection, server_side=True)
+        connection.sendall(b"220 ready\r\n")
+        self.converse(connection)
+
+    def converse(self, connection):
+        lines = connection.makefile("rb")
+        for line in lines:
+            reply = b"250 ok"
+            if line.startswith(b"EHLO"):
+                offer = b"AUTH PLAIN" if isinstance(connection, ssl.SSLSocket) else b"STARTTLS"
+                reply = b"250-hello\r\n250 " + offer
+            elif line.startswith(b"STARTTLS"):
+                connection.sendall(b"220 go on\r\n")
+                return self.converse(self.context.wrap_socket(connection, server_side=True))
+            elif line.startswith(b"AUTH PLAIN"):
+                login = base64.b64decode(line.split()[2])
+                self.logins.append(login)
+                reply = b"235 ok" if login == b"\0ops\0right" else b"535 not " + login[5:]
+            elif line.startswith(b"DATA"):
+                connection.sendall(b"354 go on\r\n")
+                body = iter(lambda: next(lines), b".\r\n")
+                self.mails.append(b"".join(part.removeprefix(b".") for part in body))
+                self.on_mail()
+            elif line.startswith(b"QUIT"):
+                return
+            connection.sendall(reply + b"\r\n")
+
+    def start_send(self, outbox, *options, **environment):
+        return subprocess.Popen(
+            [os.environ["PROGRAM"], "send", "windows.json", "--outbox", outbox, "--tls", self.tls,
+             "--relay", f"127.0.0.1:{self.listener.getsockname()[1]}",
+             "--from", "ops@example.com", "--to", "announce@example.com", *options],
+            env={**os.environ, **environment}, stdout=subprocess.DEVNULL, stderr=subprocess.PIPE,
+            text=True)
+
+    def send(self, *arguments, **environment):
+        process = self.start_send(*arguments, **environment)
+        errors = process.communicate()[1]
+        return process.returncode, errors
+
+    def parsed(self):
+        return [email.message_from_bytes(mail, policy=email.policy.default) for mail in self.mails]
+
+    def ids(self):
+        return [mail["Message-ID"].strip() for mail in self.parsed()]
+
+
+def publish(revisions, **fields):
+    entries = [{"window": window, "revision": number, "title": "Upgrade", "services": ["api"],
+                "start": "2027-03-06T22:00:00Z", "end": "2027-03-07T02:00:00Z", **fields}
+               for window, number in revisions]
+    with open("windows.json", "w") as file:
+        json.dump(entries, file)
+
+
+def identity(window, number):
+    return f"<{number}.{window.encode().hex()}@window-notices.invalid>"
+
+
+def test_kill_before_the_relay_confirms():
+    publish([("db", 1), ("db", 2), ("db", 3)])
+    relay, has_started = Relay(), threading.Event()
+
+    def kill_at_second_mail():
+        if len(relay.mails) == 2:
+            has_started.wait()
+            process.kill()
+            process.wait()
+
+    relay.on_mail = kill_at_second_mail
+    process = relay.start_send("killed")
+    has_started.set()
+    assert process.wait() == -9
+    assert relay.send("killed") == (0, "")
+    assert relay.send("killed") == (0, "")
+    assert relay.ids() == [identity("db", number) for number in (1, 2, 2, 3)], relay.ids()
+    assert relay.mails[1] == relay.mails[2]
+
+
+def test_tls_and_login():
+    subprocess.run(
+        "openssl req -x509 -newkey rsa:2048 -nodes -days 2 -subj /CN=relay -keyout key.pem"
+        " -out cert.pem -addext subjectAltName=IP:127.0.0.1 -addext basicConstraints=CA:FALSE",
+        shell=True, check=True, capture_output=True)
+    context = ssl.SSLContext(ssl.PROTOCOL_TLS_SERVER)
+    context.load_cert_chain("cert.pem", "key.pem")
+    publish([("db", 1)])
+    for tls in ("starttls", "implicit"):
+        relay, login = Relay(tls, context), (tls, "--user", "ops")
+        code, errors = relay.send(*login, SMTP_PASSWORD="right")
+        assert code == 1 and "TLS failed" in errors and not relay.logins, errors
+        code, errors = relay.send(*login, SMTP_PASSWORD="wrong", SSL_CERT_FILE="cert.pem")
+        assert code == 1 and "535" in errors and "wrong" not in errors, errors
+        assert relay.send(*login, SMTP_PASSWORD="right", SSL_CERT_FILE="cert.pem") == (0, "")
+        assert relay.ids() == [identity("db", 1)]
+
+
+def test_another_reader_gets_the_same_text():
+    window, title, note = "é" * 50, "Mise à jour =?x?= " * 20 + "!", "Ünïcode\n.\n" * 100_000
+    publish([(window, 2**63 - 1)], title=title, note=note)
+    relay = Relay()
+    assert relay.send("text") == (0, "")
+    [mail] = relay.parsed()
+    assert relay.ids() == [identity(window, 2**63 - 1)]
+    assert mail["Subject"] == f"Maintenance: {title} (revision {2**63 - 1})"
+    assert note in mail.get_content().replace("\r\n", "\n")
+
+
+def test_a_large_file():
+    revisions = [("long", number) for number in range(300)]
+    revisions += [(f"window-{index}", number) for index in range(300) for number in (1, 2)]
+    publish(revisions[::-1])
+    relay = Relay()
+    assert relay.send("large") == (0, "")
+    assert relay.send("large") == (0, "")
+    ids = relay.ids()
+    assert sorted(ids) == sorted(identity(*revision) for revision in revisions)
+    assert ids[:300] == [identity(*revision) for revision in revisions[:300]]
+
+
+test_kill_before_the_relay_confirms()
+test_tls_and_login()
+test_another_reader_gets_the_same_text()
+test_a_large_file()
