@@ -96,6 +96,13 @@ fn mail_waiting(saved: Queue, addresses: Addresses, on_mailed: fn(RevisionNumber
     }
   }
 
+  // A holdup is a revision that was sent and wasn't accepted.
+  claim if succeeds and result is some(held) {
+    any Relay.send(mail) returned outcome {
+      mail.number == held.number and outcome is not :accepted
+    }
+  }
+
   // No save loses anything.
   claim before storage.save(queue) { keeps_history(saved, queue) }
 

@@ -25,7 +25,7 @@ pub fn load() -> List<Queue> {
 }
 
 pub fn save(queue: Queue) {
-  claim if succeeds { Storage.save returned :saved }
+  claim if succeeds { Storage.save(queue) returned :saved }
 
   match Storage.save(queue) {
     :saved => {}
