@@ -17,3 +17,23 @@
 4. If a revision may or may not have reached me, it is sent again with the same identity, so I see
    one message.
 5. I am never mailed a revision of a window after a later revision of that window.
+
+## Other rules
+- Revision numbers start at 0 or above, may have gaps, and may come in any order in the file.
+- A window's id is one line of up to 100 bytes, so that its Message-ID and its file's name fit in
+  250. Ids are compared exactly, so `DB` and `db` are two windows.
+- A window ends after it starts. One that is already over is still announced.
+- Any mistake in the windows file, such as an unknown field or two different entries with one
+  number, means that nothing new is queued. What was queued earlier is still mailed.
+- A revision that is edited after it was queued keeps its first wording, and is reported on every
+  run until the edit is undone or the entry is removed. Reordering its services isn't an edit.
+- A notice gives the whole window in UTC, says what has changed since the last revision that was
+  accepted, and is threaded as a reply to that one. Its date is when it was queued.
+- The sender and the list aren't stored, so a waiting notice goes to those of the run that mails it.
+- A run tries each notice once. A notice that is refused or unconfirmed holds up only its own
+  window. Trouble with the connection, the login or the addresses ends the run's sending.
+- The relay has five minutes to ask for a notice, and ten more to confirm it.
+- Only a window's earliest waiting revision can be skipped. A skipped one is never sent again,
+  though it may have arrived earlier without being confirmed.
+- `send` and `skip` wait for any other run on the same outbox. `status` doesn't.
+- A damaged file in the outbox stops every command, rather than risk mailing its window again.
