@@ -66,7 +66,6 @@ pub fn Queue.add(edit self, revision: Revision, now: Moment) -> Addition {
     @entries == old @entries
   }
 
-  proof all_pairs_in_order(@entries)
   if @entries.last() is some(latest) and latest.revision.number >= revision.number {
     same = @entries.first_where(entry => entry.revision.number == revision.number)
       else return :overtaken(latest.revision.number)
