@@ -103,6 +103,21 @@ fn mail_waiting(saved: Queue, addresses: Addresses, on_mailed: fn(RevisionNumber
     }
   }
 
+  // A notice is written from the revision and the date that were queued, so a second copy has them
+  // too.
+  claim before notice.write(revision, _, date, _) {
+    any entry in saved.entries { entry.revision == revision and entry.queued_at == date }
+  }
+
+  // It follows the last revision whose acceptance is saved.
+  claim before notice.write(_, previous, _, _) {
+    if storage.save called {
+      last storage.save(latest) returned _ and latest.is_last_accepted(previous)
+    } else {
+      saved.is_last_accepted(previous)
+    }
+  }
+
   // No save loses anything.
   claim before storage.save(queue) { keeps_history(saved, queue) }
 
@@ -115,6 +130,12 @@ fn mail_waiting(saved: Queue, addresses: Addresses, on_mailed: fn(RevisionNumber
 
     invariant every Relay.send(earlier) returned outcome {
       outcome is :accepted and is_accepted(queue, earlier.number)
+    }
+
+    invariant if storage.save called {
+      last storage.save(latest) returned _ and identical(latest, queue)
+    } else {
+      identical(queue, saved)
     }
 
     number = entry.revision.number

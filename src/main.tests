@@ -136,6 +136,30 @@ test "a skipped revision is never mailed, and no longer holds up its window" {
   })
 }
 
+test "a notice is a reply to the last revision that was accepted, and says what has changed since" {
+  with_tool(() => {
+    retitled =
+      [2, 3, 4].map(number => Revision { ..revision("db", number), title: "Take {number}" })
+    publish([revision("db", 1)])
+    _ = run_send()
+
+    // Subscribers never see revision 2. They get 3 and 4 from one run.
+    publish(retitled)
+    set_peer("smtp", :down)
+    _ = run_send()
+    set_peer("smtp", :ok)
+    expect run_command("skip db 2 --outbox outbox").exit_code == 0
+    expect run_send().exit_code == 0
+
+    [first, third, fourth] = inbox() else panic("{mailed_ids()}")
+    expect not first.contains("In-Reply-To") and not first.contains("Since revision")
+    expect third.header("in-reply-to") == db_1
+    expect third.contains("Since revision 1:\n- The title was: Database upgrade\n")
+    expect fourth.header("in-reply-to") == third.header("message-id")
+    expect fourth.contains("Since revision 3:\n- The title was: Take 3\n")
+  })
+}
+
 test "a revision is skipped or mailed, and not both, when the two commands race" {
   with_tool(() => {
     queue_three()

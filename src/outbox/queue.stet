@@ -122,5 +122,17 @@ pub fn Queue.skip(edit self, number: RevisionNumber) -> Bool {
 
 // Returns the latest revision that subscribers are known to have been sent.
 pub fn Queue.last_accepted(self) -> Revision? {
+  claim @is_last_accepted(result)
+
+  proof all_pairs_in_order(@entries)
   @entries.last_where(entry => entry.state is :accepted)?.revision
+}
+
+// It is the accepted revision with the highest number, or none if nothing is accepted.
+pub spec fn Queue.is_last_accepted(self, revision: Revision?) -> Bool {
+  last = revision else return every entry in @entries { entry.state is not :accepted }
+  (any entry in @entries { entry.state is :accepted and entry.revision == last })
+    and every entry in @entries {
+      entry.state is not :accepted or entry.revision.number <= last.number
+    }
 }
