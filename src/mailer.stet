@@ -132,6 +132,7 @@ fn mail_waiting(saved: Queue, addresses: Addresses, on_mailed: fn(RevisionNumber
       outcome is :accepted and is_accepted(queue, earlier.number)
     }
 
+    invariant storage.save called or Relay.send never called
     invariant if storage.save called {
       last storage.save(latest) returned _ and identical(latest, queue)
     } else {

@@ -7,7 +7,7 @@ import settings
 import smtp
 import system
 import windows { Line, Revision, RevisionNumber, WindowId }
-import outbox/queue { Queue }
+import outbox/queue { Queue, keeps_history }
 import outbox/storage { Storage }
 import ./mailer
 
@@ -111,6 +111,17 @@ fn status(folder: storage.Folder) -> u8 {
 }
 
 fn skip(folder: storage.Folder, window: WindowId, number: RevisionNumber) -> u8 {
+  // It only says that the revision is skipped, in words or by its exit code, once that is saved.
+  claim before Console.print(_) { is_skip_saved(window, number) }
+  claim if succeeds and result == 0 { is_skip_saved(window, number) }
+
+  // It saves a queue that it has read, with nothing changed but that revision's state.
+  claim before storage.save(now) {
+    any storage.load() returned queues {
+      any was in queues { was.window == window and skips_only(number, was, now) }
+    }
+  }
+
   _lock = folder.lock()
   name = "{window} revision {number}"
   with Storage = folder {
@@ -125,6 +136,21 @@ fn skip(folder: storage.Folder, window: WindowId, number: RevisionNumber) -> u8 
 
   Console.print("skipped {name}")
   0
+}
+
+spec fn is_skip_saved(window: WindowId, number: RevisionNumber) -> Bool {
+  any storage.save(queue) returned _ {
+    queue.window == window
+      and any entry in queue.entries { entry.revision.number == number and entry.state is :skipped }
+  }
+}
+
+spec fn skips_only(number: RevisionNumber, was: Queue, now: Queue) -> Bool {
+  keeps_history(was, now)
+    and now.entries.size == was.entries.size
+    and every at, entry in was.entries {
+      now.entries[at].state == if entry.revision.number == number { :skipped } else { entry.state }
+    }
 }
 
 fn relay_of(options: Send) -> SmtpRelay {

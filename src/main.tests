@@ -3,7 +3,8 @@ import json
 import tasks
 import server/scenarios {
   CommandResult, Checkpoint, OutgoingCall, becomes_true, mail_relay_address, power_loss,
-  remove_file, run_command, set_certificate_problem, set_peer, start_command, wait, write_file,
+  remove_file, run_command, set_certificate_problem, set_disk_fault, set_peer, start_command, wait,
+  write_file,
 }
 import windows/samples { revision }
 
@@ -133,6 +134,34 @@ test "a skipped revision is never mailed, and no longer holds up its window" {
       == CommandResult { stdout: "skipped db revision 1\n" }
     expect run_send().exit_code == 0
     expect mailed_ids() == [db_2, dns_1]
+  })
+}
+
+test "a skip that can't be saved is reported as a failure" {
+  with_tool(() => {
+    queue_three()
+    set_disk_fault(each(:full, :error))
+    result = run_command("skip db 1 --outbox outbox")
+    expect result.exit_code == 3 and result.stdout == ""
+    expect result.stderr.starts_with("window-notices: the outbox can't be used")
+
+    set_disk_fault(:ok)
+    expect run_command("skip db 1 --outbox outbox")
+      == CommandResult { stdout: "skipped db revision 1\n" }
+  })
+}
+
+test "whatever fails during a skip, a revision that is reported as skipped is never mailed" {
+  with_tool(() => {
+    queue_three()
+    result = simulate(() => run_command("skip db 1 --outbox outbox"))
+    power_loss()
+    expect run_send().exit_code == 0
+    if result.exit_code == 0 or result.stdout.contains("skipped") {
+      expect mailed_ids() == [db_2, dns_1]
+    } else {
+      expect mailed_ids().filter(id => id != db_1) == [db_2, dns_1]
+    }
   })
 }
 
