@@ -34,9 +34,10 @@ fn smtp_relay(security: Security) -> SmtpRelay {
   }
 }
 
-fn reply(turn: Turn, fault: (Turn, Misstep)?) -> List<Step> {
+fn reply(turn: Turn, fault: (Turn, Misstep)?, delays: [(Turn, Duration)]) -> List<Step> {
   if fault is not some((at, misstep)) or at != turn {
-    return [test_peers.send(1, "{turn.usual_reply}\r\n")]
+    delay = delays.first_where(((slow_turn, _)) => slow_turn == turn)?.1 else 1ms
+    return [test_peers.send(delay.ms(), "{turn.usual_reply}\r\n")]
   }
 
   match misstep {
@@ -47,8 +48,13 @@ fn reply(turn: Turn, fault: (Turn, Misstep)?) -> List<Step> {
   }
 }
 
-// Sends a notice to a relay that behaves well, but for one fault.
-fn send_with(fault: (Turn, Misstep)?, note: Str = "", security: Security = :off) -> Transcript {
+// Sends a notice to a relay that behaves well, but for one fault and any delays.
+fn send_with(
+  fault: (Turn, Misstep)?,
+  note: Str = "",
+  security: Security = :off,
+  delays: [(Turn, Duration)] = [],
+) -> Transcript {
   relay = smtp_relay(security)
   mail = notice.write(Revision { ..revision("db", 1), note }, none, Moment.epoch(), relay.addresses)
   var turns = 0, heard = List<Text>()
@@ -65,7 +71,7 @@ fn send_with(fault: (Turn, Misstep)?, note: Str = "", security: Security = :off)
 
       turn = Turn.all.get(turns) else return []
       turns += 1
-      reply(turn, fault)
+      reply(turn, fault, delays)
     },
     () => with Relay = relay { Relay.send(mail) },
   )
@@ -103,6 +109,21 @@ test "a notice is unconfirmed if its last line gets no clear answer" {
   misstep: Misstep =
     each(:says("what?"), :says("299 hm"), :says("250-and"), :hangs_up, :resets, :stalls)
   expect send_with((:body, misstep)).outcome is :unconfirmed(_)
+}
+
+test "the relay has five minutes in all to ask for a notice" {
+  turn: Turn = each(:hello, :sender, :to, :data)
+  expect send_with(none, delays: [(:greeting, 4m), (turn, 59s)]).outcome is :accepted
+
+  late = send_with(none, delays: [(:greeting, 4m), (turn, 61s)])
+  expect if turn is :data { late.outcome is :refused(_) } else { late.outcome is :unavailable(_) }
+  expect not late.heard.any(said => said.contains("Message-ID"))
+}
+
+test "the relay has ten more minutes to confirm it, however long it took to ask" {
+  asking = (Turn.data, each(1ms, 5m - 1s))
+  expect send_with(none, delays: [asking, (:body, 10m - 1s)]).outcome is :accepted
+  expect send_with(none, delays: [asking, (:body, 10m + 1s)]).outcome is :unconfirmed(_)
 }
 
 test "only a yes to the last line counts as acceptance" {
