@@ -68,6 +68,10 @@ fn run(command: Command) -> u8 {
 }
 
 fn send(windows_file: Path, options: Send) -> u8 {
+  // The lock comes first. Only tests show that it is held to the end.
+  claim before io.read(_, _) { storage.Folder.lock returned _ }
+  claim before storage.load() { storage.Folder.lock returned _ }
+
   smtp_relay = relay_of(options) catch e { return cli.report(e) }
   folder = storage.Folder { path: options.outbox.path() }
   folder.create_if_missing()
@@ -111,6 +115,8 @@ fn status(folder: storage.Folder) -> u8 {
 }
 
 fn skip(folder: storage.Folder, window: WindowId, number: RevisionNumber) -> u8 {
+  claim before storage.load() { storage.Folder.lock returned _ }
+
   // It only says that the revision is skipped, in words or by its exit code, once that is saved.
   claim before Console.print(_) { is_skip_saved(window, number) }
   claim if succeeds and result == 0 { is_skip_saved(window, number) }

@@ -2,9 +2,9 @@
 import json
 import tasks
 import server/scenarios {
-  CommandResult, Checkpoint, OutgoingCall, becomes_true, mail_relay_address, power_loss,
-  remove_file, run_command, set_certificate_problem, set_disk_fault, set_peer, start_command, wait,
-  write_file,
+  CommandResult, Checkpoint, HostProcess, OutgoingCall, becomes_true, check_concurrent,
+  mail_relay_address, power_loss, remove_file, run_command, set_certificate_problem, set_disk_fault,
+  set_peer, start_command, wait, write_file,
 }
 import windows/samples { revision }
 
@@ -309,5 +309,49 @@ test "runs at the same time mail each revision once" {
     results = simulate(only: [], () => tasks.map_index(3, _ => run_send()))
     expect results.all(result => result.exit_code == 0)
     expect mailed_ids() == [db_1, db_2, dns_1]
+  })
+}
+
+// Starts a run that holds the outbox's lock while the relay takes a minute over each notice.
+fn start_slow_send() -> HostProcess {
+  set_peer("smtp", :slow(1m))
+  sender = start_command(send_command())
+  wait(5s)
+  sender
+}
+
+test "a run that had to wait works from the windows file as it is after the wait" {
+  with_tool(() => {
+    publish([revision("db", 1)])
+    first = start_slow_send()
+
+    publish([Revision { ..revision("db", 2), title: "Typo" }])
+    second = start_command(send_command())
+    wait(5s)
+    expect first.exit_code() is none and second.exit_code() is none
+
+    publish([Revision { ..revision("db", 2), title: "Corrected" }, revision("dns", 1)])
+    expect first.wait_for_exit(5m) == 0 and second.wait_for_exit(5m) == 0
+    expect mailed_ids() == [db_1, db_2, dns_1]
+    expect inbox()[1].header("subject") == "Maintenance: Corrected (revision 2)"
+  })
+}
+
+test "a skip that had to wait works from the outbox as it is after the wait" {
+  with_tool(() => {
+    publish([revision("db", 1)])
+    sender = start_slow_send()
+    skipper = start_command("skip db 1 --outbox outbox")
+    expect sender.wait_for_exit(5m) == 0 and skipper.wait_for_exit(5m) == 1
+    expect run_command("status --outbox outbox").stdout == "db revision 1: accepted\n"
+  })
+}
+
+test "a skip and a send can overlap at any file operation" {
+  with_tool(() => {
+    queue_three()
+    publish([revision("db", 3)])
+    set_peer("smtp", :down)
+    check_concurrent("skip db 1 --outbox outbox", send_command(), reads: ["status --outbox outbox"])
   })
 }
