@@ -2,7 +2,7 @@
 // and sends, and reaches the disk and the relay only through their ports.
 import notice { Addresses }
 import relay { Relay }
-import windows { Revision, RevisionNumber, WindowId }
+import windows { Revision, RevisionNumber, WindowId, is_ascending }
 import outbox/queue { Queue, keeps_history }
 import outbox/storage
 
@@ -37,8 +37,26 @@ pub fn run(
 }
 
 fn enqueue(edit queue: Queue, revisions: [Revision], report: fn(WindowId, RevisionNumber, Event)) {
+  // No earlier entry is lost or changed, and nothing is added but these revisions.
+  claim only_adds(revisions, old queue, queue)
+  claim before storage.save(saved) { only_adds(revisions, old queue, saved) }
+
+  // Every revision that is later than all that were queued is added.
+  claim if succeeds and is_ascending(revisions) { adds_all_new(revisions, old queue, queue) }
+
+  // What was added is saved.
+  claim if succeeds {
+    identical(queue, old queue) or any storage.save(saved) returned _ { identical(saved, queue) }
+  }
+
+  claim every storage.save(saved) returned _ { identical(saved, queue) }
+
   size_before = queue.entries.size
-  for revision in revisions {
+  for at, revision in revisions {
+    invariant only_adds(revisions, old queue, queue)
+    invariant every entry in queue.entries[size_before..] { revisions[..at].has(entry.revision) }
+    invariant if is_ascending(revisions) { adds_all_new(revisions[..at], old queue, queue) }
+
     match queue.add(revision, Clock.now()) {
       :queued | :known => {}
       :reworded => report(queue.window, revision.number, :reworded)
@@ -158,6 +176,25 @@ fn mail_waiting(saved: Queue, addresses: Addresses, on_mailed: fn(RevisionNumber
   }
 
   none
+}
+
+spec fn only_adds(revisions: [Revision], was: Queue, now: Queue) -> Bool {
+  now.window == was.window
+    and now.entries.size >= was.entries.size
+    and every at, entry in now.entries {
+      if at < was.entries.size {
+        entry == was.entries[at]
+      } else {
+        entry.state is :waiting and revisions.has(entry.revision)
+      }
+    }
+}
+
+spec fn adds_all_new(revisions: [Revision], was: Queue, now: Queue) -> Bool {
+  every revision in revisions {
+    (any entry in was.entries { entry.revision.number >= revision.number })
+      or any entry in now.entries { entry.revision == revision and entry.state is :waiting }
+  }
 }
 
 spec fn is_waiting(queue: Queue, number: Int) -> Bool {

@@ -39,6 +39,12 @@ pub fn Revision.says_the_same_as(self, other: Revision) -> Bool {
     and Revision { ..self, services: other.services } == other
 }
 
+pub spec fn is_ascending(revisions: [Revision]) -> Bool {
+  every later in 0..revisions.size {
+    every earlier in 0..later { revisions[earlier].number < revisions[later].number }
+  }
+}
+
 // Two entries of the file have the same window and number, and disagree.
 pub data Ambiguous { window: WindowId, number: RevisionNumber }
 
