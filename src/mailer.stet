@@ -22,7 +22,7 @@ pub fn run(
   addresses: Addresses,
   report: fn(WindowId, RevisionNumber, Event),
 ) {
-  var queues = Map.of(storage.load(), queue => (queue.window, queue))
+  var queues = storage.load()
   for window, revisions in published {
     edit queue = queues.get_or_insert(window, Queue(window))
     enqueue(edit queue, revisions, report)

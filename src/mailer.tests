@@ -5,10 +5,10 @@ import outbox/queue { State }
 import outbox/storage { Storage }
 import windows/samples { revision }
 
-shared type FakeStorage { queues: Map<Text, Queue> = Map() }
+shared type FakeStorage { queues: storage.Queues = Map() }
 
 FakeStorage is Storage {
-  fn load(self) -> Storage.load { :loaded(@queues.values()) }
+  fn load(self) -> Storage.load { :loaded(@queues) }
 
   fn save(edit self, queue: Queue) -> Storage.save {
     @queues[queue.window] = queue
@@ -171,6 +171,6 @@ test "whatever is published and answered, the rules hold and the outbox drains" 
     _ = run_with([]) catch storage.Unusable { .. } { [] }
   }
 
-  expect storage.load().all(queue => queue.next() is none)
+  expect storage.load().values().all(queue => queue.next() is none)
   expect_saves_and_sends_in_order()
 }

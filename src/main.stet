@@ -105,7 +105,7 @@ fn send(windows_file: Path, options: Send) -> u8 {
 // This takes no lock, so that it answers while a run is waiting for the relay.
 fn status(folder: storage.Folder) -> u8 {
   queues = with Storage = folder { storage.load() }
-  for queue in queues {
+  for _, queue in queues {
     for entry in queue.entries {
       Console.print("{queue.window} revision {entry.revision.number}: {entry.state.name}")
     }
@@ -124,14 +124,14 @@ fn skip(folder: storage.Folder, window: WindowId, number: RevisionNumber) -> u8 
   // It saves a queue that it has read, with nothing changed but that revision's state.
   claim before storage.save(now) {
     any storage.load() returned queues {
-      any was in queues { was.window == window and skips_only(number, was, now) }
+      queues.get(window) is some(was) and skips_only(number, was, now)
     }
   }
 
   _lock = folder.lock()
   name = "{window} revision {number}"
   with Storage = folder {
-    var queue = copy storage.load().first_where(each => each.window == window) else Queue(window)
+    var queue = copy storage.load().get(window) else Queue(window)
     if not queue.skip(number) {
       complain("{system.unquoted_line(name)} isn't the next one waiting in its window")
       return exit_needs_attention

@@ -4,10 +4,18 @@ pub module
 import codec
 import io
 import json
+import windows { WindowId }
 import ./queue { Queue }
 
+pub type Queues = Map<WindowId, Queue>
+
+pub spec fn is_keyed_by_window(queues: Queues) -> Bool {
+  every window, queue in queues { queue.window == window }
+}
+
 pub port Storage {
-  load() readonly within forever -> loaded(List<Queue>) | failed(LogLine)
+  load() readonly within forever -> loaded(Queues) | failed(LogLine)
+    claim if result is :loaded(queues) { is_keyed_by_window(queues) }
 
   // The queue outlasts a power cut once this returns `saved`.
   save(queue: Queue) keeps within forever -> saved | failed(LogLine)
@@ -16,7 +24,12 @@ pub port Storage {
 // The outbox can't be read or written. A save that fails may still have been made.
 pub data Unusable { reason: LogLine }
 
-pub fn load() -> List<Queue> {
+pub fn load() -> Queues {
+  claim if succeeds { is_keyed_by_window(result) }
+  claim if succeeds {
+    any Storage.load() returned :loaded(queues) { identical(queues, result) }
+  }
+
   match Storage.load() {
     :loaded(queues) => queues
     :failed(reason) => fail Unusable { reason }
@@ -56,13 +69,13 @@ pub fn Folder.create_if_missing(self) {
 
 pub Folder is Storage {
   fn load(self) -> Storage.load {
-    var queues = List<Queue>()
+    var queues = Queues()
     names = io.list_names(@path) catch e { return :failed("{e}") }
     for name in names.filter(is_queue_file) {
       saved = io.read("{@path}/{name}") catch e { return :failed("{e}") }
       queue = json.decode_saved<Queue>(saved) catch e { return :failed("{name} is damaged: {e}") }
       if name != file_name(queue) { return :failed("{name} isn't named after its window") }
-      queues.push(queue)
+      queues[queue.window] = queue
     }
 
     :loaded(queues)

@@ -22,7 +22,7 @@ test "queues read back, whatever their windows are called" {
   ids: List<WindowId> = ["../up", "DB", "db", "é".repeat(50)]
   queues = ids.map(saved_queue)
   io.save("outbox/README", "not a queue")
-  expect load() == queues
+  expect load().values() == queues
 }
 
 test "a power cut during a save leaves the old queue or the new one" {
@@ -39,7 +39,7 @@ test "a power cut during a save leaves the old queue or the new one" {
   }
 
   Disk.restart(each(0..10))
-  expect load() == [after] or (not was_saved and load() == [before])
+  expect load().values() == [after] or (not was_saved and load().values() == [before])
 }
 
 test "a damaged queue is never taken for an empty one" {
