@@ -22,13 +22,53 @@ pub fn run(
   addresses: Addresses,
   report: fn(WindowId, RevisionNumber, Event),
 ) {
-  var queues = storage.load()
+  claim storage.load.calls.size <= 1
+
+  // A queue is mailed as it is saved. It has all that the outbox had, and every new revision.
+  claim before mail_waiting(queue, _, _) { is_as_saved(queue) }
+  claim before mail_waiting(queue, _, _) {
+    any storage.load() returned loaded { is_up_to_date(queue, loaded, published) }
+  }
+
+  // That happens once for each window, unless the relay is unavailable.
+  claim before mail_waiting(queue, _, _) { not has_had_turn(queue.window) }
+  claim if succeeds and not is_relay_unavailable() {
+    (every window, _ in published { has_had_turn(window) }) and any storage.load() returned loaded {
+      every window, _ in loaded { has_had_turn(window) }
+    }
+  }
+
+  loaded = storage.load()
+  var queues = copy loaded
   for window, revisions in published {
+    invariant storage.is_keyed_by_window(queues)
+    invariant every key, _ in loaded { queues.has(key) }
+    invariant every key, _ in published { _rest.has(key) or queues.has(key) }
+    invariant every storage.save(saved) returned _ {
+      not _rest.has(saved.window) and queues.get(saved.window) == saved
+    }
+
+    invariant every _, queue in queues { is_as_saved(queue) }
+    invariant every key, queue in queues {
+      if _rest.has(key) {
+        loaded.get(key) == queue
+      } else {
+        is_up_to_date(queue, loaded, published)
+      }
+    }
+
     edit queue = queues.get_or_insert(window, Queue(window))
     enqueue(edit queue, revisions, report)
   }
 
   for _, queue in queues {
+    invariant every key, later in queues {
+      if _rest.has(key) { is_as_saved(later) }
+    }
+
+    invariant every mail_waiting(earlier, _, _) returned _ { not _rest.has(earlier.window) }
+    invariant every key, _ in queues { _rest.has(key) or has_had_turn(key) }
+
     held =
       mail_waiting(queue, addresses, number => report(queue.window, number, :mailed)) else continue
     report(queue.window, held.number, held.reason)
@@ -117,7 +157,9 @@ fn mail_waiting(saved: Queue, addresses: Addresses, on_mailed: fn(RevisionNumber
   // A holdup is a revision that was sent and wasn't accepted.
   claim if succeeds and result is some(held) {
     any Relay.send(mail) returned outcome {
-      mail.number == held.number and outcome is not :accepted
+      mail.number == held.number
+        and outcome is not :accepted
+        and (held.reason is :relay_unavailable(_)) == (outcome is :unavailable(_))
     }
   }
 
@@ -138,6 +180,7 @@ fn mail_waiting(saved: Queue, addresses: Addresses, on_mailed: fn(RevisionNumber
 
   // No save loses anything.
   claim before storage.save(queue) { keeps_history(saved, queue) }
+  claim every storage.save(queue) returned _ { queue.window == saved.window }
 
   var queue = copy saved
   while queue.next() is some(entry) {
@@ -176,6 +219,37 @@ fn mail_waiting(saved: Queue, addresses: Addresses, on_mailed: fn(RevisionNumber
   }
 
   none
+}
+
+// The queue is what the outbox has for its window.
+spec fn is_as_saved(queue: Queue) -> Bool {
+  (every storage.save(saved) returned _ { saved.window != queue.window or saved == queue })
+    and ((any storage.save(saved) returned _ { saved == queue })
+      or any storage.load() returned loaded { queue_of(loaded, queue.window) == queue })
+}
+
+// The queue is the one that was loaded for its window, with the window's new revisions added.
+spec fn is_up_to_date(
+  queue: Queue,
+  loaded: storage.Queues,
+  published: Map<WindowId, List<Revision>>,
+) -> Bool {
+  was = queue_of(loaded, queue.window)
+  revisions = published.get(queue.window) else []
+  only_adds(revisions, was, queue)
+    and if is_ascending(revisions) { adds_all_new(revisions, was, queue) }
+}
+
+spec fn has_had_turn(window: WindowId) -> Bool {
+  any mail_waiting(queue, _, _) returned _ { queue.window == window }
+}
+
+spec fn is_relay_unavailable() -> Bool {
+  any mail_waiting(_, _, _) returned some(held) { held.reason is :relay_unavailable(_) }
+}
+
+fn queue_of(queues: storage.Queues, window: WindowId) -> Queue {
+  queues.get(window) else Queue(window)
 }
 
 spec fn only_adds(revisions: [Revision], was: Queue, now: Queue) -> Bool {

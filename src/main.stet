@@ -11,8 +11,9 @@ import outbox/queue { Queue, keeps_history }
 import outbox/storage { Storage }
 import ./mailer
 
-// The claims of `mail_waiting` cover every notice, since nothing else sends one.
+// The claims of `run` and `mail_waiting` cover every notice, since nothing else sends one.
 claim never uses Relay.send except [mailer.mail_waiting]
+claim never uses mailer.mail_waiting except [mailer.run]
 
 const exit_needs_attention: u8 = 1
 const exit_outbox_unusable: u8 = 3
