@@ -38,6 +38,49 @@ pub fn run(
     }
   }
 
+  // Every new revision is saved, even if its window doesn't get a turn.
+  claim if succeeds {
+    any storage.load() returned loaded {
+      every window, revisions in published {
+        if is_ascending(revisions) { saves_all_new(revisions, queue_of(loaded, window)) }
+      }
+    }
+  }
+
+  // No save loses what the outbox had, or what an earlier save added to it.
+  claim before storage.save(queue) {
+    any storage.load() returned loaded { keeps_history(queue_of(loaded, queue.window), queue) }
+  }
+
+  claim before storage.save(queue) {
+    every storage.save(earlier) returned _ {
+      earlier.window != queue.window or keeps_history(earlier, queue)
+    }
+  }
+
+  // Whatever is sent is in the outbox, so a crash can't make the next run overlook it.
+  claim before Relay.send(mail) {
+    (any storage.load() returned loaded { is_waiting(queue_of(loaded, mail.window), mail.number) })
+      or any storage.save(queue) returned _ {
+        queue.window == mail.window and is_waiting(queue, mail.number)
+      }
+  }
+
+  // Subscribers never get a revision again once it's recorded, or get one after a later one.
+  claim before Relay.send(mail) {
+    every storage.load() returned loaded {
+      every entry in queue_of(loaded, mail.window).entries {
+        entry.state is :waiting or entry.revision.number < mail.number
+      }
+    }
+  }
+
+  claim before Relay.send(mail) {
+    every Relay.send(earlier) returned _ {
+      earlier.window != mail.window or earlier.number < mail.number
+    }
+  }
+
   loaded = storage.load()
   var queues = copy loaded
   for window, revisions in published {
@@ -68,6 +111,7 @@ pub fn run(
 
     invariant every mail_waiting(earlier, _, _) returned _ { not _rest.has(earlier.window) }
     invariant every key, _ in queues { _rest.has(key) or has_had_turn(key) }
+    invariant every Relay.send(earlier) returned _ { not _rest.has(earlier.window) }
 
     held =
       mail_waiting(queue, addresses, number => report(queue.window, number, :mailed)) else continue
@@ -138,6 +182,13 @@ fn mail_waiting(saved: Queue, addresses: Addresses, on_mailed: fn(RevisionNumber
     }
   }
 
+  // The last acceptance is saved too.
+  claim if succeeds {
+    after Relay.send(mail) returned :accepted {
+      any storage.save(queue) returned _ { is_accepted(queue, mail.number) }
+    }
+  }
+
   // A waiting revision is marked only if the relay has accepted it.
   claim before storage.save(queue) {
     every at, entry in queue.entries {
@@ -180,7 +231,13 @@ fn mail_waiting(saved: Queue, addresses: Addresses, on_mailed: fn(RevisionNumber
 
   // No save loses anything.
   claim before storage.save(queue) { keeps_history(saved, queue) }
+  claim before storage.save(queue) {
+    every storage.save(earlier) returned _ { keeps_history(earlier, queue) }
+  }
+
+  // Other windows are left alone.
   claim every storage.save(queue) returned _ { queue.window == saved.window }
+  claim every Relay.send(mail) returned _ { mail.window == saved.window }
 
   var queue = copy saved
   while queue.next() is some(entry) {
@@ -191,6 +248,11 @@ fn mail_waiting(saved: Queue, addresses: Addresses, on_mailed: fn(RevisionNumber
 
     invariant every Relay.send(earlier) returned outcome {
       outcome is :accepted and is_accepted(queue, earlier.number)
+    }
+
+    invariant every storage.save(earlier) returned _ { keeps_history(earlier, queue) }
+    invariant after Relay.send(mail) returned :accepted {
+      any storage.save(now) returned _ { is_accepted(now, mail.number) }
     }
 
     invariant storage.save called or Relay.send never called
@@ -238,6 +300,12 @@ spec fn is_up_to_date(
   revisions = published.get(queue.window) else []
   only_adds(revisions, was, queue)
     and if is_ascending(revisions) { adds_all_new(revisions, was, queue) }
+}
+
+spec fn saves_all_new(revisions: [Revision], was: Queue) -> Bool {
+  adds_all_new(revisions, was, was) or any storage.save(now) returned _ {
+    now.window == was.window and adds_all_new(revisions, was, now)
+  }
 }
 
 spec fn has_had_turn(window: WindowId) -> Bool {
