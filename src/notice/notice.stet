@@ -14,6 +14,12 @@ pub type Notice {
   pub readonly number: RevisionNumber,
   pub readonly text: Text,
 }
+  // Only a Notice can be sent, so whatever is sent carries its identity.
+  claim has_message_id(@text, identity.message_id(@window, @number))
+
+spec fn has_message_id(text: [u8], id: [u8]) -> Bool {
+  text.contains("\r\nMessage-ID: <" + id + ">\r\n")
+}
 
 // `previous` is the last revision that subscribers were sent. Nothing here reads the clock, so a
 // notice that is written again is the same mail.
@@ -28,9 +34,15 @@ pub fn write(
   // The library only needs this for a mail that has several parts or no Message-ID.
   unused_unique_id = "window-notice"
   var text = ""
-  compose(revision, previous, addresses).write(date, unused_unique_id, edit text) catch e {
+  mail = compose(revision, previous, addresses)
+  mail.write(date, unused_unique_id, edit text) catch e {
     panic("a revision's id and title are fit for a header: {e}")
   }
+
+  spec id = identity.message_id(revision.window, revision.number)
+  spec head = mail.header_text(date, unused_unique_id)
+  prove text.bytes.starts_with(head)
+  prove has_message_id(head, id)
 
   Notice { window: revision.window, number: revision.number, text }
 }
