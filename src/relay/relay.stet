@@ -35,6 +35,16 @@ pub data SmtpRelay {
 
 pub SmtpRelay is Relay {
   fn send(self, notice: Notice) -> Relay.send {
+    // The SMTP client is given the notice's text, whole and once, before it ends the mail.
+    claim before smtp.Client.write_data(_, chunk, _) {
+      chunk == notice.text.bytes and smtp.Client.write_data never called
+    }
+
+    claim before smtp.Client.end_data(_, _) { smtp.Client.write_data returned true }
+
+    // A notice is accepted exactly when the client has read the relay's yes to it.
+    claim (result is :accepted) == (smtp.Client.end_data called and smtp.Client.read returned :sent)
+
     var client = @new_client() else return :unavailable("the sender's domain isn't a host name")
     @converse(edit client, notice) catch Setback { reason, is_refusal } {
       return match client.stage() {
@@ -81,10 +91,14 @@ fn SmtpRelay.converse(self, edit client: smtp.Client, notice: Notice) {
 // Secures the connection, signs in and gives the addresses. Returns once the relay wants the
 // notice.
 fn SmtpRelay.ask_to_send(self, connection: net.Conn, edit client: smtp.Client, edit out: List<u8>) {
+  claim if succeeds { smtp.Client.read never returned :sent }
+
   if @security is :implicit { @secure(connection) }
 
   var step = smtp.Step.need_input
   while step is not :send_body {
+    invariant step is :sent or smtp.Client.read never returned :sent
+
     step = match step {
       :need_input => exchange(connection, edit client, edit out)
       :start_tls => {
@@ -112,7 +126,11 @@ fn SmtpRelay.secure(self, connection: net.Conn) {
 
 // Sends what is in `out` and answers the relay's replies, until the client needs something else.
 fn exchange(connection: net.Conn, edit client: smtp.Client, edit out: List<u8>) -> smtp.Step {
+  claim (succeeds and result is :sent) == smtp.Client.read returned :sent
+
   loop {
+    invariant smtp.Client.read never returned :sent
+
     received = {
       if not out.is_empty() { connection.add(out) }
       connection.next()
