@@ -54,8 +54,26 @@ pub Ambiguous is Shown {
 
 // Reads a windows file. Returns each window's revisions once, from the lowest number up.
 pub fn parse(file: [u8]) -> Map<WindowId, List<Revision>> fails Ambiguous | json.Error {
+  claim if succeeds {
+    every window, revisions in result {
+      is_ascending(revisions) and every revision in revisions { revision.window == window }
+    }
+  }
+
+  claim if succeeds {
+    any json.decode_strict<List<Revision>>(source, _, _) returned listed {
+      source == file and has_just(listed, result)
+    }
+  }
+
+  sorted = json.decode_strict<List<Revision>>(file).sorted_by(each => each.number)
   var windows = Map<WindowId, List<Revision>>()
-  for revision in json.decode_strict<List<Revision>>(file).sorted_by(each => each.number) {
+  for at, revision in sorted {
+    invariant has_just(sorted[..at], windows)
+    invariant every window, kept in windows {
+      is_ascending(kept) and every one in kept { one.window == window }
+    }
+
     edit revisions = windows.get_or_insert(revision.window, [])
     if revisions.last() is some(previous) and previous.number == revision.number {
       if previous.says_the_same_as(revision) { continue }
@@ -66,4 +84,14 @@ pub fn parse(file: [u8]) -> Map<WindowId, List<Revision>> fails Ambiguous | json
   }
 
   windows
+}
+
+// Each number that is listed for a window is there, and nothing is there that isn't listed.
+spec fn has_just(listed: [Revision], windows: Map<WindowId, List<Revision>>) -> Bool {
+  (every revision in listed {
+    windows.get(revision.window) is some(kept) and any one in kept { one.number == revision.number }
+  })
+    and every _, kept in windows {
+      every one in kept { listed.has(one) }
+    }
 }
