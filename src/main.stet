@@ -14,6 +14,18 @@ import ./mailer
 // The claims of `run` and `mail_waiting` cover every notice, since nothing else sends one.
 claim never uses Relay.send except [mailer.mail_waiting]
 claim never uses mailer.mail_waiting except [mailer.run]
+claim never uses mailer.run except [send]
+
+// The claims of `run` and `skip` cover every change to a queue's file.
+claim never uses storage.save except [mailer.run, skip]
+claim never uses Storage.save except [storage.save]
+
+claim never uses files except [
+  files.read,
+  Storage.save,
+  storage.Folder.lock,
+  storage.Folder.create_if_missing,
+]
 
 const exit_needs_attention: u8 = 1
 const exit_outbox_unusable: u8 = 3
@@ -73,6 +85,18 @@ fn send(windows_file: Path, options: Send) -> u8 {
   claim before io.read(_, _) { storage.Folder.lock returned _ }
   claim before storage.load() { storage.Folder.lock returned _ }
 
+  // The mailer runs once. It gets all that the windows file lists, or nothing if that can't be
+  // used.
+  claim mailer.run.calls.size <= 1
+  claim after storage.Folder.lock(_) returned _ { mailer.run called }
+  claim before mailer.run(published, _, _) {
+    if windows.parse returned _ {
+      is_listed_in(windows_file, published)
+    } else {
+      published.is_empty()
+    }
+  }
+
   smtp_relay = relay_of(options) catch e { return cli.report(e) }
   folder = storage.Folder { path: options.outbox.path() }
   folder.create_if_missing()
@@ -101,6 +125,14 @@ fn send(windows_file: Path, options: Send) -> u8 {
   }
 
   if needs_attention { exit_needs_attention } else { 0 }
+}
+
+spec fn is_listed_in(windows_file: Path, published: Map<WindowId, List<Revision>>) -> Bool {
+  any io.read(path, _) returned contents {
+    path == windows_file and any windows.parse(file) returned listed {
+      file == contents and identical(listed, published)
+    }
+  }
 }
 
 // This takes no lock, so that it answers while a run is waiting for the relay.
