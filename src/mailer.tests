@@ -123,6 +123,12 @@ test "an unavailable relay is tried once, and everything stays queued" {
   expect run_with([]) == ["db 1 mailed", "db 2 mailed", "dns 1 mailed"]
 }
 
+test "nothing is saved or sent if the outbox can't be read" {
+  Storage.load.answer_next(each(:failed("denied"), :timed_out, :canceled, :malformed))
+  expect run_with(three_revisions()) fails storage.Unusable { .. }
+  expect Storage.save never called and Relay.send never called
+}
+
 test "nothing is sent if it can't be queued" {
   Storage.save.answer_next(each(:failed("full"), :timed_out))
   expect run_with(three_revisions()) fails storage.Unusable { .. }

@@ -86,13 +86,16 @@ test "a late or edited revision is reported and not mailed" {
   })
 }
 
-test "a damaged outbox stops the run, and nothing is mailed again" {
+test "a damaged outbox stops every command, and nothing is mailed again" {
   with_tool(() => {
     publish([revision("db", 1)])
     _ = run_send()
     write_file("outbox/6462.queue", "")
-    result = run_send()
-    expect result.exit_code == 3 and result.stderr.contains(`"6462.queue" is damaged`)
+    for command in [send_command(), "status --outbox outbox", "skip dns 1 --outbox outbox"] {
+      result = run_command(command)
+      expect result.exit_code == 3 and result.stderr.contains(`"6462.queue" is damaged`)
+    }
+
     expect mailed_ids() == [db_1]
   })
 }

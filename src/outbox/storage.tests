@@ -22,6 +22,7 @@ test "queues read back, whatever their windows are called" {
   ids: List<WindowId> = ["../up", "DB", "db", "é".repeat(50)]
   queues = ids.map(saved_queue)
   io.save("outbox/README", "not a queue")
+  io.save("outbox/.6462.queue", "half a save")
   expect load().values() == queues
 }
 
@@ -46,6 +47,12 @@ test "a damaged queue is never taken for an empty one" {
   _ = saved_queue("db")
   io.save("outbox/6462.queue", each("", `{"window":"db","entries":[`))
   expect complaint().starts_with(`"6462.queue" is damaged: `)
+}
+
+test "a queue that can't be read is never taken for a missing one" {
+  _ = saved_queue("db")
+  Fs.denied = ["outbox/6462.queue"]
+  expect complaint() == `"outbox/6462.queue": access is denied`
 }
 
 test "a copy of a queue under another name is refused" {
