@@ -107,8 +107,10 @@ test "each revision is mailed once" {
 }
 
 test "a notice that isn't accepted holds up only its window, and is sent again unchanged" {
-  Relay.send.answer_next(each(:refused("no"), :unconfirmed("hm"), :timed_out))
-  _ = run_with(three_revisions())
+  outcome: Relay.send = each(:refused("no"), :unconfirmed("hm"), :timed_out, :canceled, :malformed)
+  Relay.send.answer_next(outcome)
+  reported = if outcome is :refused(_) { "db 1 refused" } else { "db 1 unconfirmed" }
+  expect run_with(three_revisions()) == [reported, "dns 1 mailed"]
   expect sent() == ["db 1", "dns 1"]
 
   _ = tasks.sleep(1h)

@@ -86,6 +86,32 @@ test "a late or edited revision is reported and not mailed" {
   })
 }
 
+test "a relay that refuses the list's address ends the run's sending" {
+  with_tool(() => {
+    publish_three()
+    set_peer("smtp", :status(554))
+    result = run_send()
+    expect result.exit_code == 1 and result.stdout == ""
+    expect result.stderr.starts_with(
+      "window-notices: db revision 1 stays queued, like all that aren't mailed yet: the relay answered 554"
+    )
+    expect result.stderr.lines().size == 1
+  })
+}
+
+test "a sender whose domain can't greet the relay ends the run's sending" {
+  with_tool(() => {
+    publish_three()
+    expect run_command(send_command().replace("ops@example.com", "ops@not_a_host"))
+      == CommandResult {
+        exit_code: 1,
+        stderr: complaint(
+          "db revision 1 stays queued, like all that aren't mailed yet: the sender's domain isn't a host name"
+        ),
+      }
+  })
+}
+
 test "a damaged outbox stops every command, and nothing is mailed again" {
   with_tool(() => {
     publish([revision("db", 1)])

@@ -12,7 +12,8 @@ import threading
 
 
 class Relay:
-    """Takes one connection at a time. `on_mail` is called before it confirms a mail."""
+    """Takes one connection at a time. `on_mail` is called before it confirms a mail, and may
+    return another reply."""
 
     def __init__(self, tls="off", context=None):
         self.tls, self.context = tls, context
@@ -53,7 +54,7 @@ class Relay:
                 connection.sendall(b"354 go on\r\n")
                 body = iter(lambda: next(lines), b".\r\n")
                 self.mails.append(b"".join(part.removeprefix(b".") for part in body))
-                self.on_mail()
+                reply = self.on_mail() or reply
             elif line.startswith(b"QUIT"):
                 return
             connection.sendall(reply + b"\r\n")
@@ -110,6 +111,18 @@ def test_kill_before_the_relay_confirms():
     assert relay.mails[1] == relay.mails[2]
 
 
+def test_a_refusal_holds_up_only_its_window():
+    publish([("db", 1), ("db", 2), ("dns", 1)])
+    relay = Relay()
+    relay.on_mail = lambda: b"554 spam" if len(relay.mails) == 1 else None
+    assert relay.send("refused") == (
+        1, "window-notices: db revision 1 wasn't accepted, and stays queued:"
+           " the relay answered 554 spam\n")
+    assert relay.send("refused") == (0, "")
+    sent = [("db", 1), ("dns", 1), ("db", 1), ("db", 2)]
+    assert relay.ids() == [identity(*revision) for revision in sent], relay.ids()
+
+
 def test_tls_and_login():
     subprocess.run(
         "openssl req -x509 -newkey rsa:2048 -nodes -days 2 -subj /CN=relay -keyout key.pem"
@@ -152,6 +165,7 @@ def test_a_large_file():
 
 
 test_kill_before_the_relay_confirms()
+test_a_refusal_holds_up_only_its_window()
 test_tls_and_login()
 test_another_reader_gets_the_same_text()
 test_a_large_file()
