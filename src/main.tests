@@ -6,7 +6,7 @@ import server/scenarios {
   mail_relay_address, power_loss, remove_file, run_command, set_certificate_problem, set_disk_fault,
   set_peer, start_command, wait, write_file,
 }
-import windows/samples { revision }
+import windows/samples { at, revision }
 
 with scenarios
 
@@ -329,6 +329,33 @@ test "a notice whose reply is lost is sent again as the same mail" {
     expect run_send().exit_code == 0
     expect mailed_ids() == [db_1, dns_1, db_1, db_2, dns_1]
     expect_all_mailed_in_order()
+  })
+}
+
+test "a second copy goes from and to the new run's addresses, with the same identity" {
+  with_tool(() => {
+    publish([revision("db", 1)])
+    set_peer("smtp", :drop)
+    expect run_send().exit_code == 1
+
+    set_peer("smtp", :ok)
+    moved = send_command().replace("ops@", "noc@").replace("example.com", "example.org")
+    expect run_command(moved).exit_code == 0
+    [first, second] = Checkpoint {}.outgoing_calls("MAIL") else panic("two copies were sent")
+    expect first.text.starts_with("MAIL announce@example.com from ops@example.com")
+    expect second.text.starts_with("MAIL announce@example.org from noc@example.org")
+    expect second.header("from") == "noc@example.org"
+      and second.header("to") == "announce@example.org"
+    expect first.header("message-id") == db_1 and second.header("message-id") == db_1
+  })
+}
+
+test "a window that is long over, or far off, is announced like any other" {
+  with_tool(() => {
+    start = at(each("0000-01-01T00:00:00Z", "9999-12-31T00:00:00Z"))
+    publish([Revision { ..revision("db", 1), start, end: start + 1h }])
+    expect run_send() == CommandResult { stdout: "mailed db revision 1\n" }
+    expect run_send() == CommandResult {}
   })
 }
 

@@ -32,6 +32,20 @@ test "only a revision above all the others is queued" {
   expect queue == before
 }
 
+test "an edit to anything that a notice says is a rewording" {
+  var queue = queue_of([1])
+  was = revision("db", 1)
+  edited = each(
+    Revision { ..was, title: "Oops" },
+    Revision { ..was, start: was.start + 1us },
+    Revision { ..was, end: was.end + 1us },
+    Revision { ..was, services: ["api"] },
+    Revision { ..was, services: ["api", "billing", "search"] },
+    Revision { ..was, note: "Sorry" },
+  )
+  expect queue.add(edited, now) == :reworded
+}
+
 test "only the next revision can be skipped, and subscribers aren't taken to know it" {
   var queue = queue_of([1, 2, 3])
   queue.settle_next(:accepted)
