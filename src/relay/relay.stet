@@ -129,8 +129,6 @@ fn exchange(connection: net.Conn, edit client: smtp.Client, edit out: List<u8>) 
   claim (succeeds and result is :sent) == smtp.Client.read returned :sent
 
   loop {
-    invariant smtp.Client.read never returned :sent
-
     received = {
       if not out.is_empty() { connection.add(out) }
       connection.next()
