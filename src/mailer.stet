@@ -81,8 +81,8 @@ pub fn run(
     }
   }
 
-  loaded = storage.load()
-  var queues = copy loaded
+  var queues = storage.load()
+  spec loaded = queues
   for window, revisions in published {
     invariant storage.is_keyed_by_window(queues)
     invariant every key, _ in loaded { queues.has(key) }
