@@ -39,25 +39,46 @@ Keep the outbox: it is the only record of what was mailed. A notice's Message-ID
 `window` and `revision` alone, so never reuse a window's id, and put your organization's name in it.
 
 ## What is proved
-- Two pairs of window and revision number get the same identity only if they are the same pair.
-- A window's queue stays in order of revision. It never loses or rewords an entry, and an entry
-  that is accepted or skipped stays so.
-- While a window's queue is being mailed, which is the only time that anything is sent:
-  - Only waiting revisions are sent, each at most once, and each later than all that were accepted,
-    skipped or sent before it.
-  - A revision is marked accepted only after its send was reported as accepted, and that mark is
-    saved before the next one is sent.
-  - It goes on until every waiting revision is accepted, one that was sent isn't, or a save fails.
+These are about one command. "The outbox" is what that command loaded and what it has saved since.
+- **Identity.** Two pairs of window and revision number get the same identity only if they are the
+  same pair. Every notice's text has a `Message-ID` line with its identity, and that text is what
+  the SMTP client is given.
+- **Queuing.** If the windows file can be used, each revision in it that is later than all of its
+  window's queued ones is saved as waiting, unless the outbox fails. Nothing else is added.
+- **History.** A window's queue stays in order of revision. No save loses or rewords an entry, and
+  an entry that is accepted or skipped stays so.
+- **Sending.** A revision is sent only if the outbox has it as waiting, and at most once in a run.
+  It is later than all of its window's that were accepted, skipped or sent before it.
+- **Accepting.** `send` marks a revision only after the SMTP client has reported the relay's yes.
+  That mark is saved before its window's next notice is sent, and before the run ends, unless the
+  save fails.
+- **Progress.** Each window's saved queue is mailed until nothing in it waits, or a notice isn't
+  accepted. Other windows still get their turn, unless the relay is unavailable or a save fails.
+- **Contents.** A notice is written from the revision and the date that were queued, and from the
+  last revision of its window that was accepted.
+- **Skipping.** `skip` changes only the revision that it was given, and reports success only once
+  that is saved.
+- **Locking.** `send` and `skip` take the outbox's lock before they load it, and `send` before it
+  reads the windows file.
 
 ## What is only tested
-- That those rules carry over from one run to the next: an entry is saved before it is sent, and
-  the outbox survives kills, power cuts, a failing disk and several runs at once.
-- That the identity is what ends up in the Message-ID header, and that a second copy is the same mail.
-- The SMTP conversation, including which answers count as acceptance, TLS and signing in.
-- Reading the windows file, and the wording of notices.
+The proofs stop at the disk, the SMTP client and the JSON reader.
+- That the rules carry over from one run to the next: a load gives what was last saved, through
+  kills, power cuts and a failing disk, and the lock keeps other runs out until the command ends.
+- That a notice has no second Message-ID, and that a second copy is the same mail.
+- The SMTP conversation: the bytes that reach the relay, the addresses, which answers count as a
+  yes, a refusal or an unavailable relay, the time limits, TLS and signing in.
+- Which windows files can be used, and telling an edited revision from a repeated one.
+- The wording and threading of notices, and that writing one never panics.
+- That `skip` goes through for a window's next waiting revision, what `send` and `status` print,
+  and their exit codes.
 
-The order of each queue is also checked whenever it is read from disk. Order means the order in which
-notices are handed to the relay. What the relay and mail readers then do is up to them.
+## What is checked as it runs
+The order of each queue is checked whenever it is read from disk, and so are each revision's fields,
+there and in the windows file.
+
+Order means the order in which notices are handed to the relay. What the relay and mail readers then
+do is up to them.
 
 ## The code
 src/windows reads the windows file, src/outbox keeps the queues, src/notice writes a mail and
