@@ -38,6 +38,9 @@ pub fn run(
     }
   }
 
+  // Nothing is queued that wasn't published.
+  claim before enqueue(queue, revisions, _) { published.get(queue.window) == revisions }
+
   // Every new revision is saved, even if its window doesn't get a turn.
   claim if succeeds {
     any storage.load() returned loaded {
@@ -229,8 +232,9 @@ fn mail_waiting(saved: Queue, addresses: Addresses, on_mailed: fn(RevisionNumber
     }
   }
 
-  // No save loses anything.
+  // No save loses anything, or adds an entry.
   claim before storage.save(queue) { keeps_history(saved, queue) }
+  claim before storage.save(queue) { queue.entries.size == saved.entries.size }
   claim before storage.save(queue) {
     every storage.save(earlier) returned _ { keeps_history(earlier, queue) }
   }

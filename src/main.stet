@@ -16,8 +16,9 @@ claim never uses Relay.send except [mailer.mail_waiting]
 claim never uses mailer.mail_waiting except [mailer.run]
 claim never uses mailer.run except [send]
 
-// The claims of `run` and `skip` cover every change to a queue's file.
-claim never uses storage.save except [mailer.run, skip]
+// The claims of `enqueue`, `mail_waiting` and `skip` cover every change to a queue's file.
+claim never uses storage.save except [mailer.enqueue, mailer.mail_waiting, skip]
+claim never uses mailer.enqueue except [mailer.run]
 claim never uses Storage.save except [storage.save]
 
 claim never uses files except [
