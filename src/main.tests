@@ -150,6 +150,18 @@ fn queue_three() {
   set_peer("smtp", :ok)
 }
 
+test "runs that can't write the outbox don't each mail the same notice" {
+  with_tool(() => {
+    queue_three()
+    set_disk_fault(each(:full, :error))
+    for _ in 0..3 { expect run_send().exit_code == 3 }
+
+    set_disk_fault(:ok)
+    expect run_send().exit_code == 0
+    expect mailed_ids() == [db_1, db_2, dns_1]
+  })
+}
+
 test "a skipped revision is never mailed, and no longer holds up its window" {
   with_tool(() => {
     queue_three()
