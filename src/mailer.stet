@@ -61,12 +61,12 @@ pub fn run(
     }
   }
 
-  // Whatever is sent is in the outbox, so a crash can't make the next run overlook it.
+  // Whatever is sent was saved by this very run. So a crash can't make the next run overlook it,
+  // and a run that can't write its record sends nothing.
   claim before Relay.send(mail) {
-    (any storage.load() returned loaded { is_waiting(queue_of(loaded, mail.window), mail.number) })
-      or any storage.save(queue) returned _ {
-        queue.window == mail.window and is_waiting(queue, mail.number)
-      }
+    any storage.save(queue) returned _ {
+      queue.window == mail.window and is_waiting(queue, mail.number)
+    }
   }
 
   // Subscribers never get a revision again once it's recorded, or get one after a later one.
