@@ -35,5 +35,7 @@
 - The relay has five minutes to ask for a notice, and ten more to confirm it.
 - Only a window's earliest waiting revision can be skipped. A skipped one is never sent again,
   though it may have arrived earlier without being confirmed.
+- Nothing is mailed while its window's file in the outbox can't be written, as on a full disk. The
+  run stops there.
 - `send` and `skip` wait for any other run on the same outbox. `status` doesn't.
 - A damaged file in the outbox stops every command, rather than risk mailing its window again.

@@ -47,8 +47,8 @@ These are about one command. "The outbox" is what that command loaded and what i
   window's queued ones is saved as waiting, unless the outbox fails. Nothing else is added.
 - **History.** A window's queue stays in order of revision. No save loses or rewords an entry, and
   an entry that is accepted or skipped stays so.
-- **Sending.** A revision is sent only if the outbox has it as waiting, and at most once in a run.
-  It is later than all of its window's that were accepted, skipped or sent before it.
+- **Sending.** A revision is sent only if this run has saved it as waiting, and at most once in a
+  run. It is later than all of its window's that were accepted, skipped or sent before it.
 - **Accepting.** `send` marks a revision only after the SMTP client has reported the relay's yes.
   That mark is saved before its window's next notice is sent, and before the run ends, unless the
   save fails.

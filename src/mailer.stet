@@ -225,11 +225,7 @@ fn mail_waiting(saved: Queue, addresses: Addresses, on_mailed: fn(RevisionNumber
 
   // It follows the last revision whose acceptance is saved.
   claim before notice.write(_, previous, _, _) {
-    if storage.save called {
-      last storage.save(latest) returned _ and latest.is_last_accepted(previous)
-    } else {
-      saved.is_last_accepted(previous)
-    }
+    last storage.save(latest) returned _ and latest.is_last_accepted(previous)
   }
 
   // No save loses anything, or adds an entry.
@@ -242,6 +238,12 @@ fn mail_waiting(saved: Queue, addresses: Addresses, on_mailed: fn(RevisionNumber
   // Other windows are left alone.
   claim every storage.save(queue) returned _ { queue.window == saved.window }
   claim every Relay.send(mail) returned _ { mail.window == saved.window }
+
+  if saved.next() is none { return none }
+
+  // This save changes nothing, but it fails if an acceptance couldn't be recorded either. Without
+  // it, each run would mail one more copy for as long as the disk was full.
+  storage.save(saved)
 
   var queue = copy saved
   while queue.next() is some(entry) {
@@ -259,12 +261,7 @@ fn mail_waiting(saved: Queue, addresses: Addresses, on_mailed: fn(RevisionNumber
       any storage.save(now) returned _ { is_accepted(now, mail.number) }
     }
 
-    invariant storage.save called or Relay.send never called
-    invariant if storage.save called {
-      last storage.save(latest) returned _ and identical(latest, queue)
-    } else {
-      identical(queue, saved)
-    }
+    invariant last storage.save(latest) returned _ and identical(latest, queue)
 
     number = entry.revision.number
     mail = notice.write(entry.revision, queue.last_accepted(), entry.queued_at, addresses)

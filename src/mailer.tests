@@ -138,6 +138,8 @@ test "nothing is sent if it can't be queued" {
 }
 
 test "nothing more is sent if an acceptance can't be recorded" {
+  // These answer the saves that queue the revisions, precede the first send and record it.
+  Storage.save.answer_next(:saved)
   Storage.save.answer_next(:saved)
   Storage.save.answer_next(:failed("full"))
   expect run_with([revision("db", 1), revision("db", 2)]) fails storage.Unusable { .. }
