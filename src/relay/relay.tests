@@ -99,6 +99,10 @@ test "trouble before the notice means that the relay is unavailable" {
   expect send_with((turn, misstep)).outcome is :unavailable(_)
 }
 
+test "a relay that hangs up or stalls at DATA is unavailable" {
+  expect send_with((:data, each(Misstep.hangs_up, Misstep.stalls))).outcome is :unavailable(_)
+}
+
 test "a refusal of the notice has the relay's words" {
   code = each(451, 554)
   outcome = send_with((each(Turn.data, Turn.body), :says("{code} not that"))).outcome
