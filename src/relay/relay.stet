@@ -45,6 +45,10 @@ pub SmtpRelay is Relay {
     // A notice is accepted exactly when the client has read the relay's yes to it.
     claim (result is :accepted) == (smtp.Client.end_data called and smtp.Client.read returned :sent)
 
+    // The relay is unavailable exactly when it was given none of the notice. So a notice isn't
+    // blamed for trouble that can't be its own, and its own trouble doesn't stop other windows.
+    claim (result is :unavailable(_)) == smtp.Client.write_data never called
+
     var client = @new_client() else return :unavailable("the sender's domain isn't a host name")
     @converse(edit client, notice) catch Setback { reason, is_refusal } {
       return match client.stage() {
