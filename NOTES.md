@@ -31,7 +31,8 @@
   accepted, and is threaded as a reply to that one. Its date is when it was queued.
 - The sender and the list aren't stored, so a waiting notice goes to those of the run that mails it.
 - A run tries each notice once. A notice that is refused or unconfirmed holds up only its own
-  window. Trouble with the connection, the login or the addresses ends the run's sending.
+  window. Any trouble before the relay asks for the notice's text, as with the connection, the
+  login or the addresses, ends the run's sending.
 - The relay has five minutes to ask for a notice, and ten more to confirm it.
 - Only a window's earliest waiting revision can be skipped. A skipped one is never sent again,
   though it may have arrived earlier without being confirmed.

@@ -8,8 +8,8 @@ import smtp
 import tasks
 import tls { Tls }
 
-// The first is for all that comes before the notice's last line. The second is RFC 5321's for the
-// reply to it: the relay has the notice by then, so giving up sooner would only cause more copies.
+// The first is for all that comes before the notice. The second is RFC 5321's for the reply to it:
+// the relay has the notice by then, so giving up sooner would only cause more copies.
 const handover_timeout = 5m
 const acceptance_timeout = 10m
 
@@ -50,13 +50,13 @@ pub SmtpRelay is Relay {
     claim (result is :unavailable(_)) == smtp.Client.write_data never called
 
     var client = @new_client() else return :unavailable("the sender's domain isn't a host name")
-    @converse(edit client, notice) catch Setback { reason, is_refusal } {
-      return match client.stage() {
-        :end_of_data | :closed if not is_refusal => :unconfirmed(reason)
-        :data | :body | :end_of_data | :closed => :refused(reason)
-        :greeting | :hello | :start_tls | :sign_in | :reset | :sender | :recipients =>
-          :unavailable(reason)
-      }
+    var out = List<u8>()
+    connection = @connect(edit client, edit out) catch Setback { reason, .. } {
+      return :unavailable(reason)
+    }
+
+    hand_over(notice, connection, edit client, edit out) catch Setback { reason, is_refusal } {
+      return if is_refusal { :refused(reason) } else { :unconfirmed(reason) }
     }
 
     :accepted
@@ -77,12 +77,15 @@ fn SmtpRelay.new_client(self) -> smtp.Client? {
   smtp.Client.new(domain, @addresses.sender, [@addresses.subscribers], options)
 }
 
-// Returns only if the relay has accepted the notice.
-fn SmtpRelay.converse(self, edit client: smtp.Client, notice: Notice) {
+// Returns a connection on which the relay is waiting for a notice.
+fn SmtpRelay.connect(self, edit client: smtp.Client, edit out: List<u8>) -> net.Conn {
   connection = net.connect(@peer.host, @peer.port) catch e { fail Setback { reason: "{e}" } }
-  var out = List<u8>()
   tasks.limit_waits(handover_timeout, () => @ask_to_send(connection, edit client, edit out))
+  connection
+}
 
+// Returns only if the relay has accepted the notice.
+fn hand_over(notice: Notice, connection: net.Conn, edit client: smtp.Client, edit out: List<u8>) {
   if not client.write_data(notice.text, edit out) { panic("the client has asked for the body") }
   _ = client.end_data(edit out)
   step = tasks.limit_waits(acceptance_timeout, () => exchange(connection, edit client, edit out))

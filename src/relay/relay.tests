@@ -94,18 +94,20 @@ test "a notice is handed over whole" {
 }
 
 test "trouble before the notice means that the relay is unavailable" {
-  turn: Turn = each(:greeting, :hello, :sender, :to)
+  turn: Turn = each(:greeting, :hello, :sender, :to, :data)
   misstep: Misstep = each(:says("421 busy"), :says("what?"), :hangs_up, :resets, :stalls)
   expect send_with((turn, misstep)).outcome is :unavailable(_)
 }
 
-test "a relay that hangs up or stalls at DATA is unavailable" {
-  expect send_with((:data, each(Misstep.hangs_up, Misstep.stalls))).outcome is :unavailable(_)
+test "a relay that refuses DATA has seen no notice, so it is unavailable" {
+  code = each(451, 554)
+  outcome = send_with((:data, :says("{code} not now"))).outcome
+  expect outcome is :unavailable(reason) and "{reason}" == "the relay answered {code} \"not now\""
 }
 
 test "a refusal of the notice has the relay's words" {
   code = each(451, 554)
-  outcome = send_with((each(Turn.data, Turn.body), :says("{code} not that"))).outcome
+  outcome = send_with((:body, :says("{code} not that"))).outcome
   expect outcome is :refused(reason) and "{reason}" == "the relay answered {code} \"not that\""
 }
 
@@ -120,7 +122,7 @@ test "the relay has five minutes in all to ask for a notice" {
   expect send_with(none, delays: [(:greeting, 4m), (turn, 59s)]).outcome is :accepted
 
   late = send_with(none, delays: [(:greeting, 4m), (turn, 61s)])
-  expect if turn is :data { late.outcome is :refused(_) } else { late.outcome is :unavailable(_) }
+  expect late.outcome is :unavailable(_)
   expect not late.heard.any(said => said.contains("Message-ID"))
 }
 
@@ -137,7 +139,7 @@ test "only a yes to the last line counts as acceptance" {
 
 test "a relay that answers out of turn gets no notice" {
   sent = send_with((each(Turn.greeting, Turn.data), :says("250 ok\r\n250 ok\r\n250 queued")))
-  expect sent.outcome is :unavailable(_) | :refused(_)
+  expect sent.outcome is :unavailable(_)
   expect not sent.heard.any(said => said.contains("Message-ID"))
 }
 
