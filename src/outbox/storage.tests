@@ -49,6 +49,12 @@ test "a damaged queue is never taken for an empty one" {
   expect complaint().starts_with(`"6462.queue" is damaged: `)
 }
 
+test "a queue that has lost its entries is damaged" {
+  _ = saved_queue("db")
+  io.save("outbox/6462.queue", each(`{"window":"db"}`, `{"window":"db","entries":[]}`))
+  expect complaint().starts_with(`"6462.queue" is damaged: `)
+}
+
 test "a queue that can't be read is never taken for a missing one" {
   _ = saved_queue("db")
   Fs.denied = ["outbox/6462.queue"]
