@@ -16,6 +16,10 @@ pub spec fn is_keyed_by_window(queues: Queues) -> Bool {
 pub port Storage {
   load() readonly within forever -> loaded(Queues) | failed(LogLine)
     claim if result is :loaded(queues) { is_keyed_by_window(queues) }
+    // A window that has a file is never taken for a new one.
+    claim if result is :loaded(queues) {
+      every _, queue in queues { not queue.entries.is_empty() }
+    }
 
   // The queue outlasts a power cut once this returns `saved`.
   save(queue: Queue) keeps within forever -> saved | failed(LogLine)
@@ -38,6 +42,9 @@ pub fn load() -> Queues {
 }
 
 pub fn save(queue: Queue) {
+  // An empty queue couldn't be loaded again.
+  proved require not queue.entries.is_empty()
+
   claim if succeeds { Storage.save(queue) returned :saved }
 
   match Storage.save(queue) {
