@@ -39,4 +39,5 @@
 - Nothing is mailed while its window's file in the outbox can't be written, as on a full disk. The
   run stops there.
 - `send` and `skip` wait for any other run on the same outbox. `status` doesn't.
-- A damaged file in the outbox stops every command, rather than risk mailing its window again.
+- A file in the outbox that can't be read, has no entries or has them out of order stops every
+  command, rather than risk mailing its window again.

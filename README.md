@@ -74,8 +74,8 @@ The proofs stop at the disk, the SMTP client and the JSON reader.
   and their exit codes.
 
 ## What is checked as it runs
-The order of each queue is checked whenever it is read from disk, and so are each revision's fields,
-there and in the windows file.
+Whenever a queue is read from disk, it is checked to have entries, in order. Each revision's fields
+are checked there and in the windows file.
 
 Order means the order in which notices are handed to the relay. What the relay and mail readers then
 do is up to them.

@@ -81,6 +81,7 @@ pub Folder is Storage {
     for name in names.filter(is_queue_file) {
       saved = io.read("{@path}/{name}") catch e { return :failed("{e}") }
       queue = json.decode_saved<Queue>(saved) catch e { return :failed("{name} is damaged: {e}") }
+      if queue.entries.is_empty() { return :failed("{name} is damaged: it has no entries") }
       if name != file_name(queue) { return :failed("{name} isn't named after its window") }
       queues[queue.window] = queue
     }
