@@ -98,6 +98,10 @@ fn send(windows_file: Path, options: Send) -> u8 {
     }
   }
 
+  // No step is left out, unless the one before it has failed.
+  claim if succeeds { relay_of failed _ or mailer.run returned _ }
+  claim before mailer.run(_, _, _) { io.read(windows_file) failed _ or windows.parse called }
+
   smtp_relay = relay_of(options) catch e { return cli.report(e) }
   folder = storage.Folder { path: options.outbox.path() }
   folder.create_if_missing()
