@@ -344,6 +344,17 @@ test "a notice whose reply is lost is sent again as the same mail" {
   })
 }
 
+test "a notice that is never confirmed doesn't use up the next window's time" {
+  with_tool(() => {
+    publish_three()
+    set_peer("smtp", :stall)
+    sender = start_command(send_command())
+    wait(19m)
+    expect sender.exit_code() is none and mailed_ids() == [db_1, dns_1]
+    expect sender.wait_for_exit(2m) == 1
+  })
+}
+
 test "a second copy goes from and to the new run's addresses, with the same identity" {
   with_tool(() => {
     publish([revision("db", 1)])
