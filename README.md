@@ -35,8 +35,11 @@ may be removed once it is queued. Then, by hand or from cron:
 It exits with 0 if all went well, 1 if a revision or the windows file needs attention, 2 for a wrong
 command line, and 3 if the outbox can't be read or written.
 
-Keep the outbox: it is the only record of what was mailed. A notice's Message-ID comes from its
-`window` and `revision` alone, so never reuse a window's id, and put your organization's name in it.
+Keep the outbox: it is the only record of what was mailed. If `send` finds none, it starts a new one
+and mails the whole windows file, so from cron give `--outbox` a full path.
+
+A notice's Message-ID comes from its `window` and `revision` alone, so never reuse a window's id,
+and put your organization's name in it.
 
 ## What is proved
 These are about one command. "The outbox" is what that command loaded and what it has saved since.
@@ -53,13 +56,14 @@ These are about one command. "The outbox" is what that command loaded and what i
   That mark is saved before its window's next notice is sent, and before the run ends, unless the
   save fails.
 - **Progress.** Each window's saved queue is mailed until nothing in it waits, or a notice isn't
-  accepted. Other windows still get their turn, unless the relay is unavailable or a save fails.
-- **Contents.** A notice is written from the revision and the date that were queued, and from the
-  last revision of its window that was accepted.
+  accepted. Other windows still get their turn, unless a save fails or the relay is unavailable. It
+  counts as unavailable exactly when the trouble came before the SMTP client was given the notice.
+- **Contents.** The code that writes a notice is given the revision and the date that were queued,
+  and the last revision of its window that was accepted. What it makes of them is only tested.
 - **Skipping.** `skip` changes only the revision that it was given, and reports success only once
   that is saved.
-- **Locking.** `send` and `skip` take the outbox's lock before they load it, and `send` before it
-  reads the windows file.
+- **Locking.** `send` and `skip` take a lock before they load the outbox, and `send` before it reads
+  the windows file. That it is the outbox's own lock is only tested.
 
 ## What is only tested
 The proofs stop at the disk, the SMTP client and the JSON reader.
@@ -67,7 +71,7 @@ The proofs stop at the disk, the SMTP client and the JSON reader.
   kills, power cuts and a failing disk, and the lock keeps other runs out until the command ends.
 - That a notice has no second Message-ID, and that a second copy is the same mail.
 - The SMTP conversation: the bytes that reach the relay, the addresses, which answers count as a
-  yes, a refusal or an unavailable relay, the time limits, TLS and signing in.
+  yes or a refusal, the time limits, TLS and signing in.
 - Which windows files can be used, and telling an edited revision from a repeated one.
 - The wording and threading of notices, and that writing one never panics.
 - That `skip` goes through for a window's next waiting revision, what `send` and `status` print,
