@@ -6,7 +6,20 @@
 - **Should a notice that the relay keeps refusing hold up its window?** It does, since a refusal may
   be a passing fault and every revision is owed a notice. The operator can give it up by hand.
 - **What about a revision that turns up after a later one was queued?** The later one may be in
-  people's mailboxes already, so the order wins: it is reported, and never mailed.
+  people's mailboxes already, so the order wins: it is reported, and never mailed. That holds even
+  if the later one was skipped, so after 40 is typed for 4, the window has to go on from 41.
+- **Should `send` refuse an outbox that isn't there?** It starts a new one, so a mistyped path or an
+  unmounted disk mails the whole file again, earlier revisions included, and exits with 0. The
+  alternative is a command that creates the outbox, once.
+- **Should the outbox notice a lost or altered file?** If a window's file is deleted, restored from
+  a backup or changed into another well-formed queue, what it forgets is mailed again. Checksums and
+  a list of the files would catch most of that, but would change the saved format.
+- **What should follow a skipped notice that may have arrived?** The next one lists the changes
+  since the last that was accepted. If the skipped one moved the start and the next moves it back,
+  that reads "Nothing has changed". The alternative is to leave the list out after a skip.
+- **Should an edit hold back a notice that is still waiting?** It doesn't: the first wording may
+  have arrived already, so that is mailed, and the edit is reported. So a mistake that is corrected
+  in place during a relay's outage still goes out, unless the operator skips it.
 
 ## Rules that must always hold
 1. I get a notice for each revision. One that is queued stays queued, through crashes and refusals,
