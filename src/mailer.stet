@@ -116,6 +116,9 @@ pub fn run(
     invariant every key, _ in queues { _rest.has(key) or has_had_turn(key) }
     invariant every Relay.send(earlier) returned _ { not _rest.has(earlier.window) }
 
+    // This carries what `mail_waiting` claims of its queue over to the one that was loaded.
+    prove every entry in queue_of(loaded, queue.window).entries { queue.entries.has(entry) }
+
     held =
       mail_waiting(queue, addresses, number => report(queue.window, number, :mailed)) else continue
     report(queue.window, held.number, held.reason)
