@@ -38,6 +38,9 @@ command line, and 3 if the outbox can't be read or written.
 Keep the outbox: it is the only record of what was mailed. If `send` finds none, it starts a new one
 and mails the whole windows file, so from cron give `--outbox` a full path.
 
+Leave its files alone, too. A window's queue file that is deleted, restored from a backup or altered
+into another well-formed one isn't detected, so what it has forgotten can be mailed again.
+
 A notice's Message-ID comes from its `window` and `revision` alone, so never reuse a window's id,
 and put your organization's name in it.
 
