@@ -17,6 +17,7 @@
 4. If a revision may or may not have reached me, it is sent again with the same identity, so I see
    one message.
 5. I am never mailed a revision of a window after a later revision of that window.
+6. `init` never changes an outbox that exists.
 
 ## Other rules
 - Revision numbers start at 0 or above, may have gaps, and may come in any order in the file.
@@ -42,7 +43,9 @@
   though it may have arrived earlier without being confirmed.
 - Nothing is mailed while its window's file in the outbox can't be written, as on a full disk. The
   run stops there.
-- `send` and `skip` wait for any other run on the same outbox. `status` doesn't.
+- `send` and `skip` wait for any other run on the same outbox. `status` and `init` don't.
+- A folder is an outbox if it holds the file `window-notices.outbox`, which `init` writes, or a
+  queue file, even a damaged one. That is any name that ends in `.queue` and isn't hidden.
 - A file in the outbox that can't be read, has no entries or has them out of order stops every
   command, rather than risk mailing its window again.
 - A queue file that is deleted, restored or altered into another well-formed one isn't detected.

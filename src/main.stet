@@ -24,6 +24,7 @@ claim never uses Storage.save except [storage.save]
 claim never uses files except [
   files.read,
   Storage.save,
+  storage.Folder.init,
   storage.Folder.lock,
   storage.Folder.create_if_missing,
 ]
@@ -33,6 +34,7 @@ const exit_outbox_unusable: u8 = 3
 
 // Mails one notice for each revision of a maintenance window.
 type Command =
+  | init(Outbox)  // start an outbox: run this once, by hand
   | send(windows: cli.File, Send)  // queue the file's new revisions, and mail all that are waiting
   | status(Outbox)  // list every revision in the outbox, and what became of it
   | skip(window: WindowId, revision: RevisionNumber, Outbox)  // give up a notice that is stuck
@@ -74,11 +76,22 @@ fn main() -> u8 {
 
 fn run(command: Command) -> u8 {
   match command {
+    :init(options) => init(storage.Folder { path: options.outbox.path() })
     :send(file, options) => send(file.path(), options)
     :status(options) => status(storage.Folder { path: options.outbox.path() })
     :skip(window, number, options) =>
       skip(storage.Folder { path: options.outbox.path() }, window, number)
   }
+}
+
+fn init(folder: storage.Folder) -> u8 {
+  if not folder.init() {
+    complain("{folder.path} is already an outbox")
+    return exit_needs_attention
+  }
+
+  Console.print("created the outbox")
+  0
 }
 
 fn send(windows_file: Path, options: Send) -> u8 {

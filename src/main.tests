@@ -3,8 +3,8 @@ import json
 import tasks
 import server/scenarios {
   CommandResult, Checkpoint, HostProcess, OutgoingCall, becomes_true, check_concurrent,
-  mail_relay_address, power_loss, remove_file, run_command, set_certificate_problem, set_disk_fault,
-  set_peer, start_command, wait, write_file,
+  mail_relay_address, power_loss, read_file, remove_file, run_command, set_certificate_problem,
+  set_disk_fault, set_peer, start_command, wait, write_file,
 }
 import windows/samples { at, revision }
 
@@ -34,6 +34,47 @@ fn inbox() -> List<OutgoingCall> { Checkpoint {}.outgoing_calls("MAIL announce@e
 fn mailed_ids() -> List<Text> { inbox().map(mail => mail.header("message-id")) }
 
 fn complaint(message: Str) -> Text { "window-notices: {message}\n" }
+
+const created = CommandResult { stdout: "created the outbox\n" }
+
+test "init starts an outbox with nothing queued, and only once" {
+  with_tool(() => {
+    expect run_command("init --outbox mail/box") == created
+    power_loss()
+    expect run_command("status --outbox mail/box") == CommandResult {}
+    expect run_command("init --outbox mail/box")
+      == CommandResult { exit_code: 1, stderr: complaint(`"mail/box" is already an outbox`) }
+  })
+}
+
+test "init exits with 3 if it can't write, and can then be run again" {
+  with_tool(() => {
+    write_file("taken", "a file")
+    expect run_command("init --outbox {each("taken", "taken/box")}").exit_code == 3
+    expect read_file("taken") == "a file"
+
+    set_disk_fault(each(:full, :error))
+    result = run_command("init --outbox box")
+    expect result.exit_code == 3 and result.stdout == ""
+
+    set_disk_fault(:ok)
+    expect run_command("init --outbox box") == created
+  })
+}
+
+test "whatever fails during init, an outbox that is reported as created lasts" {
+  with_tool(() => {
+    first = simulate(() => run_command("init --outbox mail/box"))
+    power_loss()
+    second = run_command("init --outbox mail/box")
+    if first.exit_code == 0 or first.stdout.contains("created") { expect second.exit_code == 1 }
+    expect run_command("status --outbox mail/box") == CommandResult {}
+  })
+}
+
+test "two runs of init can overlap at any file operation" {
+  with_tool(() => check_concurrent("init --outbox mail/box", "init --outbox mail/box"))
+}
 
 test "each revision is mailed once, whether the file keeps old ones or not" {
   with_tool(() => {

@@ -1,4 +1,5 @@
-// The outbox on disk: a folder with one file for each window's queue, which is replaced whole.
+// The outbox on disk: a folder with one file for each window's queue, which is replaced whole, and
+// a marker that tells it from other folders while nothing is queued.
 pub module
 
 import codec
@@ -6,6 +7,9 @@ import io
 import json
 import windows { WindowId }
 import ./queue { Queue }
+
+// Only this file's name is ever read.
+const marker_name = "window-notices.outbox"
 
 pub type Queues = Map<WindowId, Queue>
 
@@ -55,6 +59,55 @@ pub fn save(queue: Queue) {
 }
 
 pub data Folder { path: Path }
+
+// Makes the folder an outbox with nothing queued. Returns false if it is an outbox already.
+// This needs no lock: no other command writes to a folder that isn't an outbox, and only one of
+// several runs can save the marker.
+pub fn Folder.init(self) -> Bool {
+  // It writes nothing unless it has looked and found no outbox, and it never replaces a file.
+  claim never uses files except [files.read, io.make_folders, io.save_new]
+  claim before io.make_folders(_, _) { has_found_no_outbox(self) }
+  claim before io.save_new(_, _, _) { has_found_no_outbox(self) }
+
+  claim if succeeds { result == io.save_new returned _ }
+
+  if is_outbox(@names()) { return false }
+
+  io.make_folders(@path) catch e { fail Unusable { reason: "{e}" } }
+  io.save_new("{@path}/{marker_name}", "This folder is an outbox of window-notices.\n") catch e {
+    if e.reason is :exists { return false }
+    fail Unusable { reason: "{e}" }
+  }
+
+  true
+}
+
+spec fn has_found_no_outbox(folder: Folder) -> Bool {
+  any Folder.names(listed) returned names {
+    identical(listed, folder)
+      and every name in names { name != marker_name and not is_queue_file(name) }
+  }
+}
+
+// Returns the names in the folder, or no names if there is no such folder.
+fn Folder.names(self) -> List<Text> {
+  claim if succeeds {
+    (any io.list_names(path) returned names { path == @path and names == result })
+      or (result.is_empty() and any io.list_names(path) failed e { path == @path and is_absent(e) })
+  }
+
+  io.list_names(@path) catch e {
+    if is_absent(e) { return [] }
+    fail Unusable { reason: "{e}" }
+  }
+}
+
+fn is_absent(error: io.Error) -> Bool { error.reason is :missing | :not_folder }
+
+// A queue's file is enough, since outboxes from before `init` have no marker.
+fn is_outbox(names: [Text]) -> Bool {
+  names.any(name => name == marker_name or is_queue_file(name))
+}
 
 // Waits until no other run is changing the outbox, and keeps them out until the lock is dropped.
 pub fn Folder.lock(self) -> io.Lock {

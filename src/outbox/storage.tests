@@ -66,3 +66,26 @@ test "a copy of a queue under another name is refused" {
   io.copy_file("outbox/6462.queue", "outbox/old.queue")
   expect complaint() == `"old.queue" isn't named after its window`
 }
+
+test "init leaves a folder's other files alone, and doesn't take them for an outbox" {
+  other = each("outbox/other.txt", "outbox/.6462.queue", "outbox/below/6462.queue")
+  Fs.write_file(other, "not an outbox")
+  expect Folder { path: "outbox" }.init()
+  expect Fs.files.get(other) == "not an outbox".bytes
+  expect load().is_empty()
+}
+
+test "init changes nothing in an outbox, even a damaged one" {
+  name = each(marker_name, "6462.queue", "old.queue")
+  Fs.write_file("outbox/{name}", each("", "damaged"))
+  expect not Folder { path: "outbox" }.init()
+  expect Fs.changes_tried == 0
+}
+
+test "init doesn't take a folder that it can't list for an empty one" {
+  _ = saved_queue("db")
+  changes_before = Fs.changes_tried
+  Fs.denied = ["outbox"]
+  expect Folder { path: "outbox" }.init() fails Unusable { .. }
+  expect Fs.changes_tried == changes_before
+}
