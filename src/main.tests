@@ -3,8 +3,8 @@ import json
 import tasks
 import server/scenarios {
   CommandResult, Checkpoint, HostProcess, OutgoingCall, becomes_true, check_concurrent,
-  mail_relay_address, power_loss, read_file, remove_file, run_command, set_certificate_problem,
-  set_disk_fault, set_peer, start_command, wait, write_file,
+  mail_relay_address, main_host, power_loss, read_file, remove_file, run_command,
+  set_certificate_problem, set_disk_fault, set_peer, start_command, wait, write_file,
 }
 import windows/samples { at, revision }
 
@@ -150,6 +150,19 @@ test "a sender whose domain can't greet the relay ends the run's sending" {
           "db revision 1 stays queued, like all that aren't mailed yet: the sender's domain isn't a host name"
         ),
       }
+  })
+}
+
+test "a mistyped outbox or an empty mount point doesn't mail everything again" {
+  with_tool(() => {
+    publish_three()
+    expect run_send().exit_code == 0
+
+    main_host().edit_disk(disk => { disk.folders["mnt"] = true })
+    wrong = each("outbxo", "mnt")
+    result = run_command(send_command().replace("--outbox outbox", "--outbox {wrong}"))
+    expect mailed_ids() == [db_1, db_2, dns_1]
+    expect result.exit_code == 3
   })
 }
 
