@@ -26,7 +26,6 @@ claim never uses files except [
   Storage.save,
   storage.Folder.init,
   storage.Folder.lock,
-  storage.Folder.create_if_missing,
 ]
 
 const exit_needs_attention: u8 = 1
@@ -75,6 +74,11 @@ fn main() -> u8 {
 }
 
 fn run(command: Command) -> u8 {
+  // Only `init` starts an outbox. Nothing is saved or mailed until one has been loaded.
+  claim if command is not :init(_) { storage.Folder.init never called }
+  claim before storage.save(_) { storage.load() returned _ }
+  claim before Relay.send(_) { storage.load() returned _ }
+
   match command {
     :init(options) => init(storage.Folder { path: options.outbox.path() })
     :send(file, options) => send(file.path(), options)

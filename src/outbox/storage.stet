@@ -82,6 +82,12 @@ pub fn Folder.init(self) -> Bool {
   true
 }
 
+spec fn has_found_outbox(folder: Folder) -> Bool {
+  any io.list_names(path) returned names {
+    path == folder.path and any name in names { name == marker_name or is_queue_file(name) }
+  }
+}
+
 spec fn has_found_no_outbox(folder: Folder) -> Bool {
   any Folder.names(listed) returned names {
     identical(listed, folder)
@@ -111,6 +117,8 @@ fn is_outbox(names: [Text]) -> Bool {
 
 // Waits until no other run is changing the outbox, and keeps them out until the lock is dropped.
 pub fn Folder.lock(self) -> io.Lock {
+  claim never uses files except [files.read, io.lock, io.sync]
+
   {
     lock = io.lock("{@path}/")
 
@@ -129,6 +137,9 @@ pub fn Folder.create_if_missing(self) {
 
 pub Folder is Storage {
   fn load(self) -> Storage.load {
+    // No other folder is ever taken for an outbox with nothing queued.
+    claim if result is :loaded(_) { has_found_outbox(self) }
+
     var queues = Queues()
     names = io.list_names(@path) catch e { return :failed("{e}") }
     for name in names.filter(is_queue_file) {
