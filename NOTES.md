@@ -1,9 +1,6 @@
 # Notes
 
 ## Open questions
-- **Should `send` refuse an outbox that isn't there?** It starts a new one, so a mistyped path or an
-  unmounted disk mails the whole file again, earlier revisions included, and exits with 0. The
-  alternative is a command that creates the outbox, once.
 - **What should follow a skipped notice that may have arrived?** The next one lists the changes
   since the last that was accepted. If the skipped one moved the start and the next moves it back,
   that reads "Nothing has changed". The alternative is to leave the list out after a skip.
@@ -17,7 +14,8 @@
 4. If a revision may or may not have reached me, it is sent again with the same identity, so I see
    one message.
 5. I am never mailed a revision of a window after a later revision of that window.
-6. `init` never changes an outbox that exists.
+6. Only `init` starts an outbox, and nothing is mailed without one.
+7. `init` never changes an outbox that exists.
 
 ## Other rules
 - Revision numbers start at 0 or above, may have gaps, and may come in any order in the file.

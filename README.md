@@ -6,6 +6,11 @@ disk and mails them from there, so after a crash or a relay's outage you just ru
 ## Running it
 Build it with `stet release`, which writes the program to out/main. Keep that folder together.
 
+Begin by starting an outbox. Run this once, by hand, and never from cron, where it would start a
+second outbox whenever the first one's disk was missing:
+
+    out/main init --outbox outbox
+
 List the revisions in a JSON file, such as windows.json:
 
 ```json
@@ -26,17 +31,20 @@ may be removed once it is queued. Then, by hand or from cron:
     out/main status --outbox outbox
     out/main skip acme/db-upgrade 1 --outbox outbox
 
+- `init` makes the folder and its parents if need be, and leaves any other files there alone. If the
+  folder is an outbox already, it changes nothing. One that holds a window's queue file counts, so
+  an outbox from before `init` needs no extra step.
 - `send` queues and mails. `--to` is the subscribers' mailing list. Without `--tls`, the relay has
   to offer STARTTLS, and `--tls implicit` is for port 465. `--user NAME` signs in with the password
   in `SMTP_PASSWORD`. `SSL_CERT_FILE` can name a certificate authority of your own.
 - `status` lists each revision as waiting, accepted or skipped.
 - `skip` gives up a notice that the relay keeps refusing, so that its window's later ones can go.
 
-It exits with 0 if all went well, 1 if a revision or the windows file needs attention, 2 for a wrong
-command line, and 3 if the outbox can't be read or written.
+It exits with 0 if all went well, 1 if a revision or the windows file needs attention or `init` finds
+an outbox, 2 for a wrong command line, and 3 if the outbox isn't there or can't be read or written.
 
-Keep the outbox: it is the only record of what was mailed. If `send` finds none, it starts a new one
-and mails the whole windows file, so from cron give `--outbox` a full path.
+Keep the outbox: it is the only record of what was mailed, and a new one mails the whole windows
+file. Given a path that isn't an outbox, `send`, `status` and `skip` create nothing and mail nothing.
 
 Leave its files alone, too. A window's queue file that is deleted, restored from a backup or altered
 into another well-formed one isn't detected, so what it has forgotten can be mailed again.

@@ -21,12 +21,7 @@ claim never uses storage.save except [mailer.enqueue, mailer.mail_waiting, skip]
 claim never uses mailer.enqueue except [mailer.run]
 claim never uses Storage.save except [storage.save]
 
-claim never uses files except [
-  files.read,
-  Storage.save,
-  storage.Folder.init,
-  storage.Folder.lock,
-]
+claim never uses files except [files.read, Storage.save, storage.Folder.init, storage.Folder.lock]
 
 const exit_needs_attention: u8 = 1
 const exit_outbox_unusable: u8 = 3
@@ -121,7 +116,6 @@ fn send(windows_file: Path, options: Send) -> u8 {
 
   smtp_relay = relay_of(options) catch e { return cli.report(e) }
   folder = storage.Folder { path: options.outbox.path() }
-  folder.create_if_missing()
   _lock = folder.lock()
 
   // The file is read under the lock, so that runs see its versions in order. A mistake in it

@@ -14,15 +14,21 @@ const db_1 = "<1.6462@window-notices.invalid>"
 const db_2 = "<2.6462@window-notices.invalid>"
 const dns_1 = "<1.646e73@window-notices.invalid>"
 
+const created = CommandResult { stdout: "created the outbox\n" }
+
+// The scene begins with nothing queued in the folder `outbox`.
 fn with_tool(settings: [Str] = [], scene: fn()) {
   _ = mail_relay_address("smtp")
-  scenarios.run(main, autostart: false, settings: settings, scene)
+  scenarios.run(main, autostart: false, settings: settings, () => {
+    expect run_command("init --outbox outbox") == created
+    scene()
+  })
 }
 
 fn publish(revisions: List<Revision>) { write_file("windows.json", json.encode(revisions)) }
 
-fn send_command() -> Text {
-  "send windows.json --outbox outbox --relay {mail_relay_address("smtp")}"
+fn send_command(outbox: Str = "outbox") -> Text {
+  "send windows.json --outbox {outbox} --relay {mail_relay_address("smtp")}"
     + " --from ops@example.com --to announce@example.com"
 }
 
@@ -34,8 +40,6 @@ fn inbox() -> List<OutgoingCall> { Checkpoint {}.outgoing_calls("MAIL announce@e
 fn mailed_ids() -> List<Text> { inbox().map(mail => mail.header("message-id")) }
 
 fn complaint(message: Str) -> Text { "window-notices: {message}\n" }
-
-const created = CommandResult { stdout: "created the outbox\n" }
 
 test "init starts an outbox with nothing queued, and only once" {
   with_tool(() => {
@@ -159,10 +163,74 @@ test "a mistyped outbox or an empty mount point doesn't mail everything again" {
     expect run_send().exit_code == 0
 
     main_host().edit_disk(disk => { disk.folders["mnt"] = true })
-    wrong = each("outbxo", "mnt")
-    result = run_command(send_command().replace("--outbox outbox", "--outbox {wrong}"))
+    result = run_command(send_command(each("outbxo", "mnt")))
     expect mailed_ids() == [db_1, db_2, dns_1]
     expect result.exit_code == 3
+  })
+}
+
+fn disk_contents() -> (Map<Text, List<u8>>, Map<Text, Bool>) {
+  main_host().edit_disk(disk => (disk.files, disk.folders))
+}
+
+test "without an outbox, a command creates nothing, mails nothing, and points to init" {
+  with_tool(() => {
+    publish_three()
+    main_host().edit_disk(disk => { disk.folders["empty"] = true })
+    for name in ["other.txt", ".6462.queue", "below/6462.queue"] { write_file("mnt/{name}", "") }
+    before = disk_contents()
+
+    for path in ["box", "mail/box", "empty", "mnt", "mnt/other.txt"] {
+      for command in [send_command(path), "status --outbox {path}", "skip db 1 --outbox {path}"] {
+        expect run_command(command) == CommandResult {
+          exit_code: 3,
+          stderr: complaint(
+            "the outbox can't be used: there is none at {path}:"
+              + " check the path and its disk, or start a new outbox with init"
+          ),
+        }
+      }
+    }
+
+    expect disk_contents() == before and mailed_ids() == []
+  })
+}
+
+test "an outbox from before init goes on working, and init leaves it as it is" {
+  with_tool(() => {
+    write_file(
+      "old/6462.queue",
+      `{"window":"db","entries":[{"revision":{"window":"db","revision":1,"title":"Database upgrade",`
+        + `"start":"2027-03-06T22:00:00.000Z","end":"2027-03-07T02:00:00.000Z","services":["api"],`
+        + `"note":""},"queued_at":"2027-01-07T12:25:15.413523Z","state":"accepted"}]}`,
+    )
+
+    before = disk_contents()
+    expect run_command("init --outbox old").exit_code == 1
+    expect disk_contents() == before
+
+    publish([Revision { ..revision("db", 1), services: ["api"] }])
+    expect run_command(send_command("old")) == CommandResult {}
+    publish([revision("db", 2)])
+    expect run_command(send_command("old")) == CommandResult { stdout: "mailed db revision 2\n" }
+  })
+}
+
+test "init keeps what is queued, and doesn't wait for a run that is sending" {
+  with_tool(() => {
+    publish([revision("db", 1)])
+    sender = start_slow_send()
+    expect run_command("init --outbox outbox").exit_code == 1
+    expect run_command("status --outbox outbox").stdout == "db revision 1: waiting\n"
+    expect sender.wait_for_exit(5m) == 0
+  })
+}
+
+test "init and a send can overlap at any file operation" {
+  with_tool(() => {
+    publish([revision("db", 1)])
+    set_peer("smtp", :down)
+    check_concurrent("init --outbox box", send_command("box"), reads: ["status --outbox box"])
   })
 }
 
@@ -182,7 +250,6 @@ test "a damaged outbox stops every command, and nothing is mailed again" {
 
 test "status lists each revision, even while a run is sending" {
   with_tool(() => {
-    expect run_command("status --outbox outbox").exit_code == 3
     publish([revision("db", 1)])
     _ = run_send()
 
@@ -296,9 +363,11 @@ test "a revision is skipped or mailed, and not both, when the two commands race"
 
 test "a wrong command line exits with 2" {
   with_tool(() => {
-    result = run_command(send_command().replace("announce@", "a@example.com,b@"))
+    result =
+      run_command(send_command(each("outbox", "missing")).replace("announce@", "a@example.com,b@"))
     expect result.exit_code == 2 and result.stderr.contains("must be one email address")
     expect run_command("send windows.json").exit_code == 2
+    expect run_command("init").exit_code == 2
     expect run_command("--help").stdout.contains("usage")
   })
 }
@@ -316,7 +385,7 @@ test "nothing is sent to a relay whose certificate can't be trusted" {
 test "a login needs TLS and a password" {
   with_tool(() => {
     expect run_command("{send_command()} --user ops --tls off").stderr.contains("--user needs TLS")
-    result = run_command("{send_command()} --user ops")
+    result = run_command("{send_command(each("outbox", "missing"))} --user ops")
     expect result.exit_code == 2 and result.stderr.contains("SMTP_PASSWORD")
   })
 }
@@ -467,6 +536,21 @@ test "a run that had to wait works from the windows file as it is after the wait
     expect first.wait_for_exit(5m) == 0 and second.wait_for_exit(5m) == 0
     expect mailed_ids() == [db_1, db_2, dns_1]
     expect inbox()[1].header("subject") == "Maintenance: Corrected (revision 2)"
+  })
+}
+
+test "a run whose outbox is emptied while it waits for the lock mails nothing" {
+  with_tool(() => {
+    publish([revision("db", 1)])
+    set_peer("smtp", :stall)
+    first = start_command(send_command())
+    wait(5s)
+    second = start_command(send_command())
+    wait(5s)
+
+    for name in ["window-notices.outbox", "6462.queue"] { remove_file("outbox/{name}") }
+    expect first.wait_for_exit(16m) == 1 and second.wait_for_exit(1m) == 3
+    expect mailed_ids() == [db_1]
   })
 }
 

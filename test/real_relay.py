@@ -79,6 +79,11 @@ class Relay:
         return [mail["Message-ID"].strip() for mail in self.parsed()]
 
 
+def init(outbox):
+    subprocess.run([os.environ["PROGRAM"], "init", "--outbox", outbox], check=True,
+                   stdout=subprocess.DEVNULL)
+
+
 def publish(revisions, **fields):
     entries = [{"window": window, "revision": number, "title": "Upgrade", "services": ["api"],
                 "start": "2027-03-06T22:00:00Z", "end": "2027-03-07T02:00:00Z", **fields}
@@ -92,6 +97,7 @@ def identity(window, number):
 
 
 def test_kill_before_the_relay_confirms():
+    init("killed")
     publish([("db", 1), ("db", 2), ("db", 3)])
     relay, has_started = Relay(), threading.Event()
 
@@ -112,6 +118,7 @@ def test_kill_before_the_relay_confirms():
 
 
 def test_a_refusal_holds_up_only_its_window():
+    init("refused")
     publish([("db", 1), ("db", 2), ("dns", 1)])
     relay = Relay()
     relay.on_mail = lambda: b"554 spam" if len(relay.mails) == 1 else None
@@ -132,6 +139,7 @@ def test_tls_and_login():
     context.load_cert_chain("cert.pem", "key.pem")
     publish([("db", 1)])
     for tls in ("starttls", "implicit"):
+        init(tls)
         relay, login = Relay(tls, context), (tls, "--user", "ops")
         code, errors = relay.send(*login, SMTP_PASSWORD="right")
         assert code == 1 and "TLS failed" in errors and not relay.logins, errors
@@ -142,6 +150,7 @@ def test_tls_and_login():
 
 
 def test_another_reader_gets_the_same_text():
+    init("text")
     window, title, note = "é" * 50, "Mise à jour =?x?= " * 20 + "!", "Ünïcode\n.\n" * 100_000
     publish([(window, 2**63 - 1)], title=title, note=note)
     relay = Relay()
@@ -153,6 +162,7 @@ def test_another_reader_gets_the_same_text():
 
 
 def test_a_large_file():
+    init("large")
     revisions = [("long", number) for number in range(300)]
     revisions += [(f"window-{index}", number) for index in range(300) for number in (1, 2)]
     publish(revisions[::-1])

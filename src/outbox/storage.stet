@@ -95,6 +95,15 @@ spec fn has_found_no_outbox(folder: Folder) -> Bool {
   }
 }
 
+// Returns the names in the folder, and fails unless it is an outbox.
+fn Folder.outbox_names(self) -> List<Text> {
+  names = @names()
+  if is_outbox(names) { return names }
+
+  advice: LogLine = "check the path and its disk, or start a new outbox with init"
+  fail Unusable { reason: "there is none at {@path}: {advice}" }
+}
+
 // Returns the names in the folder, or no names if there is no such folder.
 fn Folder.names(self) -> List<Text> {
   claim if succeeds {
@@ -119,6 +128,9 @@ fn is_outbox(names: [Text]) -> Bool {
 pub fn Folder.lock(self) -> io.Lock {
   claim never uses files except [files.read, io.lock, io.sync]
 
+  // Any other folder is refused at once, even if it can't be locked. `load` looks again.
+  _ = @outbox_names()
+
   {
     lock = io.lock("{@path}/")
 
@@ -131,17 +143,13 @@ pub fn Folder.lock(self) -> io.Lock {
   }
 }
 
-pub fn Folder.create_if_missing(self) {
-  io.make_folders(@path) catch e { fail Unusable { reason: "{e}" } }
-}
-
 pub Folder is Storage {
   fn load(self) -> Storage.load {
     // No other folder is ever taken for an outbox with nothing queued.
     claim if result is :loaded(_) { has_found_outbox(self) }
 
     var queues = Queues()
-    names = io.list_names(@path) catch e { return :failed("{e}") }
+    names = @outbox_names() catch e { return :failed(e.reason) }
     for name in names.filter(is_queue_file) {
       saved = io.read("{@path}/{name}") catch e { return :failed("{e}") }
       queue = json.decode_saved<Queue>(saved) catch e { return :failed("{name} is damaged: {e}") }

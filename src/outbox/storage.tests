@@ -6,7 +6,7 @@ import windows/samples { revision }
 with Fs, Disk, FileInfo, FileControl = FakeDisk.new(), Storage = Folder { path: "outbox" }
 
 fn saved_queue(window: WindowId) -> Queue {
-  Folder { path: "outbox" }.create_if_missing()
+  _ = Folder { path: "outbox" }.init()
   var queue = Queue(window)
   _ = queue.add(revision(window, 1), Moment.epoch())
   save(queue)
