@@ -351,6 +351,28 @@ test "a notice is a reply to the last revision that was accepted, and says what 
   })
 }
 
+test "a notice that undoes a skipped one doesn't say that nothing has changed" {
+  with_tool(() => {
+    publish([revision("db", 1)])
+    expect run_send().exit_code == 0
+
+    // The relay passes revision 2 on, but hangs up without confirming it.
+    publish([Revision { ..revision("db", 2), start: at("2027-03-06T23:00:00Z") }])
+    set_peer("smtp", :drop)
+    expect run_send().exit_code == 1
+    expect run_command("skip db 2 --outbox outbox").exit_code == 0
+
+    publish([revision("db", 3)])
+    set_peer("smtp", :ok)
+    expect run_send().exit_code == 0
+
+    [_, _, third] = inbox() else panic("{mailed_ids()}")
+    expect not third.contains("Since revision") and not third.contains("Nothing has changed")
+    expect third.contains("billing\n\nThis replaces all earlier notices about this window.\n")
+    expect third.header("in-reply-to") == db_1
+  })
+}
+
 test "a revision is skipped or mailed, and not both, when the two commands race" {
   with_tool(() => {
     queue_three()
