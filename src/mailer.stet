@@ -231,6 +231,12 @@ fn mail_waiting(saved: Queue, addresses: Addresses, on_mailed: fn(RevisionNumber
     last storage.save(latest) returned _ and latest.is_last_accepted(previous)
   }
 
+  // A list of changes compares with the revision queued just before, and only if that was accepted.
+  // After a skip, nobody knows what subscribers last read.
+  claim before notice.changes(was, now) {
+    last storage.save(latest) returned _ and follows_accepted(latest, was, now)
+  }
+
   // No save loses anything, or adds an entry.
   claim before storage.save(queue) { keeps_history(saved, queue) }
   claim before storage.save(queue) { queue.entries.size == saved.entries.size }
@@ -349,6 +355,14 @@ spec fn is_waiting(queue: Queue, number: Int) -> Bool {
 
 spec fn is_accepted(queue: Queue, number: Int) -> Bool {
   any entry in queue.entries { entry.revision.number == number and entry.state is :accepted }
+}
+
+spec fn follows_accepted(queue: Queue, was: Revision, now: Revision) -> Bool {
+  any at in 1..queue.entries.size {
+    queue.entries[at].revision == now
+      and queue.entries[at - 1].revision == was
+      and queue.entries[at - 1].state is :accepted
+  }
 }
 
 spec fn relay_accepted(number: Int) -> Bool {

@@ -153,6 +153,50 @@ test "a reworded or late revision is reported, and holds nothing up" {
     == ["db 1 reworded", "db 2 overtaken", "db 4 mailed"]
 }
 
+fn skip_saved(window: WindowId, number: RevisionNumber) {
+  var queue = copy queue_of(storage.load(), window)
+  expect queue.skip(number)
+  storage.save(queue)
+}
+
+test "whichever are skipped, a notice compares only with an accepted one just before it" (
+  skips: List<Bool>,
+) {
+  // The numbers have gaps, and the last revision is never skipped.
+  published = List.filled_by(skips.size + 1, at => Revision {
+    ..revision("db", 2 * at),
+    title: "Take {at}",
+    note: "Sorry.",
+  })
+
+  for at, is_skipped in skips {
+    Relay.send.answer_next(if is_skipped { :unconfirmed("hm") } else { :accepted })
+    if is_skipped {
+      _ = run_with(published)
+      skip_saved("db", 2 * at)
+    }
+  }
+
+  _ = run_with(published)
+  expect Relay.send.calls.size == published.size
+  for at, call in Relay.send.calls {
+    history = if at == 0 {
+      ""
+    } else if skips[at - 1] {
+      "\nThis replaces all earlier notices about this window.\n"
+    } else {
+      "\nSince revision {2 * (at - 1)}:\n- The title was: Take {at - 1}\n"
+    }
+
+    text = call.args.notice.text.replace("\r\n", "\n")
+    expect text.ends_with("Services: api, billing\n{history}\nSorry.\n")
+
+    parent = skips[..at].find_last_where(is_skipped => not is_skipped)
+    expect text.lines().first_where(line => line.starts_with("In-Reply-To:"))
+      == parent.map(accepted => "In-Reply-To: <{2 * accepted}.6462@window-notices.invalid>")
+  }
+}
+
 type Answer = accepts | refuses | loses_reply | is_down
 type Round { revisions: List<(Bool, u8)>, answers: List<Answer>, has_full_disk: Bool }
 

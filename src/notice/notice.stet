@@ -30,6 +30,7 @@ pub fn write(
   addresses: Addresses,
 ) -> Notice {
   claim result.window == revision.window and result.number == revision.number
+  claim before changes(was, now) { previous == was and now == revision }
 
   // The library only needs this for a mail that has several parts or no Message-ID.
   unused_unique_id = "window-notice"
@@ -88,7 +89,8 @@ fn body(revision: Revision, previous: Revision?) -> Text {
   text
 }
 
-fn changes(was: Revision, now: Revision) -> List<Text> {
+// This is public so that the mailer can claim which revisions are compared.
+pub fn changes(was: Revision, now: Revision) -> List<Text> {
   var lines = List<Text>()
   if now.title != was.title { lines.push("The title was: {was.title}") }
   if now.start != was.start { lines.push("It starts {moved(was.start, now.start)}.") }
