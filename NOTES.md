@@ -1,10 +1,5 @@
 # Notes
 
-## Open questions
-- **What should follow a skipped notice that may have arrived?** The next one lists the changes
-  since the last that was accepted. If the skipped one moved the start and the next moves it back,
-  that reads "Nothing has changed". The alternative is to leave the list out after a skip.
-
 ## Rules that must always hold
 1. I get a notice for each revision. One that is queued stays queued, through crashes and refusals,
    until the relay accepts it or the operator gives it up.
@@ -16,6 +11,8 @@
 5. I am never mailed a revision of a window after a later revision of that window.
 6. Only `init` starts an outbox, and nothing is mailed without one.
 7. `init` never changes an outbox that exists.
+8. A list of changes always compares with the revision queued just before, and only if that one was
+   accepted.
 
 ## Other rules
 - Revision numbers start at 0 or above, may have gaps, and may come in any order in the file.
@@ -29,8 +26,10 @@
 - A revision that is edited after it was queued keeps its first wording, even if it is still
   waiting. It is reported on every run until the edit is undone or the entry is removed. Reordering
   its services isn't an edit.
-- A notice gives the whole window in UTC, says what has changed since the last revision that was
-  accepted, and is threaded as a reply to that one. Its date is when it was queued.
+- A notice gives the whole window in UTC, and is threaded as a reply to the last revision that was
+  accepted. Its date is when it was queued.
+- A notice lists what has changed since the revision queued just before it. If that one was skipped,
+  it says "This replaces all earlier notices about this window." instead, even if none was accepted.
 - Each notice goes to the one address in `--to`. Neither that nor the sender is stored, so a waiting
   notice has those of the run that mails it.
 - A run tries each notice once. A notice that is refused or unconfirmed holds up its own window, and

@@ -39,6 +39,7 @@ may be removed once it is queued. Then, by hand or from cron:
   in `SMTP_PASSWORD`. `SSL_CERT_FILE` can name a certificate authority of your own.
 - `status` lists each revision as waiting, accepted or skipped.
 - `skip` gives up a notice that the relay keeps refusing, so that its window's later ones can go.
+  The next one lists no changes, and says that it replaces all earlier notices.
 
 It exits with 0 if all went well, 1 if a revision or the windows file needs attention or `init` finds
 an outbox, 2 for a wrong command line, and 3 if the outbox isn't there or can't be read or written.

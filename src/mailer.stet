@@ -1,6 +1,6 @@
 // Queues new revisions, and mails those that are waiting. This module decides the order of saves
 // and sends, and reaches the disk and the relay only through their ports.
-import notice { Addresses }
+import notice { Addresses, History }
 import relay { Relay }
 import windows { Revision, RevisionNumber, WindowId, is_ascending }
 import outbox/queue { Queue, keeps_history }
@@ -227,8 +227,14 @@ fn mail_waiting(saved: Queue, addresses: Addresses, on_mailed: fn(RevisionNumber
   }
 
   // It follows the last revision whose acceptance is saved.
-  claim before notice.write(_, previous, _, _) {
-    last storage.save(latest) returned _ and latest.is_last_accepted(previous)
+  claim before notice.write(_, history, _, _) {
+    last storage.save(latest) returned _ and latest.is_last_accepted(history.last_accepted)
+  }
+
+  // Its writer is told of a skip exactly when the revision queued just before it was skipped.
+  claim before notice.write(revision, history, _, _) {
+    last storage.save(latest) returned _
+      and history.follows_skip == follows_skipped(latest, revision)
   }
 
   // A list of changes compares with the revision queued just before, and only if that was accepted.
@@ -273,7 +279,12 @@ fn mail_waiting(saved: Queue, addresses: Addresses, on_mailed: fn(RevisionNumber
     invariant last storage.save(latest) returned _ and identical(latest, queue)
 
     number = entry.revision.number
-    mail = notice.write(entry.revision, queue.last_accepted(), entry.queued_at, addresses)
+    history = History {
+      last_accepted: queue.last_accepted(),
+      follows_skip: queue.next_follows_skip(),
+    }
+
+    mail = notice.write(entry.revision, history, entry.queued_at, addresses)
     match Relay.send(mail) {
       :accepted => {}
       :refused(why) => return Holdup { number, reason: :refused(why) }
@@ -362,6 +373,12 @@ spec fn follows_accepted(queue: Queue, was: Revision, now: Revision) -> Bool {
     queue.entries[at].revision == now
       and queue.entries[at - 1].revision == was
       and queue.entries[at - 1].state is :accepted
+  }
+}
+
+spec fn follows_skipped(queue: Queue, revision: Revision) -> Bool {
+  any at in 1..queue.entries.size {
+    queue.entries[at].revision == revision and queue.entries[at - 1].state is :skipped
   }
 }
 

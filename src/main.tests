@@ -327,7 +327,7 @@ test "whatever fails during a skip, a revision that is reported as skipped is ne
   })
 }
 
-test "a notice is a reply to the last revision that was accepted, and says what has changed since" {
+test "a notice replies to the last accepted revision, and lists changes unless it follows a skip" {
   with_tool(() => {
     retitled =
       [2, 3, 4].map(number => Revision { ..revision("db", number), title: "Take {number}" })
@@ -345,7 +345,7 @@ test "a notice is a reply to the last revision that was accepted, and says what 
     [first, third, fourth] = inbox() else panic("{mailed_ids()}")
     expect not first.contains("In-Reply-To") and not first.contains("Since revision")
     expect third.header("in-reply-to") == db_1
-    expect third.contains("Since revision 1:\n- The title was: Database upgrade\n")
+    expect third.contains("This replaces all") and not third.contains("Since revision")
     expect fourth.header("in-reply-to") == third.header("message-id")
     expect fourth.contains("Since revision 3:\n- The title was: Take 3\n")
   })

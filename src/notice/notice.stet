@@ -21,21 +21,23 @@ spec fn has_message_id(text: [u8], id: [u8]) -> Bool {
   text.contains("\r\nMessage-ID: <" + id + ">\r\n")
 }
 
-// `previous` is the last revision that subscribers were sent. Nothing here reads the clock, so a
-// notice that is written again is the same mail.
-pub fn write(
-  revision: Revision,
-  previous: Revision?,
-  date: Moment,
-  addresses: Addresses,
-) -> Notice {
+// What came before a notice in its window.
+pub data History {
+  last_accepted: Revision? = none,
+  follows_skip: Bool = false,  // The revision that was queued just before this one was skipped.
+}
+
+// Nothing here reads the clock, so a notice that is written again is the same mail.
+pub fn write(revision: Revision, history: History, date: Moment, addresses: Addresses) -> Notice {
   claim result.window == revision.window and result.number == revision.number
-  claim before changes(was, now) { previous == was and now == revision }
+  claim before changes(was, now) {
+    not history.follows_skip and history.last_accepted == was and now == revision
+  }
 
   // The library only needs this for a mail that has several parts or no Message-ID.
   unused_unique_id = "window-notice"
   var text = ""
-  mail = compose(revision, previous, addresses)
+  mail = compose(revision, history, addresses)
   mail.write(date, unused_unique_id, edit text) catch e {
     panic("a revision's id and title are fit for a header: {e}")
   }
@@ -48,11 +50,11 @@ pub fn write(
   Notice { window: revision.window, number: revision.number, text }
 }
 
-fn compose(revision: Revision, previous: Revision?, addresses: Addresses) -> smtp.Mail {
+fn compose(revision: Revision, history: History, addresses: Addresses) -> smtp.Mail {
   claim result.message_id == identity.message_id(revision.window, revision.number)
 
   var headers: List<smtp.Header> = [smtp.Header { name: "Auto-Submitted", value: "auto-generated" }]
-  if previous is some(earlier) {
+  if history.last_accepted is some(earlier) {
     parent = "<{identity.message_id(earlier.window, earlier.number)}>"
     headers.push(smtp.Header { name: "In-Reply-To", value: parent })
   }
@@ -61,13 +63,13 @@ fn compose(revision: Revision, previous: Revision?, addresses: Addresses) -> smt
     sender: smtp.Mailbox { name: "", address: addresses.sender },
     to: [smtp.Mailbox { name: "", address: addresses.subscribers }],
     subject: "Maintenance: {revision.title} (revision {revision.number})",
-    text: body(revision, previous),
+    text: body(revision, history),
     headers,
     message_id: identity.message_id(revision.window, revision.number),
   }
 }
 
-fn body(revision: Revision, previous: Revision?) -> Text {
+fn body(revision: Revision, history: History) -> Text {
   services = if revision.services.is_empty() { "none" } else { revision.services.join(", ") }
   var text = """
     {revision.title}
@@ -79,7 +81,10 @@ fn body(revision: Revision, previous: Revision?) -> Text {
 
     """
 
-  if previous is some(earlier) {
+  // A skipped notice may have reached some subscribers, so no list of changes is right for all.
+  if history.follows_skip {
+    text.add("\nThis replaces all earlier notices about this window.\n")
+  } else if history.last_accepted is some(earlier) {
     text.add("\nSince revision {earlier.number}:\n")
     for change in changes(earlier, revision) { text.add("- {change}\n") }
   }

@@ -10,7 +10,7 @@ fn addresses(sender: Str = "ops@example.com") -> Addresses {
 fn headers(notice: Notice) -> Text { notice.text.cut_text("\r\n\r\n").0.replace("\r\n ", " ") }
 
 test "a first notice gives the whole window" {
-  notice = write(revision("db", 1), none, at("2027-03-01T09:00:00Z"), addresses())
+  notice = write(revision("db", 1), History {}, at("2027-03-01T09:00:00Z"), addresses())
   expect notice.text.replace("\r\n", "\n") == """
     Date: Mon, 01 Mar 2027 09:00:00 +0000
     From: ops@example.com
@@ -41,7 +41,8 @@ test "a later notice says what changed, and follows the last one in its thread" 
     note: "The copy is slower than we hoped.",
   }
 
-  expect body(revised, revision("db", 1)) == """
+  history = History { last_accepted: revision("db", 1) }
+  expect body(revised, history) == """
     Database upgrade
 
     Window:   db, revision 3
@@ -60,8 +61,26 @@ test "a later notice says what changed, and follows the last one in its thread" 
 
     """
 
-  notice = write(revised, revision("db", 1), Moment.epoch(), addresses())
+  notice = write(revised, history, Moment.epoch(), addresses())
   expect headers(notice).lines().has("In-Reply-To: <1.6462@window-notices.invalid>")
+}
+
+test "a notice after a skip replaces the earlier ones, whether any was accepted or not" {
+  last_accepted: Revision? = if each(false, true) { revision("db", 1) } else { none }
+  revised = Revision { ..revision("db", 3), services: ["search"], note: "Sorry." }
+  expect body(revised, History { last_accepted, follows_skip: true }) == """
+    Database upgrade
+
+    Window:   db, revision 3
+    Starts:   2027-03-06 22:00 UTC
+    Ends:     2027-03-07 02:00 UTC
+    Services: search
+
+    This replaces all earlier notices about this window.
+
+    Sorry.
+
+    """
 }
 
 expect changes(revision("db", 1), revision("db", 2)) == ["Nothing has changed."]
@@ -71,12 +90,12 @@ expect changes(revision("db", 1), Revision { ..revision("db", 2), title: "Off" }
 
 test "any revision can be written, with the one identity of its window and number" (
   published: Revision,
-  previous: Revision?,
+  history: History,
   date: Moment,
   has_new_sender: Bool,
 ) {
   sender = if has_new_sender { "noc@example.org" } else { "ops@example.com" }
-  notice = write(published, previous, date, addresses(sender))
+  notice = write(published, history, date, addresses(sender))
   expect notice.text.is_ascii()
   expect headers(notice).lines().filter(line => line.starts_with("Message-ID:"))
     == ["Message-ID: <{identity.message_id(published.window, published.number)}>"]

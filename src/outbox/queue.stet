@@ -136,3 +136,14 @@ pub spec fn Queue.is_last_accepted(self, revision: Revision?) -> Bool {
       entry.state is not :accepted or entry.revision.number <= last.number
     }
 }
+
+// Returns whether the entry just before the one that `next` returns was skipped.
+pub fn Queue.next_follows_skip(self) -> Bool {
+  claim result == any at in 1..@entries.size {
+    @entries[at - 1].state is :skipped and @entries[at].state is :waiting
+  }
+
+  proof all_pairs_in_order(@entries)
+  at = @entries.find_where(entry => entry.state is :waiting) else return false
+  at > 0 and @entries[at - 1].state is :skipped
+}

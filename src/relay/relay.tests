@@ -56,7 +56,12 @@ fn send_with(
   delays: [(Turn, Duration)] = [],
 ) -> Transcript {
   relay = smtp_relay(security)
-  mail = notice.write(Revision { ..revision("db", 1), note }, none, Moment.epoch(), relay.addresses)
+  mail = notice.write(
+    Revision { ..revision("db", 1), note },
+    notice.History {},
+    Moment.epoch(),
+    relay.addresses,
+  )
   var turns = 0, heard = List<Text>()
   run = with_peers(
     1h,
