@@ -41,14 +41,16 @@ may be removed once it is queued. Then, by hand or from cron:
 - `skip` gives up a notice that the relay keeps refusing, so that its window's later ones can go.
   The next one lists no changes, and says that it replaces all earlier notices.
 
-It exits with 0 if all went well, 1 if a revision or the windows file needs attention or `init` finds
-an outbox, 2 for a wrong command line, and 3 if the outbox isn't there or can't be read or written.
+It exits with 0 if all went well, 1 if a revision or the windows file needs attention or `init`
+finds an outbox, 2 for a wrong command line, and 3 if the outbox isn't there or can't be read or
+written.
 
 Keep the outbox: it is the only record of what was mailed, and a new one mails the whole windows
-file. Given a path that isn't an outbox, `send`, `status` and `skip` create nothing and mail nothing.
+file. Given a path that isn't an outbox, `send`, `status` and `skip` create and mail nothing.
 
 Leave its files alone, too. A window's queue file that is deleted, restored from a backup or altered
 into another well-formed one isn't detected, so what it has forgotten can be mailed again.
+Nor does a run notice if the folder is emptied or replaced after the run has loaded it.
 
 A notice's Message-ID comes from its `window` and `revision` alone, so never reuse a window's id,
 and put your organization's name in it.
@@ -58,6 +60,9 @@ These are about one command. "The outbox" is what that command loaded and what i
 - **Identity.** Two pairs of window and revision number get the same identity only if they are the
   same pair. Every notice's text has a `Message-ID` line with its identity, and that text is what
   the SMTP client is given.
+- **The outbox.** `send` and `skip` save and mail nothing until they have found `init`'s marker or a
+  queue file in the folder. Only `init` writes the marker. It writes nothing unless it has looked
+  and found neither, and it never replaces a file.
 - **Queuing.** If the windows file can be used, each revision in it that is later than all of its
   window's queued ones is saved as waiting, unless the outbox fails. Nothing else is added.
 - **History.** A window's queue stays in order of revision. No save loses or rewords an entry, and
@@ -71,7 +76,9 @@ These are about one command. "The outbox" is what that command loaded and what i
   accepted. Other windows still get their turn, unless a save fails or the relay is unavailable. It
   counts as unavailable exactly when the trouble came before the SMTP client was given the notice.
 - **Contents.** The code that writes a notice is given the revision and the date that were queued,
-  and the last revision of its window that was accepted. What it makes of them is only tested.
+  the last revision of its window that was accepted, and whether the one just before was skipped.
+  It works out changes only against the revision queued just before, and only if that one was
+  accepted. The words that it writes are only tested.
 - **Skipping.** `skip` changes only the revision that it was given, and reports success only once
   that is saved.
 - **Locking.** `send` and `skip` take a lock before they load the outbox, and `send` before it reads
@@ -81,13 +88,15 @@ These are about one command. "The outbox" is what that command loaded and what i
 The proofs stop at the disk, the SMTP client and the JSON reader.
 - That the rules carry over from one run to the next: a load gives what was last saved, through
   kills, power cuts and a failing disk, and the lock keeps other runs out until the command ends.
+- Which names count as queue files, that an outbox in use before `init` still opens, and that `init`
+  does start one, even beside another run.
 - That a notice has no second Message-ID, and that a second copy is the same mail.
 - The SMTP conversation: the bytes that reach the relay, the addresses, which answers count as a
   yes or a refusal, the time limits, TLS and signing in.
 - Which windows files can be used, and telling an edited revision from a repeated one.
 - The wording and threading of notices, and that writing one never panics.
-- That `skip` goes through for a window's next waiting revision, what `send` and `status` print,
-  and their exit codes.
+- That `skip` goes through for a window's next waiting revision, what `init`, `send` and `status`
+  print, and their exit codes.
 
 ## What is checked as it runs
 Whenever a queue is read from disk, it is checked to have entries, in order. Each revision's fields
