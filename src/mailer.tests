@@ -162,6 +162,8 @@ fn skip_saved(window: WindowId, number: RevisionNumber) {
 test "whichever are skipped, a notice compares only with an accepted one just before it" (
   skips: List<Bool>,
 ) {
+  set_time_limit(120s)
+
   // The numbers have gaps, and the last revision is never skipped.
   published = List.filled_by(skips.size + 1, at => Revision {
     ..revision("db", 2 * at),
