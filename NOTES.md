@@ -1,18 +1,30 @@
 # Notes
 
+## Open questions
+- A list notice counts as every subscriber's copy. So a window that began on the list goes on to
+  everyone in the file, even someone who follows nothing or joined after the move, and their first
+  mail may list changes since a notice that they never got. Should that be narrower? The outbox
+  doesn't know who was on the list.
+
 ## Rules that must always hold
-1. I get a notice for each revision. One that is queued stays queued, through crashes and refusals,
-   until the relay accepts it or the operator gives it up.
-2. A notice's identity depends only on its window and its revision number, and no two notices share
-   one.
-3. A revision whose acceptance is recorded is never sent to me again.
+"I" am one subscriber, or the mailing list until the move from it.
+
+1. I get a notice for each revision that is queued for me. It stays queued, through crashes and
+   refusals, until the relay accepts it or the operator gives it up.
+2. A notice's identity depends only on its window and its revision number. All copies of a revision
+   share it, and no two revisions do.
+3. A revision whose acceptance for me is recorded is never sent to me again.
 4. If a revision may or may not have reached me, it is sent again with the same identity, so I see
    one message.
 5. I am never mailed a revision of a window after a later revision of that window.
 6. Only `init` starts an outbox, and nothing is mailed without one.
 7. `init` never changes an outbox that exists.
 8. A list of changes always compares with the revision queued just before, and only if that one was
-   accepted.
+   accepted for me.
+9. Once a revision of a window is queued for me, so is every later one that's queued while I'm in
+   the subscribers file.
+10. Another subscriber's refused or unconfirmed copy never holds up or repeats mine, and no copy
+    shows another subscriber's address.
 
 ## Other rules
 - Revision numbers start at 0 or above, may have gaps, and may come in any order in the file.
@@ -26,18 +38,30 @@
 - A revision that is edited after it was queued keeps its first wording, even if it is still
   waiting. It is reported on every run until the edit is undone or the entry is removed. Reordering
   its services isn't an edit.
+- A subscriber's address is ASCII, as `--to` is. `"services": null` is a mistake in the file, since
+  it could mean every window or none. A file that lists no subscribers is fine.
+- The subscribers file is read once in a run, after any wait for another run.
 - A notice gives the whole window in UTC, and is threaded as a reply to the last revision that was
-  accepted. Its date is when it was queued.
-- A notice lists what has changed since the revision queued just before it. If that one was skipped,
-  it says "This replaces all earlier notices about this window." instead, even if none was accepted.
-- Each notice goes to the one address in `--to`. Neither that nor the sender is stored, so a waiting
+  accepted for its address. Its date is when it was queued.
+- A notice lists what has changed since the window's revision just before it, if that was accepted
+  for its address. Otherwise it says "This replaces all earlier notices about this window.", even if
+  none was accepted. An address's first copy of a window has neither.
+- In choosing, threading and wording copies, a list notice counts as every subscriber's copy, even a
+  skipped one. It doesn't for `skip --address`.
+- The sender, the list's address and the spelling of a subscriber's aren't stored, so a waiting
   notice has those of the run that mails it.
-- A run tries each notice once. A notice that is refused or unconfirmed holds up its own window, and
-  no other, until it is accepted or skipped. Any trouble before the relay asks for the notice's
-  text, as with the connection, the login or the addresses, ends the run's sending.
+- A run tries each copy once, a window at a time, and within that an address at a time. A copy that
+  is refused or unconfirmed holds up only that address's later copies of that window, until it is
+  accepted or skipped.
+- A 4xx or 5xx answer to a subscriber's address refuses that copy, except 421, by which a relay says
+  that it is shutting down. Any other trouble before the relay asks for the notice's text, as with
+  the connection, the login, the sender or the list's address, ends the run's sending.
+- A run with `--subscribers` that queues nothing doesn't make the move from the list. One that
+  queues a revision for nobody does.
 - The relay has five minutes to ask for a notice, and ten more to confirm it.
-- Only a window's earliest waiting revision can be skipped. A skipped one is never sent again,
-  though it may have arrived earlier without being confirmed.
+- Only an address's earliest waiting copy of a window can be skipped, whether or not the address is
+  still in the file. A skipped one is never sent again, though it may have arrived earlier without
+  being confirmed.
 - Nothing is mailed while its window's file in the outbox can't be written, as on a full disk. The
   run stops there.
 - `send` and `skip` wait for any other run on the same outbox. `status` and `init` don't.
