@@ -10,6 +10,7 @@ limits src/main.stet
 
 // The layers. Each can import only the others, and never the command that is built on them.
 folder src/windows restricted
+folder src/subscribers restricted
 folder src/notice restricted
 folder src/outbox trusted
 folder src/relay trusted

@@ -1,0 +1,61 @@
+// Who is mailed: the subscribers, what each follows, and the file that lists them.
+pub module
+
+import json { Json }
+import smtp
+import windows { Line, Revision }
+
+// A subscriber's address as it is compared, stored and printed.
+pub type AddressKey = Line where it == it.lower_ascii(), "must be in lower case"
+
+pub fn key_of(address: smtp.Address) -> AddressKey { address.as_str().lower_ascii() }
+
+pub data Subscriber {
+  address: smtp.Address,  // This is spelled as in the file.
+  services: Set<Text>?,   // This is none for someone who follows every window.
+}
+
+pub fn Subscriber.follows(self, revision: Revision) -> Bool {
+  services = @services else return true
+  revision.services.any(service => services.has(service))
+}
+
+pub type Subscribers = Map<AddressKey, Subscriber>
+
+pub spec fn is_keyed_by_address(subscribers: Subscribers) -> Bool {
+  every key, subscriber in subscribers { key == key_of(subscriber.address) }
+}
+
+// An entry of the file. A null could mean every window or none, so it is refused.
+data Listing { address: Text, services: List<Text>? }
+
+Listing is Json { null_is_none = false }
+
+pub type Mistake = bad_address(Text) | repeated_address(AddressKey)
+
+pub Mistake is Shown {
+  fn text(self) -> LogLine {
+    match self {
+      :bad_address(text) => "{text} isn't one email address"
+      :repeated_address(key) => "{key} is listed more than once"
+    }
+  }
+}
+
+// Reads a subscribers file.
+pub fn parse(file: [u8]) -> Subscribers fails Mistake | json.Error {
+  claim if succeeds { is_keyed_by_address(result) }
+
+  var subscribers = Subscribers()
+  for listing in json.decode_strict<List<Listing>>(file) {
+    address = smtp.Address.parse(listing.address) else fail Mistake.bad_address(listing.address)
+    key = key_of(address)
+    if subscribers.has(key) { fail Mistake.repeated_address(key) }
+    subscribers[key] = Subscriber {
+      address,
+      services: listing.services.map(names => Set.of(names)),
+    }
+  }
+
+  subscribers
+}
