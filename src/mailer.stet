@@ -2,6 +2,7 @@
 // and sends, and reaches the disk and the relay only through their ports.
 import notice { Addresses, History }
 import relay { Relay }
+import subscribers { Audience }
 import windows { Revision, RevisionNumber, WindowId, is_ascending }
 import outbox/queue { Queue, keeps_history }
 import outbox/storage
@@ -73,7 +74,7 @@ pub fn run(
   claim before Relay.send(mail) {
     every storage.load() returned loaded {
       every entry in queue_of(loaded, mail.window).entries {
-        entry.state is :waiting or entry.revision.number < mail.number
+        entry.state == :waiting or entry.revision.number < mail.number
       }
     }
   }
@@ -104,7 +105,7 @@ pub fn run(
     }
 
     edit queue = queues.get_or_insert(window, Queue(window))
-    enqueue(edit queue, revisions, report)
+    enqueue(edit queue, revisions, :list(addresses.subscribers), report)
   }
 
   for _, queue in queues {
@@ -126,7 +127,12 @@ pub fn run(
   }
 }
 
-fn enqueue(edit queue: Queue, revisions: [Revision], report: fn(WindowId, RevisionNumber, Event)) {
+fn enqueue(
+  edit queue: Queue,
+  revisions: [Revision],
+  audience: Audience,
+  report: fn(WindowId, RevisionNumber, Event),
+) {
   // No earlier entry is lost or changed, and nothing is added but these revisions.
   claim only_adds(revisions, old queue, queue)
   claim before storage.save(saved) { only_adds(revisions, old queue, saved) }
@@ -147,8 +153,8 @@ fn enqueue(edit queue: Queue, revisions: [Revision], report: fn(WindowId, Revisi
     invariant every entry in queue.entries[size_before..] { revisions[..at].has(entry.revision) }
     invariant if is_ascending(revisions) { adds_all_new(revisions[..at], old queue, queue) }
 
-    match queue.add(revision, Clock.now()) {
-      :queued | :known => {}
+    match queue.add(revision, audience, Clock.now()) {
+      :queued | :queued_for_nobody | :known => {}
       :reworded => report(queue.window, revision.number, :reworded)
       :overtaken(later) => report(queue.window, revision.number, :overtaken(later))
     }
@@ -171,7 +177,7 @@ fn mail_waiting(saved: Queue, addresses: Addresses, on_mailed: fn(RevisionNumber
   // It is later than every revision that was settled, or that has been sent since.
   claim before Relay.send(mail) {
     every entry in saved.entries {
-      entry.state is :waiting or entry.revision.number < mail.number
+      entry.state == :waiting or entry.revision.number < mail.number
     }
   }
 
@@ -198,7 +204,7 @@ fn mail_waiting(saved: Queue, addresses: Addresses, on_mailed: fn(RevisionNumber
   // A waiting revision is marked only if the relay has accepted it.
   claim before storage.save(queue) {
     every at, entry in queue.entries {
-      entry.state is :waiting
+      entry.state == :waiting
         or saved.entries.get(at)?.state == entry.state
         or relay_accepted(entry.revision.number)
     }
@@ -207,7 +213,7 @@ fn mail_waiting(saved: Queue, addresses: Addresses, on_mailed: fn(RevisionNumber
   // Unless it reports a holdup, every waiting revision has been accepted.
   claim if succeeds and result is none {
     every entry in saved.entries {
-      entry.state is not :waiting or relay_accepted(entry.revision.number)
+      entry.state != :waiting or relay_accepted(entry.revision.number)
     }
   }
 
@@ -228,7 +234,7 @@ fn mail_waiting(saved: Queue, addresses: Addresses, on_mailed: fn(RevisionNumber
 
   // It follows the last revision whose acceptance is saved.
   claim before notice.write(_, history, _, _) {
-    last storage.save(latest) returned _ and latest.is_last_accepted(history.last_accepted)
+    last storage.save(latest) returned _ and latest.is_last_accepted(:list, history.last_accepted)
   }
 
   // Its writer is told of a skip exactly when the revision queued just before it was skipped.
@@ -254,14 +260,14 @@ fn mail_waiting(saved: Queue, addresses: Addresses, on_mailed: fn(RevisionNumber
   claim every storage.save(queue) returned _ { queue.window == saved.window }
   claim every Relay.send(mail) returned _ { mail.window == saved.window }
 
-  if saved.next() is none { return none }
+  if saved.next(:list) is none { return none }
 
   // This save changes nothing, but it fails if an acceptance couldn't be recorded either. Without
   // it, each run would mail one more copy for as long as the disk was full.
   storage.save(saved)
 
   var queue = copy saved
-  while queue.next() is some(entry) {
+  while queue.next(:list) is some(entry) {
     invariant keeps_history(saved, queue) and queue.entries.size == saved.entries.size
     invariant every at, entry in saved.entries {
       queue.entries[at].state == entry.state or relay_accepted(entry.revision.number)
@@ -280,8 +286,8 @@ fn mail_waiting(saved: Queue, addresses: Addresses, on_mailed: fn(RevisionNumber
 
     number = entry.revision.number
     history = History {
-      last_accepted: queue.last_accepted(),
-      follows_skip: queue.next_follows_skip(),
+      last_accepted: queue.last_accepted(:list),
+      follows_skip: queue.next_follows_gap(:list),
     }
 
     mail = notice.write(entry.revision, history, entry.queued_at, addresses)
@@ -296,7 +302,7 @@ fn mail_waiting(saved: Queue, addresses: Addresses, on_mailed: fn(RevisionNumber
       }
     }
 
-    queue.settle_next(:accepted)
+    queue.settle_next(:list, :accepted)
     storage.save(queue)
     on_mailed(number)
   }
@@ -348,7 +354,7 @@ spec fn only_adds(revisions: [Revision], was: Queue, now: Queue) -> Bool {
       if at < was.entries.size {
         entry == was.entries[at]
       } else {
-        entry.state is :waiting and revisions.has(entry.revision)
+        entry.state == :waiting and revisions.has(entry.revision)
       }
     }
 }
@@ -356,29 +362,29 @@ spec fn only_adds(revisions: [Revision], was: Queue, now: Queue) -> Bool {
 spec fn adds_all_new(revisions: [Revision], was: Queue, now: Queue) -> Bool {
   every revision in revisions {
     (any entry in was.entries { entry.revision.number >= revision.number })
-      or any entry in now.entries { entry.revision == revision and entry.state is :waiting }
+      or any entry in now.entries { entry.revision == revision and entry.state == :waiting }
   }
 }
 
 spec fn is_waiting(queue: Queue, number: Int) -> Bool {
-  any entry in queue.entries { entry.revision.number == number and entry.state is :waiting }
+  any entry in queue.entries { entry.revision.number == number and entry.state == :waiting }
 }
 
 spec fn is_accepted(queue: Queue, number: Int) -> Bool {
-  any entry in queue.entries { entry.revision.number == number and entry.state is :accepted }
+  any entry in queue.entries { entry.revision.number == number and entry.state == :accepted }
 }
 
 spec fn follows_accepted(queue: Queue, was: Revision, now: Revision) -> Bool {
   any at in 1..queue.entries.size {
     queue.entries[at].revision == now
       and queue.entries[at - 1].revision == was
-      and queue.entries[at - 1].state is :accepted
+      and queue.entries[at - 1].state == :accepted
   }
 }
 
 spec fn follows_skipped(queue: Queue, revision: Revision) -> Bool {
   any at in 1..queue.entries.size {
-    queue.entries[at].revision == revision and queue.entries[at - 1].state is :skipped
+    queue.entries[at].revision == revision and queue.entries[at - 1].state == :skipped
   }
 }
 

@@ -72,7 +72,7 @@ fn expect_saves_and_sends_in_order() {
   // It is marked only after the relay has accepted it.
   expect before Storage.save(queue) {
     every entry in queue.entries {
-      entry.state is not :accepted
+      entry.state != :accepted
         or any Relay.send(mail) returned outcome {
           outcome is :accepted
             and mail.window == queue.window
@@ -155,7 +155,7 @@ test "a reworded or late revision is reported, and holds nothing up" {
 
 fn skip_saved(window: WindowId, number: RevisionNumber) {
   var queue = copy queue_of(storage.load(), window)
-  expect queue.skip(number)
+  expect queue.skip(number, :list)
   storage.save(queue)
 }
 
@@ -227,6 +227,6 @@ test "whatever is published and answered, the rules hold and the outbox drains" 
     _ = run_with([]) catch storage.Unusable { .. } { [] }
   }
 
-  expect storage.load().values().all(queue => queue.next() is none)
+  expect storage.load().values().all(queue => queue.next(:list) is none)
   expect_saves_and_sends_in_order()
 }

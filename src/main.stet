@@ -156,7 +156,9 @@ fn status(folder: storage.Folder) -> u8 {
   queues = with Storage = folder { storage.load() }
   for _, queue in queues {
     for entry in queue.entries {
-      Console.print("{queue.window} revision {entry.revision.number}: {entry.state.name}")
+      if entry.state is some(state) {
+        Console.print("{queue.window} revision {entry.revision.number}: {state.name}")
+      }
     }
   }
 
@@ -181,7 +183,7 @@ fn skip(folder: storage.Folder, window: WindowId, number: RevisionNumber) -> u8 
   name = "{window} revision {number}"
   with Storage = folder {
     var queue = copy storage.load().get(window) else Queue(window)
-    if not queue.skip(number) {
+    if not queue.skip(number, :list) {
       complain("{system.unquoted_line(name)} isn't the next one waiting in its window")
       return exit_needs_attention
     }
@@ -196,7 +198,7 @@ fn skip(folder: storage.Folder, window: WindowId, number: RevisionNumber) -> u8 
 spec fn is_skip_saved(window: WindowId, number: RevisionNumber) -> Bool {
   any storage.save(queue) returned _ {
     queue.window == window
-      and any entry in queue.entries { entry.revision.number == number and entry.state is :skipped }
+      and any entry in queue.entries { entry.revision.number == number and entry.state == :skipped }
   }
 }
 

@@ -1,27 +1,61 @@
 // One window's part of the outbox: every revision of it that was ever queued, and what became of
-// each. Only the earliest one that is waiting is offered for mailing, which keeps them in order.
+// each copy. Only a recipient's earliest waiting copy is offered for mailing, which keeps theirs in
+// order.
 pub module
 
 import json { Json }
+import subscribers { AddressKey, Audience, Recipient, Subscribers }
 import windows { Revision, RevisionNumber, WindowId }
 
-// An entry is `waiting` until the relay's acceptance is recorded, so it may have been sent already.
+// A copy is `waiting` until the relay's acceptance is recorded, so it may have been sent already.
 // It is `skipped` if the operator has given it up.
 pub type State = waiting | accepted | skipped
 
-pub data Entry { revision: Revision, queued_at: Moment, state: State }
+pub data Entry {
+  revision: Revision,
+  queued_at: Moment,
+  state: State? = none,                    // It was queued as one notice, to the list.
+  copies: Map<AddressKey, State>? = none,  // It was queued for these subscribers, if any.
+}
+
+// Returns none if the recipient has no copy of this revision.
+pub fn Entry.state_for(self, recipient: Recipient) -> State? {
+  match recipient {
+    :list => @state
+    :subscriber(key) => (try @copies).get(key)
+  }
+}
+
+// In choosing, threading and wording later copies, a list notice counts as every subscriber's.
+pub fn Entry.counts_for(self, recipient: Recipient) -> State? { @state else @state_for(recipient) }
 
 pub type Queue { pub readonly window: WindowId, pub readonly entries: List<Entry> = [] }
   claim every entry in @entries { entry.revision.window == @window }
+  claim every entry in @entries { (entry.state is none) != (entry.copies is none) }
   claim every at in 1..@entries.size { may_follow(@entries[at - 1], @entries[at]) }
+  claim every at in 0..@entries.size { is_not_overtaken(@entries, at) }
   claim every method { keeps_history(old self, self) }
 
 pub Queue is Json { is_saved = true }
 
-// Entries are in order of revision, and none is settled while an earlier one waits.
+// Entries are in order of revision. Settled list notices come first, and then either waiting ones
+// or subscribers' copies.
 fn may_follow(earlier: Entry, later: Entry) -> Bool {
   earlier.revision.number < later.revision.number
-    and (earlier.state is not :waiting or later.state is :waiting)
+    and (earlier.state == :accepted or earlier.state == :skipped or later.state == earlier.state)
+}
+
+// No subscriber whose copy of this entry waits has a later one that is settled.
+fn is_not_overtaken(entries: [Entry], at: Size) -> Bool {
+  copies = entries.get(at)?.copies else return true
+  every key, state in copies {
+    state is not :waiting
+      or every later in at..entries.size { not is_settled(entries[later], :subscriber(key)) }
+  }
+}
+
+pub fn is_settled(entry: Entry, recipient: Recipient) -> Bool {
+  entry.state_for(recipient) is some(:accepted | :skipped)
 }
 
 // The claim on Queue compares only neighbors, so that it's quick to test when a queue is read.
@@ -35,35 +69,61 @@ proof fn all_pairs_in_order(entries: [Entry]) {
   if entries.size > 0 { all_pairs_in_order(entries[..entries.size - 1]) }
 }
 
-// No entry is lost or reworded, and one that is settled stays as it is.
+// No entry is lost or reworded, none gains or loses a copy, and a settled copy stays as it is.
 pub spec fn keeps_history(was: Queue, now: Queue) -> Bool {
   now.window == was.window
     and now.entries.size >= was.entries.size
     and every at, entry in was.entries {
       now.entries[at].revision == entry.revision
         and now.entries[at].queued_at == entry.queued_at
-        and (entry.state is :waiting or now.entries[at].state == entry.state)
+        and every recipient: Recipient {
+          if entry.state_for(recipient) == :waiting {
+            now.entries[at].state_for(recipient) is not none
+          } else {
+            now.entries[at].state_for(recipient) == entry.state_for(recipient)
+          }
+        }
     }
 }
 
 pub fn Queue.new(window: WindowId) -> Queue { Queue { window } }
 
+// The move from the list to subscribers is one way, and can't be made while a list notice waits.
+pub fn Queue.allows(self, audience: Audience) -> Bool {
+  claim result == every entry in @entries {
+    if audience is :list(_) { entry.copies is none } else { entry.state != :waiting }
+  }
+
+  proof all_pairs_in_order(@entries)
+  latest = @entries.last() else return true
+  match audience {
+    :list(_) => latest.copies is none
+    :subscribers(_) => latest.state != :waiting
+  }
+}
+
 // What came of offering a revision to its queue.
 pub type Addition =
   | queued
+  | queued_for_nobody
   | known
   | reworded                       // Its number was queued before, with other contents.
   | overtaken(by: RevisionNumber)  // It is new, but a later revision was queued first.
 
-pub fn Queue.add(edit self, revision: Revision, now: Moment) -> Addition {
-  require revision.window == @window
+pub fn Queue.add(edit self, revision: Revision, audience: Audience, now: Moment) -> Addition {
+  require revision.window == @window, @allows(audience)
 
-  claim (result is :queued)
+  claim (result is :queued | :queued_for_nobody)
     == every entry in old @entries { entry.revision.number < revision.number }
-  claim if result is :queued {
-    @entries == old @entries + [Entry { revision, queued_at: now, state: :waiting }]
+  claim if result is :queued | :queued_for_nobody {
+    @entries.last() is some(added)
+      and identical(@entries, old @entries + [added])
+      and added.revision == revision
+      and added.queued_at == now
+      and has_right_copies(added, old @entries, audience)
+      and (result is :queued) == any recipient: Recipient { added.state_for(recipient) is not none }
   } else {
-    @entries == old @entries
+    identical(@entries, old @entries)
   }
 
   if @entries.last() is some(latest) and latest.revision.number >= revision.number {
@@ -72,78 +132,162 @@ pub fn Queue.add(edit self, revision: Revision, now: Moment) -> Addition {
     return if same.revision.says_the_same_as(revision) { :known } else { :reworded }
   }
 
-  @entries.push(Entry { revision, queued_at: now, state: :waiting })
-  :queued
+  match audience {
+    :list(_) => {
+      @entries.push(Entry { revision, queued_at: now, state: :waiting })
+      :queued
+    }
+    :subscribers(subscribers) => {
+      copies = @copies_of(revision, subscribers)
+      is_for_nobody = copies.is_empty()
+      @entries.push(Entry { revision, queued_at: now, copies })
+      if is_for_nobody { :queued_for_nobody } else { :queued }
+    }
+  }
 }
 
-// Returns the entry to mail next.
-pub fn Queue.next(self) -> Entry? {
-  claim (result is none) == every entry in @entries { entry.state is not :waiting }
-  claim if result is some(next) { next.state is :waiting and @entries.has(next) }
+fn Queue.copies_of(self, revision: Revision, subscribers: Subscribers) -> Map<AddressKey, State> {
+  var copies = Map<AddressKey, State>()
+  for key, subscriber in subscribers {
+    recipient = Recipient.subscriber(key)
+    if subscriber.follows(revision) or @entries.any(was => was.counts_for(recipient) is not none) {
+      copies[key] = :waiting
+    }
+  }
 
-  // It is later than all that are settled, and no later than any that wait.
+  copies
+}
+
+// A new entry has a waiting copy for each recipient who is due one, and no other.
+pub spec fn has_right_copies(added: Entry, earlier: [Entry], audience: Audience) -> Bool {
+  every recipient: Recipient {
+    if is_due(recipient, added.revision, earlier, audience) {
+      added.state_for(recipient) == :waiting
+    } else {
+      added.state_for(recipient) is none
+    }
+  }
+}
+
+spec fn is_due(
+  recipient: Recipient,
+  revision: Revision,
+  earlier: [Entry],
+  audience: Audience,
+) -> Bool {
+  :subscribers(subscribers) = audience else return recipient is :list
+  :subscriber(key) = recipient else return false
+  subscriber = subscribers.get(key) else return false
+  followed = subscriber.services else return true
+  (any service in revision.services { followed.has(service) }) or any entry in earlier {
+    entry.state is not none or entry.state_for(recipient) is not none
+  }
+}
+
+// Returns the entry to mail next to this recipient.
+pub fn Queue.next(self, recipient: Recipient) -> read Entry? {
+  claim (result is none) == every entry in @entries { entry.state_for(recipient) != :waiting }
+  claim if result is some(next) {
+    next.state_for(recipient) == :waiting and any entry in @entries { identical(entry, next) }
+  }
+
+  // It is later than all of theirs that are settled, and no later than any that wait.
   claim if result is some(next) {
     every entry in @entries {
-      (entry.revision.number < next.revision.number) == (entry.state is not :waiting)
+      entry.state_for(recipient) is none
+        or (entry.revision.number < next.revision.number) == is_settled(entry, recipient)
     }
   }
 
   proof all_pairs_in_order(@entries)
-  @entries.first_where(entry => entry.state is :waiting)
+  @entries[try @next_at(recipient)]
 }
 
-// Records what became of the entry that `next` returns.
-pub fn Queue.settle_next(edit self, outcome: State) {
-  require @next() is not none
+fn Queue.next_at(self, recipient: Recipient) -> Size? {
+  @entries.find_where(entry => entry.state_for(recipient) == :waiting)
+}
+
+// Records what became of the recipient's copy of the entry that `next` returns.
+pub fn Queue.settle_next(edit self, recipient: Recipient, outcome: State) {
+  require @next(recipient) is not none
 
   claim @entries.size == (old @entries).size
   claim every at, entry in old @entries {
-    @entries[at].state == if (old self).next() == entry { outcome } else { entry.state }
+    every other: Recipient {
+      is_next = (old self).next(recipient)?.revision.number == entry.revision.number
+      @entries[at].state_for(other)
+        == if is_next and other == recipient { outcome } else { entry.state_for(other) }
+    }
   }
 
   proof all_pairs_in_order(@entries)
-  at = @entries.find_where(entry => entry.state is :waiting) else panic("an entry is waiting")
-  @entries[at].state = outcome
+  at = @next_at(recipient) else panic("a copy is waiting")
+  match recipient {
+    :list => @entries[at].state = outcome
+    :subscriber(key) => {
+      edit copies = @entries[at].copies else panic("the subscriber has a copy")
+      copies[key] = outcome
+    }
+  }
 }
 
-// Gives up a revision, if it is the one that `next` returns. Returns whether it was.
-pub fn Queue.skip(edit self, number: RevisionNumber) -> Bool {
-  claim result == ((old self).next()?.revision.number == number)
+// Gives up the recipient's copy of a revision, if it is their next. Returns whether it was.
+pub fn Queue.skip(edit self, number: RevisionNumber, recipient: Recipient) -> Bool {
+  claim result == ((old self).next(recipient)?.revision.number == number)
   claim @entries.size == (old @entries).size
   claim every at, entry in old @entries {
-    @entries[at].state
-      == if result and entry.revision.number == number { :skipped } else { entry.state }
+    every other: Recipient {
+      is_named = entry.revision.number == number and other == recipient
+      @entries[at].state_for(other)
+        == if result and is_named { :skipped } else { entry.state_for(other) }
+    }
   }
 
-  if @next()?.revision.number != number { return false }
-  @settle_next(:skipped)
+  if @next(recipient)?.revision.number != number { return false }
+  @settle_next(recipient, :skipped)
   true
 }
 
-// Returns the latest revision that subscribers are known to have been sent.
-pub fn Queue.last_accepted(self) -> Revision? {
-  claim @is_last_accepted(result)
+// Returns the latest revision that the recipient is known to have been sent.
+pub fn Queue.last_accepted(self, recipient: Recipient) -> Revision? {
+  claim @is_last_accepted(recipient, result)
 
   proof all_pairs_in_order(@entries)
-  @entries.last_where(entry => entry.state is :accepted)?.revision
+  @entries.last_where(entry => entry.counts_for(recipient) == :accepted)?.revision
 }
 
-// It is the accepted revision with the highest number, or none if nothing is accepted.
-pub spec fn Queue.is_last_accepted(self, revision: Revision?) -> Bool {
-  last = revision else return every entry in @entries { entry.state is not :accepted }
-  (any entry in @entries { entry.state is :accepted and entry.revision == last })
+// Of the revisions that were accepted for the recipient or the list, it has the highest number. It
+// is none if there are none.
+pub spec fn Queue.is_last_accepted(self, recipient: Recipient, revision: Revision?) -> Bool {
+  last = revision else return every entry in @entries { not has_reached(entry, recipient) }
+  (any entry in @entries { has_reached(entry, recipient) and entry.revision == last })
     and every entry in @entries {
-      entry.state is not :accepted or entry.revision.number <= last.number
+      not has_reached(entry, recipient) or entry.revision.number <= last.number
     }
 }
 
-// Returns whether the entry just before the one that `next` returns was skipped.
-pub fn Queue.next_follows_skip(self) -> Bool {
-  claim result == any at in 1..@entries.size {
-    @entries[at - 1].state is :skipped and @entries[at].state is :waiting
-  }
+pub spec fn has_reached(entry: Entry, recipient: Recipient) -> Bool {
+  entry.state == :accepted or entry.state_for(recipient) == :accepted
+}
+
+// Returns whether the recipient's next copy isn't their first, and yet the window's revision just
+// before it wasn't accepted for them.
+pub fn Queue.next_follows_gap(self, recipient: Recipient) -> Bool {
+  claim result == (@next(recipient) is some(next) and follows_gap(self, next.revision, recipient))
 
   proof all_pairs_in_order(@entries)
-  at = @entries.find_where(entry => entry.state is :waiting) else return false
-  at > 0 and @entries[at - 1].state is :skipped
+  earlier = @entries[..@next_at(recipient) else return false]
+  earlier.any(entry => entry.counts_for(recipient) is not none)
+    and earlier[earlier.size - 1].counts_for(recipient) != :accepted
+}
+
+pub spec fn follows_gap(queue: Queue, revision: Revision, recipient: Recipient) -> Bool {
+  any at in 1..queue.entries.size {
+    queue.entries[at].revision.number == revision.number
+      and not has_reached(queue.entries[at - 1], recipient)
+      and any earlier in 0..at {
+        queue.entries[earlier].state is not none
+          or queue.entries[earlier].state_for(recipient) is not none
+      }
+  }
 }

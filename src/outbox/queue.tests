@@ -1,34 +1,39 @@
 import json
+import subscribers/samples as audiences { people, the_list }
 import windows/samples { revision }
 
 const now = Moment.epoch()
 
 fn queue_of(numbers: [RevisionNumber]) -> Queue {
   var queue = Queue("db")
-  for number in numbers { expect queue.add(revision("db", number), now) == :queued }
+  for number in numbers {
+    expect queue.add(revision("db", number), the_list(), now) == :queued
+  }
+
   queue
 }
 
 test "revisions come out in order, each until it is accepted" {
   var queue = queue_of([1, 2, 5])
-  expect queue.last_accepted() is none
+  expect queue.last_accepted(:list) is none
   for number in [1, 2, 5] {
-    expect queue.next()?.revision == revision("db", number)
-    queue.settle_next(:accepted)
-    expect queue.last_accepted() == revision("db", number)
+    expect queue.next(:list)?.revision == revision("db", number)
+    queue.settle_next(:list, :accepted)
+    expect queue.last_accepted(:list) == revision("db", number)
   }
 
-  expect queue.next() is none
+  expect queue.next(:list) is none
 }
 
 test "only a revision above all the others is queued" {
   var queue = queue_of([1, 3])
-  if each(false, true) { queue.settle_next(:accepted) }
+  if each(false, true) { queue.settle_next(:list, :accepted) }
   before = copy queue
-  expect queue.add(revision("db", 1), now + 1h) == :known
-  expect queue.add(Revision { ..revision("db", 3), services: ["billing", "api"] }, now) == :known
-  expect queue.add(Revision { ..revision("db", 1), note: "Sorry" }, now) == :reworded
-  expect queue.add(revision("db", 2), now) == :overtaken(3)
+  expect queue.add(revision("db", 1), the_list(), now + 1h) == :known
+  expect queue.add(Revision { ..revision("db", 3), services: ["billing", "api"] }, the_list(), now)
+    == :known
+  expect queue.add(Revision { ..revision("db", 1), note: "Sorry" }, the_list(), now) == :reworded
+  expect queue.add(revision("db", 2), the_list(), now) == :overtaken(3)
   expect queue == before
 }
 
@@ -43,24 +48,24 @@ test "an edit to anything that a notice says is a rewording" {
     Revision { ..was, services: ["api", "billing", "search"] },
     Revision { ..was, note: "Sorry" },
   )
-  expect queue.add(edited, now) == :reworded
+  expect queue.add(edited, the_list(), now) == :reworded
 }
 
 test "only the next revision can be skipped, and subscribers aren't taken to know it" {
   var queue = queue_of([1, 2, 3])
-  queue.settle_next(:accepted)
-  expect not queue.skip(each(1, 3, 4))
-  expect queue.skip(2)
-  expect queue.next()?.revision == revision("db", 3)
-  expect queue.last_accepted() == revision("db", 1)
+  queue.settle_next(:list, :accepted)
+  expect not queue.skip(each(1, 3, 4), :list)
+  expect queue.skip(2, :list)
+  expect queue.next(:list)?.revision == revision("db", 3)
+  expect queue.last_accepted(:list) == revision("db", 1)
 }
 
 test "any revision is still known after its queue is saved and read" (published: Revision) {
   var queue = Queue(published.window)
-  expect queue.add(published, now) == :queued
+  expect queue.add(published, the_list(), now) == :queued
   var restored = json.decode_saved<Queue>(json.encode(queue))
   expect restored == queue
-  expect restored.add(published, now) == :known
+  expect restored.add(published, the_list(), now) == :known
 }
 
 test "a saved queue that breaks the order is refused" {
@@ -68,7 +73,98 @@ test "a saved queue that breaks the order is refused" {
   saved = json.encode(queue)
   expect json.decode_saved<Queue>(saved.replace(`"revision":1`, `"revision":2`)) fails _
 
-  queue.settle_next(:accepted)
+  queue.settle_next(:list, :accepted)
   swapped = json.encode(queue).replace("waiting", "?").replace("accepted", "waiting")
   expect json.decode_saved<Queue>(swapped.replace("?", "accepted")) fails _
+}
+
+const ann = Recipient.subscriber("ann@example.com")
+const bob = Recipient.subscriber("bob@example.com")
+
+fn about(number: RevisionNumber, service: windows.Line) -> Revision {
+  Revision { ..revision("db", number), services: [service] }
+}
+
+// Returns the names of those who have a copy of each revision.
+fn copies(queue: Queue) -> List<Text> {
+  queue.entries.map(entry => (entry.copies?.keys() else []).join(" ").replace("@example.com", ""))
+}
+
+test "a copy is queued for followers, and for those in the file who had an earlier one" {
+  var queue = Queue("db")
+  expect queue.add(about(1, "dns"), people(["ann:api", "cy:"]), now) == :queued_for_nobody
+  expect queue.add(about(2, "api"), people(["ann:api", "bob:web", "cy:"]), now) == :queued
+  if each(false, true) { expect queue.skip(2, ann) }
+  _ = queue.add(about(3, "web"), people(["ann:api", "bob:web", "cy:"]), now)
+  _ = queue.add(about(4, "dns"), people(["bob:web", "di"]), now)
+  _ = queue.add(about(5, "dns"), people(["Ann:", "cy:"]), now)
+  expect queue.add(about(5, "dns"), people(["ed"]), now) == :known
+  expect copies(queue) == ["", "ann", "ann bob", "bob di", "ann"]
+}
+
+test "each subscriber's copies come out in order, whatever became of the others'" {
+  var queue = Queue("db")
+  for number in [1, 2] {
+    _ = queue.add(revision("db", number), people(["ann", "bob"]), now)
+  }
+
+  queue.settle_next(ann, :accepted)
+  expect queue.next(ann)?.revision.number == 2 and queue.next(bob)?.revision.number == 1
+  expect queue.next(:list) is none and not queue.skip(2, bob)
+  expect queue.skip(1, bob)
+  expect queue.last_accepted(ann) == revision("db", 1) and not queue.next_follows_gap(ann)
+  expect queue.last_accepted(bob) is none and queue.next_follows_gap(bob)
+  expect json.decode_saved<Queue>(json.encode(queue)) == queue
+}
+
+test "a revision that was queued without me is a gap, unless it came before my first" {
+  var queue = Queue("db")
+  _ = queue.add(revision("db", 1), people(["ann"]), now)
+  _ = queue.add(revision("db", 2), people([]), now)
+  _ = queue.add(revision("db", 3), people(["ann", "bob"]), now)
+  queue.settle_next(ann, :accepted)
+  expect queue.last_accepted(ann) == revision("db", 1) and queue.next_follows_gap(ann)
+  expect queue.last_accepted(bob) is none and not queue.next_follows_gap(bob)
+}
+
+test "a list notice counts as every subscriber's copy, and the move is one way" {
+  var queue = queue_of([1])
+  expect queue.allows(the_list()) and not queue.allows(people([]))
+
+  is_accepted = each(false, true)
+  queue.settle_next(:list, if is_accepted { :accepted } else { :skipped })
+  expect queue.allows(the_list())
+  expect queue.add(revision("db", 2), people(["ann:"]), now) == :queued
+  expect (queue.last_accepted(ann) is not none) == is_accepted
+  expect queue.next_follows_gap(ann) != is_accepted
+  expect queue.allows(people([])) and not queue.allows(the_list())
+}
+
+// Reads a queue whose entries have these fields, besides their revisions and dates.
+fn read_queue(fields: [Str]) -> Queue {
+  entries = List.filled_by(fields.size, at => {
+    `{"queued_at":"2027-01-07T12:00:00Z","revision":`
+      + json.encode(revision("db", at))
+      + fields[at]
+      + "}"
+  })
+
+  json.decode_saved<Queue>(`{"window":"db","entries":[` + entries.join(",") + "]}")
+}
+
+test "a saved queue that breaks a subscriber's order, or the move's, is refused" {
+  waiting = `,"copies":{"ann@example.com":"waiting"}`
+  accepted = `,"copies":{"ann@example.com":"accepted"}`
+  nobody = `,"copies":{}`
+  expect read_queue([`,"state":"skipped"`, accepted, nobody, waiting]).next(ann) is not none
+
+  expect read_queue([waiting, nobody, accepted]) fails _
+  expect read_queue([`,"state":"waiting"`, waiting]) fails _
+  expect read_queue([nobody, `,"state":"waiting"`]) fails _
+  expect read_queue([each("", `,"state":"waiting","copies":{}`)]) fails _
+  expect read_queue([waiting.replace("ann", "Ann")]) fails _
+}
+
+test "a queue of list notices is saved as it was before there were subscribers" {
+  expect json.encode(queue_of([1])).ends_with(`"state":"waiting"}]}`)
 }

@@ -1,6 +1,7 @@
 import io
 import system { FakeDisk }
 import windows { WindowId }
+import subscribers/samples as audiences { the_list }
 import windows/samples { revision }
 
 with Fs, Disk, FileInfo, FileControl = FakeDisk.new(), Storage = Folder { path: "outbox" }
@@ -8,7 +9,7 @@ with Fs, Disk, FileInfo, FileControl = FakeDisk.new(), Storage = Folder { path: 
 fn saved_queue(window: WindowId) -> Queue {
   _ = Folder { path: "outbox" }.init()
   var queue = Queue(window)
-  _ = queue.add(revision(window, 1), Moment.epoch())
+  _ = queue.add(revision(window, 1), the_list(), Moment.epoch())
   save(queue)
   queue
 }
@@ -29,7 +30,7 @@ test "queues read back, whatever their windows are called" {
 test "a power cut during a save leaves the old queue or the new one" {
   before = saved_queue("db")
   var after = copy before
-  after.settle_next(:accepted)
+  after.settle_next(:list, :accepted)
 
   Disk.power_loss_after = each(0..10)
   was_saved = {

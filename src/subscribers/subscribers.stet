@@ -26,6 +26,12 @@ pub spec fn is_keyed_by_address(subscribers: Subscribers) -> Bool {
   every key, subscriber in subscribers { key == key_of(subscriber.address) }
 }
 
+// Whom a run mails.
+pub type Audience = list(smtp.Address) | subscribers(Subscribers)
+
+// Whom one copy is for. The list is the same recipient whatever its address is.
+pub type Recipient = list | subscriber(AddressKey)
+
 // An entry of the file. A null could mean every window or none, so it is refused.
 data Listing { address: Text, services: List<Text>? }
 
