@@ -105,7 +105,7 @@ pub fn run(
     }
 
     edit queue = queues.get_or_insert(window, Queue(window))
-    enqueue(edit queue, revisions, :list(addresses.subscribers), report)
+    enqueue(edit queue, revisions, :list(addresses.to), report)
   }
 
   for _, queue in queues {
@@ -240,7 +240,7 @@ fn mail_waiting(saved: Queue, addresses: Addresses, on_mailed: fn(RevisionNumber
   // Its writer is told of a skip exactly when the revision queued just before it was skipped.
   claim before notice.write(revision, history, _, _) {
     last storage.save(latest) returned _
-      and history.follows_skip == follows_skipped(latest, revision)
+      and history.follows_gap == follows_skipped(latest, revision)
   }
 
   // A list of changes compares with the revision queued just before, and only if that was accepted.
@@ -287,7 +287,7 @@ fn mail_waiting(saved: Queue, addresses: Addresses, on_mailed: fn(RevisionNumber
     number = entry.revision.number
     history = History {
       last_accepted: queue.last_accepted(:list),
-      follows_skip: queue.next_follows_gap(:list),
+      follows_gap: queue.next_follows_gap(:list),
     }
 
     mail = notice.write(entry.revision, history, entry.queued_at, addresses)

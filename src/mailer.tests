@@ -30,7 +30,12 @@ fn address(text: Str) -> smtp.Address { smtp.Address.parse(text) else panic("a v
 fn run_with(revisions: [Revision]) -> List<Text> {
   var published = Map<WindowId, List<Revision>>(), events = List<Text>()
   for one in revisions { published.get_or_insert(one.window, []).push(one) }
-  addresses = Addresses { sender: address("a@example.com"), subscribers: address("b@example.com") }
+  addresses = Addresses {
+    sender: address("a@example.com"),
+    recipient: :list,
+    to: address("b@example.com"),
+  }
+
   run(
     published,
     addresses,

@@ -127,7 +127,7 @@ fn send(windows_file: Path, options: Send) -> u8 {
     Map<WindowId, List<Revision>>()
   }
 
-  addresses = smtp_relay.addresses
+  addresses = Addresses { sender: parsed(options.from), recipient: :list, to: parsed(options.to) }
   with Storage = folder, Relay = smtp_relay {
     mailer.run(published, addresses, (window, number, event) => {
       name = "{window} revision {number}"
@@ -218,8 +218,7 @@ fn relay_of(options: Send) -> SmtpRelay {
     login = Login { user, password }
   }
 
-  addresses = Addresses { sender: parsed(options.from), subscribers: parsed(options.to) }
-  SmtpRelay { peer: options.relay, security: options.tls, login, addresses }
+  SmtpRelay { peer: options.relay, security: options.tls, login }
 }
 
 fn parsed(address: Address) -> smtp.Address {

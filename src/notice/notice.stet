@@ -2,16 +2,19 @@
 pub module
 
 import smtp
+import subscribers { Recipient }
 import time
 import windows { Revision, RevisionNumber, WindowId }
 import ./identity
 
-pub data Addresses { sender: smtp.Address, subscribers: smtp.Address }
+// `to` is where the recipient is mailed.
+pub data Addresses { sender: smtp.Address, recipient: Recipient, to: smtp.Address }
 
 // `text` is the whole message, with its headers.
 pub type Notice {
   pub readonly window: WindowId,
   pub readonly number: RevisionNumber,
+  pub readonly addresses: Addresses,
   pub readonly text: Text,
 }
   // Only a Notice can be sent, so whatever is sent carries its identity.
@@ -21,17 +24,19 @@ spec fn has_message_id(text: [u8], id: [u8]) -> Bool {
   text.contains("\r\nMessage-ID: <" + id + ">\r\n")
 }
 
-// What came before a notice in its window.
+// What came before a notice in its window, for its recipient.
 pub data History {
   last_accepted: Revision? = none,
-  follows_skip: Bool = false,  // The revision that was queued just before this one was skipped.
+  // They had an earlier copy, but the window's revision just before wasn't accepted for them.
+  follows_gap: Bool = false,
 }
 
 // Nothing here reads the clock, so a notice that is written again is the same mail.
 pub fn write(revision: Revision, history: History, date: Moment, addresses: Addresses) -> Notice {
   claim result.window == revision.window and result.number == revision.number
+  claim result.addresses == addresses
   claim before changes(was, now) {
-    not history.follows_skip and history.last_accepted == was and now == revision
+    not history.follows_gap and history.last_accepted == was and now == revision
   }
 
   // The library only needs this for a mail that has several parts or no Message-ID.
@@ -47,11 +52,15 @@ pub fn write(revision: Revision, history: History, date: Moment, addresses: Addr
   prove text.bytes.starts_with(head)
   prove has_message_id(head, id)
 
-  Notice { window: revision.window, number: revision.number, text }
+  Notice { window: revision.window, number: revision.number, addresses, text }
 }
 
 fn compose(revision: Revision, history: History, addresses: Addresses) -> smtp.Mail {
   claim result.message_id == identity.message_id(revision.window, revision.number)
+
+  // It is addressed to this recipient alone.
+  claim result.to is [only] and only.address == addresses.to
+  claim result.cc.is_empty() and result.bcc.is_empty() and result.reply_to.is_empty()
 
   var headers: List<smtp.Header> = [smtp.Header { name: "Auto-Submitted", value: "auto-generated" }]
   if history.last_accepted is some(earlier) {
@@ -61,7 +70,7 @@ fn compose(revision: Revision, history: History, addresses: Addresses) -> smtp.M
 
   smtp.Mail {
     sender: smtp.Mailbox { name: "", address: addresses.sender },
-    to: [smtp.Mailbox { name: "", address: addresses.subscribers }],
+    to: [smtp.Mailbox { name: "", address: addresses.to }],
     subject: "Maintenance: {revision.title} (revision {revision.number})",
     text: body(revision, history),
     headers,
@@ -81,8 +90,8 @@ fn body(revision: Revision, history: History) -> Text {
 
     """
 
-  // A skipped notice may have reached some subscribers, so no list of changes is right for all.
-  if history.follows_skip {
+  // The revision just before may or may not have been read, so no list of changes is right.
+  if history.follows_gap {
     text.add("\nThis replaces all earlier notices about this window.\n")
   } else if history.last_accepted is some(earlier) {
     text.add("\nSince revision {earlier.number}:\n")

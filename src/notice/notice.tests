@@ -1,10 +1,8 @@
-import smtp
+import subscribers/samples as audiences { address }
 import windows/samples { at, revision }
 
-fn address(text: Str) -> smtp.Address { smtp.Address.parse(text) else panic("a valid address") }
-
 fn addresses(sender: Str = "ops@example.com") -> Addresses {
-  Addresses { sender: address(sender), subscribers: address("announce@example.com") }
+  Addresses { sender: address(sender), recipient: :list, to: address("announce@example.com") }
 }
 
 fn headers(notice: Notice) -> Text { notice.text.cut_text("\r\n\r\n").0.replace("\r\n ", " ") }
@@ -68,7 +66,7 @@ test "a later notice says what changed, and follows the last one in its thread" 
 test "a notice after a skip replaces the earlier ones, whether any was accepted or not" {
   last_accepted: Revision? = if each(false, true) { revision("db", 1) } else { none }
   revised = Revision { ..revision("db", 3), services: ["search"], note: "Sorry." }
-  expect body(revised, History { last_accepted, follows_skip: true }) == """
+  expect body(revised, History { last_accepted, follows_gap: true }) == """
     Database upgrade
 
     Window:   db, revision 3

@@ -14,7 +14,7 @@ const handover_timeout = 5m
 const acceptance_timeout = 10m
 
 pub port Relay {
-  // - `refused`: this notice wasn't taken, but another might be.
+  // - `refused`: this notice or its subscriber's address wasn't taken, but another might be.
   // - `unconfirmed`: the relay may have all of the notice, and didn't say whether it took it.
   // - `unavailable`: the trouble came before the notice itself, so any other would meet it too.
   send(notice: Notice) within forever
@@ -26,12 +26,7 @@ pub type Security = starttls | implicit | off
 
 pub data Login { user: Text, password: settings.Secret }
 
-pub data SmtpRelay {
-  peer: settings.Peer,
-  security: Security,
-  login: Login? = none,
-  addresses: Addresses,
-}
+pub data SmtpRelay { peer: settings.Peer, security: Security, login: Login? = none }
 
 pub SmtpRelay is Relay {
   fn send(self, notice: Notice) -> Relay.send {
@@ -45,14 +40,23 @@ pub SmtpRelay is Relay {
     // A notice is accepted exactly when the client has read the relay's yes to it.
     claim (result is :accepted) == (smtp.Client.end_data called and smtp.Client.read returned :sent)
 
-    // The relay is unavailable exactly when it was given none of the notice. So a notice isn't
-    // blamed for trouble that can't be its own, and its own trouble doesn't stop other windows.
-    claim (result is :unavailable(_)) == smtp.Client.write_data never called
+    // The relay is unavailable exactly when it was given none of the notice, and hasn't refused a
+    // subscriber's address. So a notice isn't blamed for trouble that can't be its own, and its own
+    // trouble doesn't stop others.
+    claim (result is :unavailable(_))
+      == (smtp.Client.write_data never called
+        and not (notice.addresses.recipient is :subscriber(_) and is_address_refused returned true))
 
-    var client = @new_client() else return :unavailable("the sender's domain isn't a host name")
+    // The relay is asked to deliver it to its own address, and no other.
+    claim before smtp.Client.new(_, _, to, _) { to == [notice.addresses.to] }
+
+    var client = @new_client(notice.addresses)
+      else return :unavailable("the sender's domain isn't a host name")
     var out = List<u8>()
     connection = @connect(edit client, edit out) catch Setback { reason, .. } {
-      return :unavailable(reason)
+      // The list's address is on every notice, but a subscriber's is only on their own.
+      is_own = notice.addresses.recipient is :subscriber(_) and is_address_refused(client)
+      return if is_own { :refused(reason) } else { :unavailable(reason) }
     }
 
     hand_over(notice, connection, edit client, edit out) catch Setback { reason, is_refusal } {
@@ -66,15 +70,20 @@ pub SmtpRelay is Relay {
 // `is_refusal` is true if the relay itself said no.
 type Setback { reason: LogLine, is_refusal: Bool = false }
 
-fn SmtpRelay.new_client(self) -> smtp.Client? {
-  domain = try @addresses.sender.as_str().cut_last('@').1
+fn SmtpRelay.new_client(self, addresses: Addresses) -> smtp.Client? {
+  domain = try addresses.sender.as_str().cut_last('@').1
   options = smtp.Options {
     start_tls: if @security is :off { :never } else { :required },
     implicit_tls: @security is :implicit,
     sign_in: if @login is none { :never } else { :password },
   }
 
-  smtp.Client.new(domain, @addresses.sender, [@addresses.subscribers], options)
+  smtp.Client.new(domain, addresses.sender, [addresses.to], options)
+}
+
+// A 421 says that the relay is shutting down, whichever command it answers.
+fn is_address_refused(client: smtp.Client) -> Bool {
+  client.recipient_status(0) is :refused(code, _) and code >= 400 and code != 421
 }
 
 // Returns a connection on which the relay is waiting for a notice.

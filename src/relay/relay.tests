@@ -1,10 +1,11 @@
 import fake_net
 import notice
 import settings
-import smtp
+import subscribers { Recipient }
 import test_peers { Step, with_peers }
 import tls
 import windows { Revision }
+import subscribers/samples as audiences { address }
 import windows/samples { revision }
 
 with fake_net, Tls = tls.Off {}
@@ -24,14 +25,7 @@ type Misstep = says(Text) | hangs_up | resets | stalls
 type Transcript { outcome: Relay.send, heard: List<Text> }
 
 fn smtp_relay(security: Security) -> SmtpRelay {
-  SmtpRelay {
-    peer: settings.parse_peer("relay:25") else panic("a valid peer"),
-    security,
-    addresses: Addresses {
-      sender: smtp.Address.parse("ops@example.com") else panic("a valid address"),
-      subscribers: smtp.Address.parse("announce@example.com") else panic("a valid address"),
-    },
-  }
+  SmtpRelay { peer: settings.parse_peer("relay:25") else panic("a valid peer"), security }
 }
 
 fn reply(turn: Turn, fault: (Turn, Misstep)?, delays: [(Turn, Duration)]) -> List<Step> {
@@ -54,13 +48,15 @@ fn send_with(
   note: Str = "",
   security: Security = :off,
   delays: [(Turn, Duration)] = [],
+  recipient: Recipient = :list,
 ) -> Transcript {
+  to = address(if recipient is :list { "announce@example.com" } else { "Ann@Example.com" })
   relay = smtp_relay(security)
   mail = notice.write(
     Revision { ..revision("db", 1), note },
     notice.History {},
     Moment.epoch(),
-    relay.addresses,
+    Addresses { sender: address("ops@example.com"), recipient, to },
   )
   var turns = 0, heard = List<Text>()
   run = with_peers(
@@ -102,6 +98,31 @@ test "trouble before the notice means that the relay is unavailable" {
   turn: Turn = each(:greeting, :hello, :sender, :to, :data)
   misstep: Misstep = each(:says("421 busy"), :says("what?"), :hangs_up, :resets, :stalls)
   expect send_with((turn, misstep)).outcome is :unavailable(_)
+}
+
+const ann = Recipient.subscriber("ann@example.com")
+
+test "a subscriber's copy goes to their address alone, as it is spelled" {
+  sent = send_with(none, recipient: ann)
+  expect sent.outcome is :accepted
+  expect sent.heard.filter(said => said.starts_with("RCPT")) == ["RCPT TO:<Ann@Example.com>"]
+  expect sent.heard.any(said => said.contains("\r\nTo: Ann@Example.com\r\n"))
+}
+
+test "a refusal of a subscriber's address is a refusal of their copy, unlike one of the list's" {
+  code = each(450, 452, 550, 552, 554)
+  outcome = send_with((:to, :says("{code} who")), recipient: ann).outcome
+  expect outcome is :refused(reason) and "{reason}" == "the relay answered {code} who"
+  expect send_with((:to, :says("{code} who"))).outcome is :unavailable(_)
+}
+
+test "other trouble before a subscriber's copy means that the relay is unavailable" {
+  turn: Turn = each(:greeting, :hello, :sender, :to, :data)
+  misstep: Misstep = each(:says("421 busy"), :says("what?"), :hangs_up, :resets, :stalls)
+  expect send_with((turn, misstep), recipient: ann).outcome is :unavailable(_)
+  if turn is not :to {
+    expect send_with((turn, :says("550 no")), recipient: ann).outcome is :unavailable(_)
+  }
 }
 
 test "a relay that refuses DATA has seen no notice, so it is unavailable" {
