@@ -2,37 +2,51 @@
 // and sends, and reaches the disk and the relay only through their ports.
 import notice { Addresses, History }
 import relay { Relay }
-import subscribers { Audience }
+import smtp
+import subscribers { Audience, Recipient }
 import windows { Revision, RevisionNumber, WindowId, is_ascending }
-import outbox/queue { Queue, keeps_history }
+import outbox/queue { Queue, follows_gap, has_reached, has_right_copies, is_settled, keeps_history }
 import outbox/storage
 
-// What happened to a revision during a run.
+// What happened to a revision, or to one copy of it, during a run.
 pub type Event =
   | mailed
+  | queued_for_nobody
   | reworded
   | overtaken(by: RevisionNumber)
   | refused(LogLine)
   | unconfirmed(LogLine)
   | relay_unavailable(LogLine)
 
+// The outbox has moved from the list to subscribers, or can't do so yet.
+pub data WrongAudience {}
+
 // Saves every new revision in the outbox, and then mails all that is waiting there. The caller
-// holds the outbox's lock.
+// holds the outbox's lock. `report` is given a recipient if the event is about one copy.
 pub fn run(
   published: Map<WindowId, List<Revision>>,
-  addresses: Addresses,
-  report: fn(WindowId, RevisionNumber, Event),
+  sender: smtp.Address,
+  audience: Audience,
+  report: fn(WindowId, RevisionNumber, Recipient?, Event),
 ) {
   claim storage.load.calls.size <= 1
 
+  // Nothing is saved or sent unless every window allows this audience, and only then is it refused.
+  claim before storage.save(_) { is_allowed(audience) }
+  claim before Relay.send(_) { is_allowed(audience) }
+  claim if fails WrongAudience { .. } { not is_allowed(audience) }
+
   // A queue is mailed as it is saved. It has all that the outbox had, and every new revision.
-  claim before mail_waiting(queue, _, _) { is_as_saved(queue) }
-  claim before mail_waiting(queue, _, _) {
-    any storage.load() returned loaded { is_up_to_date(queue, loaded, published) }
+  claim before mail_waiting(queue, _, _, _) { is_as_saved(queue) }
+  claim before mail_waiting(queue, _, _, _) {
+    any storage.load() returned loaded { is_up_to_date(queue, loaded, published, audience) }
   }
 
+  // It is mailed to this run's audience.
+  claim before mail_waiting(_, _, mailed, _) { identical(mailed, audience) }
+
   // That happens once for each window, unless the relay is unavailable.
-  claim before mail_waiting(queue, _, _) { not has_had_turn(queue.window) }
+  claim before mail_waiting(queue, _, _, _) { not has_had_turn(queue.window) }
   claim if succeeds and not is_relay_unavailable() {
     (every window, _ in published { has_had_turn(window) }) and any storage.load() returned loaded {
       every window, _ in loaded { has_had_turn(window) }
@@ -40,13 +54,13 @@ pub fn run(
   }
 
   // Nothing is queued that wasn't published.
-  claim before enqueue(queue, revisions, _) { published.get(queue.window) == revisions }
+  claim before enqueue(queue, revisions, _, _) { published.get(queue.window) == revisions }
 
   // Every new revision is saved, even if its window doesn't get a turn.
   claim if succeeds {
     any storage.load() returned loaded {
       every window, revisions in published {
-        if is_ascending(revisions) { saves_all_new(revisions, queue_of(loaded, window)) }
+        if is_ascending(revisions) { saves_all_new(revisions, queue_of(loaded, window), audience) }
       }
     }
   }
@@ -66,46 +80,52 @@ pub fn run(
   // and a run that can't write its record sends nothing.
   claim before Relay.send(mail) {
     any storage.save(queue) returned _ {
-      queue.window == mail.window and is_waiting(queue, mail.number)
+      queue.window == mail.window and is_waiting(queue, mail.number, mail.addresses.recipient)
     }
   }
 
-  // Subscribers never get a revision again once it's recorded, or get one after a later one.
+  // Nobody gets a revision again once it's recorded for them, or gets one after a later one.
   claim before Relay.send(mail) {
     every storage.load() returned loaded {
       every entry in queue_of(loaded, mail.window).entries {
-        entry.state == :waiting or entry.revision.number < mail.number
+        not is_settled(entry, mail.addresses.recipient) or entry.revision.number < mail.number
       }
     }
   }
 
   claim before Relay.send(mail) {
     every Relay.send(earlier) returned _ {
-      earlier.window != mail.window or earlier.number < mail.number
+      earlier.window != mail.window
+        or earlier.addresses.recipient != mail.addresses.recipient
+        or earlier.number < mail.number
     }
   }
 
   var queues = storage.load()
+  if not queues.all((_, queue) => queue.allows(audience)) { fail WrongAudience {} }
+
   spec loaded = queues
   for window, revisions in published {
     invariant storage.is_keyed_by_window(queues)
     invariant every key, _ in loaded { queues.has(key) }
     invariant every key, _ in published { _rest.has(key) or queues.has(key) }
     invariant every storage.save(saved) returned _ {
-      not _rest.has(saved.window) and queues.get(saved.window) == saved
+      not _rest.has(saved.window)
+        and queues.get(saved.window) is some(queue)
+        and identical(queue, saved)
     }
 
     invariant every _, queue in queues { is_as_saved(queue) }
     invariant every key, queue in queues {
       if _rest.has(key) {
-        loaded.get(key) == queue
+        loaded.get(key) is some(was) and identical(was, queue)
       } else {
-        is_up_to_date(queue, loaded, published)
+        is_up_to_date(queue, loaded, published, audience)
       }
     }
 
     edit queue = queues.get_or_insert(window, Queue(window))
-    enqueue(edit queue, revisions, :list(addresses.to), report)
+    enqueue(edit queue, revisions, audience, report)
   }
 
   for _, queue in queues {
@@ -113,17 +133,17 @@ pub fn run(
       if _rest.has(key) { is_as_saved(later) }
     }
 
-    invariant every mail_waiting(earlier, _, _) returned _ { not _rest.has(earlier.window) }
+    invariant every mail_waiting(earlier, _, _, _) returned _ { not _rest.has(earlier.window) }
     invariant every key, _ in queues { _rest.has(key) or has_had_turn(key) }
     invariant every Relay.send(earlier) returned _ { not _rest.has(earlier.window) }
 
     // This carries what `mail_waiting` claims of its queue over to the one that was loaded.
-    prove every entry in queue_of(loaded, queue.window).entries { queue.entries.has(entry) }
+    prove every entry in queue_of(loaded, queue.window).entries {
+      any kept in queue.entries { identical(kept, entry) }
+    }
 
-    held =
-      mail_waiting(queue, addresses, number => report(queue.window, number, :mailed)) else continue
-    report(queue.window, held.number, held.reason)
-    if held.reason is :relay_unavailable(_) { return }
+    ending = mail_waiting(queue, sender, audience, report)
+    if ending is :relay_unavailable { return }
   }
 }
 
@@ -131,11 +151,12 @@ fn enqueue(
   edit queue: Queue,
   revisions: [Revision],
   audience: Audience,
-  report: fn(WindowId, RevisionNumber, Event),
+  report: fn(WindowId, RevisionNumber, Recipient?, Event),
 ) {
-  // No earlier entry is lost or changed, and nothing is added but these revisions.
-  claim only_adds(revisions, old queue, queue)
-  claim before storage.save(saved) { only_adds(revisions, old queue, saved) }
+  // No earlier entry is lost or changed, and nothing is added but these revisions, each with a
+  // waiting copy for just those who are due one.
+  claim only_adds(revisions, old queue, queue, audience)
+  claim before storage.save(saved) { only_adds(revisions, old queue, saved, audience) }
 
   // Every revision that is later than all that were queued is added.
   claim if succeeds and is_ascending(revisions) { adds_all_new(revisions, old queue, queue) }
@@ -149,81 +170,90 @@ fn enqueue(
 
   size_before = queue.entries.size
   for at, revision in revisions {
-    invariant only_adds(revisions, old queue, queue)
+    invariant only_adds(revisions, old queue, queue, audience)
     invariant every entry in queue.entries[size_before..] { revisions[..at].has(entry.revision) }
     invariant if is_ascending(revisions) { adds_all_new(revisions[..at], old queue, queue) }
 
     match queue.add(revision, audience, Clock.now()) {
-      :queued | :queued_for_nobody | :known => {}
-      :reworded => report(queue.window, revision.number, :reworded)
-      :overtaken(later) => report(queue.window, revision.number, :overtaken(later))
+      :queued | :known => {}
+      :queued_for_nobody => report(queue.window, revision.number, none, :queued_for_nobody)
+      :reworded => report(queue.window, revision.number, none, :reworded)
+      :overtaken(later) => report(queue.window, revision.number, none, :overtaken(later))
     }
   }
 
   if queue.entries.size > size_before { storage.save(queue) }
 }
 
-// The revision that its window's later ones have to wait for, until the next run.
-type Holdup { number: RevisionNumber, reason: Event }
+type Ending = finished | relay_unavailable
 
-// Mails a window's waiting revisions in order. Each acceptance is saved before the next revision
-// is sent, since a crash could otherwise lead to the earlier one being sent after it.
-fn mail_waiting(saved: Queue, addresses: Addresses, on_mailed: fn(RevisionNumber)) -> Holdup? {
-  // Only a revision that was waiting is sent, so never one whose acceptance is recorded.
+// Mails a window's waiting copies in order, to those who are in the audience. Each acceptance is
+// saved before the next copy is sent, since a crash could otherwise lead to an earlier revision
+// being sent after a later one.
+fn mail_waiting(
+  saved: Queue,
+  sender: smtp.Address,
+  audience: Audience,
+  report: fn(WindowId, RevisionNumber, Recipient?, Event),
+) -> Ending {
+  // Only a copy that was waiting is sent, so never one whose acceptance is recorded.
   claim before Relay.send(mail) {
-    mail.window == saved.window and is_waiting(saved, mail.number)
+    mail.window == saved.window and is_waiting(saved, mail.number, mail.addresses.recipient)
   }
 
-  // It is later than every revision that was settled, or that has been sent since.
+  // It goes to the address that this run has for its recipient, so not to someone who has left.
+  claim before Relay.send(mail) {
+    audience.address_of(mail.addresses.recipient) == mail.addresses.to
+  }
+
+  // It is later than all of that recipient's that were settled, or that have been sent since.
   claim before Relay.send(mail) {
     every entry in saved.entries {
-      entry.state == :waiting or entry.revision.number < mail.number
+      not is_settled(entry, mail.addresses.recipient) or entry.revision.number < mail.number
     }
   }
 
   claim before Relay.send(mail) {
     every Relay.send(earlier) returned outcome {
-      outcome is :accepted and earlier.number < mail.number
+      earlier.addresses.recipient != mail.addresses.recipient
+        or (outcome is :accepted and earlier.number < mail.number)
     }
   }
 
-  // Nothing more is sent until an acceptance has been saved.
+  // Nothing more is sent until an acceptance has been saved, or once the relay is unavailable.
   claim before Relay.send(_) {
-    every Relay.send(earlier) returned _ {
-      any storage.save(queue) returned _ { is_accepted(queue, earlier.number) }
+    every Relay.send(earlier) returned outcome {
+      outcome is not :accepted or any storage.save(queue) returned _ { is_accepted(queue, earlier) }
     }
   }
+
+  claim before Relay.send(_) { Relay.send never returned :unavailable(_) }
 
   // The last acceptance is saved too.
   claim if succeeds {
     after Relay.send(mail) returned :accepted {
-      any storage.save(queue) returned _ { is_accepted(queue, mail.number) }
+      any storage.save(queue) returned _ { is_accepted(queue, mail) }
     }
   }
 
-  // A waiting revision is marked only if the relay has accepted it.
-  claim before storage.save(queue) {
-    every at, entry in queue.entries {
-      entry.state == :waiting
-        or saved.entries.get(at)?.state == entry.state
-        or relay_accepted(entry.revision.number)
-    }
-  }
+  // A waiting copy is marked only if the relay has accepted it.
+  claim before storage.save(queue) { marks_only_accepted(saved, queue) }
 
-  // Unless it reports a holdup, every waiting revision has been accepted.
-  claim if succeeds and result is none {
+  // Unless the relay is unavailable, every waiting copy for the audience is accepted, or waits for
+  // one of the same recipient's that was sent and wasn't. So nobody else's can hold it up.
+  claim if succeeds and result is :finished {
     every entry in saved.entries {
-      entry.state != :waiting or relay_accepted(entry.revision.number)
+      every recipient: Recipient {
+        entry.state_for(recipient) != :waiting
+          or audience.address_of(recipient) is none
+          or relay_accepted(entry.revision.number, recipient)
+          or is_held_up(recipient)
+      }
     }
   }
 
-  // A holdup is a revision that was sent and wasn't accepted.
-  claim if succeeds and result is some(held) {
-    any Relay.send(mail) returned outcome {
-      mail.number == held.number
-        and outcome is not :accepted
-        and (held.reason is :relay_unavailable(_)) == (outcome is :unavailable(_))
-    }
+  claim if succeeds {
+    (result is :relay_unavailable) == Relay.send returned :unavailable(_)
   }
 
   // A notice is written from the revision and the date that were queued, so a second copy has them
@@ -232,22 +262,28 @@ fn mail_waiting(saved: Queue, addresses: Addresses, on_mailed: fn(RevisionNumber
     any entry in saved.entries { entry.revision == revision and entry.queued_at == date }
   }
 
-  // It follows the last revision whose acceptance is saved.
-  claim before notice.write(_, history, _, _) {
-    last storage.save(latest) returned _ and latest.is_last_accepted(:list, history.last_accepted)
-  }
-
-  // Its writer is told of a skip exactly when the revision queued just before it was skipped.
-  claim before notice.write(revision, history, _, _) {
+  // It follows the last revision whose acceptance for its recipient is saved.
+  claim before notice.write(_, history, _, addresses) {
     last storage.save(latest) returned _
-      and history.follows_gap == follows_skipped(latest, revision)
+      and latest.is_last_accepted(addresses.recipient, history.last_accepted)
   }
 
-  // A list of changes compares with the revision queued just before, and only if that was accepted.
-  // After a skip, nobody knows what subscribers last read.
-  claim before notice.changes(was, now) {
-    last storage.save(latest) returned _ and follows_accepted(latest, was, now)
+  // Its writer is told of a gap exactly when there is one.
+  claim before notice.write(revision, history, _, addresses) {
+    last storage.save(latest) returned _
+      and history.follows_gap == follows_gap(latest, revision, addresses.recipient)
   }
+
+  // A list of changes compares with the revision queued just before, and only if that was accepted
+  // for the recipient. Otherwise nobody knows what they last read.
+  claim before notice.write(now, history, _, addresses) {
+    last storage.save(latest) returned _
+      and if history.last_accepted is some(was) and not history.follows_gap {
+        follows_accepted(latest, was, now, addresses.recipient)
+      }
+  }
+
+  claim never uses notice.changes except [notice.write]
 
   // No save loses anything, or adds an entry.
   claim before storage.save(queue) { keeps_history(saved, queue) }
@@ -260,61 +296,99 @@ fn mail_waiting(saved: Queue, addresses: Addresses, on_mailed: fn(RevisionNumber
   claim every storage.save(queue) returned _ { queue.window == saved.window }
   claim every Relay.send(mail) returned _ { mail.window == saved.window }
 
-  if saved.next(:list) is none { return none }
+  turns = turns_of(saved, audience)
+  if turns.is_empty() { return :finished }
 
   // This save changes nothing, but it fails if an acceptance couldn't be recorded either. Without
   // it, each run would mail one more copy for as long as the disk was full.
   storage.save(saved)
 
-  var queue = copy saved
-  while queue.next(:list) is some(entry) {
+  var queue = copy saved, held_up = Set<Recipient>()
+  for done, Turn { number, recipient, to } in turns {
     invariant keeps_history(saved, queue) and queue.entries.size == saved.entries.size
-    invariant every at, entry in saved.entries {
-      queue.entries[at].state == entry.state or relay_accepted(entry.revision.number)
+    invariant marks_only_accepted(saved, queue)
+    invariant every Relay.send(earlier) returned outcome {
+      outcome is not :unavailable(_)
+        and if outcome is :accepted {
+          is_accepted(queue, earlier)
+        } else {
+          held_up.has(earlier.addresses.recipient)
+        }
     }
 
-    invariant every Relay.send(earlier) returned outcome {
-      outcome is :accepted and is_accepted(queue, earlier.number)
+    invariant every recipient in held_up { is_held_up(recipient) }
+    invariant every turn in turns[..done] {
+      held_up.has(turn.recipient) or not is_waiting(queue, turn.number, turn.recipient)
     }
 
     invariant every storage.save(earlier) returned _ { keeps_history(earlier, queue) }
     invariant after Relay.send(mail) returned :accepted {
-      any storage.save(now) returned _ { is_accepted(now, mail.number) }
+      any storage.save(now) returned _ { is_accepted(now, mail) }
     }
 
     invariant last storage.save(latest) returned _ and identical(latest, queue)
 
-    number = entry.revision.number
+    if held_up.has(recipient) { continue }
+
+    entry = queue.next(recipient) else panic("each turn is for a waiting copy")
     history = History {
-      last_accepted: queue.last_accepted(:list),
-      follows_gap: queue.next_follows_gap(:list),
+      last_accepted: queue.last_accepted(recipient),
+      follows_gap: queue.next_follows_gap(recipient),
     }
 
-    mail = notice.write(entry.revision, history, entry.queued_at, addresses)
-    match Relay.send(mail) {
-      :accepted => {}
-      :refused(why) => return Holdup { number, reason: :refused(why) }
-      :unconfirmed(why) => return Holdup { number, reason: :unconfirmed(why) }
-      :unavailable(why) => return Holdup { number, reason: :relay_unavailable(why) }
-      :timed_out | :canceled | :malformed => return Holdup {
-        number,
-        reason: :unconfirmed("sending was interrupted"),
-      }
+    addresses = Addresses { sender, recipient, to }
+    event = event_of(Relay.send(notice.write(entry.revision, history, entry.queued_at, addresses)))
+    if event is :mailed {
+      queue.settle_next(recipient, :accepted)
+      storage.save(queue)
+    } else {
+      held_up.add(recipient)
     }
 
-    queue.settle_next(:list, :accepted)
-    storage.save(queue)
-    on_mailed(number)
+    report(queue.window, number, recipient, event)
+    if event is :relay_unavailable(_) { return :relay_unavailable }
   }
 
-  none
+  :finished
+}
+
+// A waiting copy, and where to mail it.
+data Turn { number: RevisionNumber, recipient: Recipient, to: smtp.Address }
+
+// Returns the audience's waiting copies, by revision and then by address.
+fn turns_of(queue: Queue, audience: Audience) -> List<Turn> {
+  var turns = List<Turn>()
+  for entry in queue.entries {
+    for recipient in entry.waiting() {
+      to = audience.address_of(recipient) else continue
+      turns.push(Turn { number: entry.revision.number, recipient, to })
+    }
+  }
+
+  turns
+}
+
+fn event_of(outcome: Relay.send) -> Event {
+  match outcome {
+    :accepted => :mailed
+    :refused(why) => :refused(why)
+    :unconfirmed(why) => :unconfirmed(why)
+    :unavailable(why) => :relay_unavailable(why)
+    :timed_out | :canceled | :malformed => :unconfirmed("sending was interrupted")
+  }
+}
+
+spec fn is_allowed(audience: Audience) -> Bool {
+  any storage.load() returned loaded {
+    every _, queue in loaded { queue.allows(audience) }
+  }
 }
 
 // The queue is what the outbox has for its window.
 spec fn is_as_saved(queue: Queue) -> Bool {
-  (every storage.save(saved) returned _ { saved.window != queue.window or saved == queue })
-    and ((any storage.save(saved) returned _ { saved == queue })
-      or any storage.load() returned loaded { queue_of(loaded, queue.window) == queue })
+  (every storage.save(saved) returned _ { saved.window != queue.window or identical(saved, queue) })
+    and ((any storage.save(saved) returned _ { identical(saved, queue) })
+      or any storage.load() returned loaded { identical(queue_of(loaded, queue.window), queue) })
 }
 
 // The queue is the one that was loaded for its window, with the window's new revisions added.
@@ -322,39 +396,38 @@ spec fn is_up_to_date(
   queue: Queue,
   loaded: storage.Queues,
   published: Map<WindowId, List<Revision>>,
+  audience: Audience,
 ) -> Bool {
   was = queue_of(loaded, queue.window)
   revisions = published.get(queue.window) else []
-  only_adds(revisions, was, queue)
+  only_adds(revisions, was, queue, audience)
     and if is_ascending(revisions) { adds_all_new(revisions, was, queue) }
 }
 
-spec fn saves_all_new(revisions: [Revision], was: Queue) -> Bool {
+spec fn saves_all_new(revisions: [Revision], was: Queue, audience: Audience) -> Bool {
   adds_all_new(revisions, was, was) or any storage.save(now) returned _ {
-    now.window == was.window and adds_all_new(revisions, was, now)
+    only_adds(revisions, was, now, audience) and adds_all_new(revisions, was, now)
   }
 }
 
 spec fn has_had_turn(window: WindowId) -> Bool {
-  any mail_waiting(queue, _, _) returned _ { queue.window == window }
+  any mail_waiting(queue, _, _, _) returned _ { queue.window == window }
 }
 
-spec fn is_relay_unavailable() -> Bool {
-  any mail_waiting(_, _, _) returned some(held) { held.reason is :relay_unavailable(_) }
-}
+spec fn is_relay_unavailable() -> Bool { mail_waiting returned :relay_unavailable }
 
 fn queue_of(queues: storage.Queues, window: WindowId) -> Queue {
   queues.get(window) else Queue(window)
 }
 
-spec fn only_adds(revisions: [Revision], was: Queue, now: Queue) -> Bool {
+spec fn only_adds(revisions: [Revision], was: Queue, now: Queue, audience: Audience) -> Bool {
   now.window == was.window
     and now.entries.size >= was.entries.size
     and every at, entry in now.entries {
       if at < was.entries.size {
-        entry == was.entries[at]
+        identical(entry, was.entries[at])
       } else {
-        entry.state == :waiting and revisions.has(entry.revision)
+        revisions.has(entry.revision) and has_right_copies(entry, now.entries[..at], audience)
       }
     }
 }
@@ -362,32 +435,47 @@ spec fn only_adds(revisions: [Revision], was: Queue, now: Queue) -> Bool {
 spec fn adds_all_new(revisions: [Revision], was: Queue, now: Queue) -> Bool {
   every revision in revisions {
     (any entry in was.entries { entry.revision.number >= revision.number })
-      or any entry in now.entries { entry.revision == revision and entry.state == :waiting }
+      or any entry in now.entries { entry.revision == revision }
   }
 }
 
-spec fn is_waiting(queue: Queue, number: Int) -> Bool {
-  any entry in queue.entries { entry.revision.number == number and entry.state == :waiting }
+spec fn is_waiting(queue: Queue, number: Int, recipient: Recipient) -> Bool {
+  any entry in queue.entries {
+    entry.revision.number == number and entry.state_for(recipient) == :waiting
+  }
 }
 
-spec fn is_accepted(queue: Queue, number: Int) -> Bool {
-  any entry in queue.entries { entry.revision.number == number and entry.state == :accepted }
+spec fn is_accepted(queue: Queue, mail: notice.Notice) -> Bool {
+  any entry in queue.entries {
+    entry.revision.number == mail.number and entry.state_for(mail.addresses.recipient) == :accepted
+  }
 }
 
-spec fn follows_accepted(queue: Queue, was: Revision, now: Revision) -> Bool {
+spec fn marks_only_accepted(was: Queue, now: Queue) -> Bool {
+  now.entries.size == was.entries.size and every at, entry in was.entries {
+    every recipient: Recipient {
+      now.entries[at].state_for(recipient) == entry.state_for(recipient)
+        or relay_accepted(entry.revision.number, recipient)
+    }
+  }
+}
+
+spec fn follows_accepted(queue: Queue, was: Revision, now: Revision, recipient: Recipient) -> Bool {
   any at in 1..queue.entries.size {
     queue.entries[at].revision == now
       and queue.entries[at - 1].revision == was
-      and queue.entries[at - 1].state == :accepted
+      and has_reached(queue.entries[at - 1], recipient)
   }
 }
 
-spec fn follows_skipped(queue: Queue, revision: Revision) -> Bool {
-  any at in 1..queue.entries.size {
-    queue.entries[at].revision == revision and queue.entries[at - 1].state == :skipped
+spec fn relay_accepted(number: Int, recipient: Recipient) -> Bool {
+  any Relay.send(mail) returned outcome {
+    outcome is :accepted and mail.number == number and mail.addresses.recipient == recipient
   }
 }
 
-spec fn relay_accepted(number: Int) -> Bool {
-  any Relay.send(mail) returned outcome { outcome is :accepted and mail.number == number }
+spec fn is_held_up(recipient: Recipient) -> Bool {
+  any Relay.send(mail) returned outcome {
+    outcome is not :accepted and mail.addresses.recipient == recipient
+  }
 }

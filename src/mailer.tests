@@ -1,8 +1,8 @@
 import notice { Notice }
-import smtp
 import tasks
-import outbox/queue { State }
+import outbox/queue { Entry, State }
 import outbox/storage { Storage }
+import subscribers/samples as audiences { address, people, the_list }
 import windows/samples { revision }
 
 shared type FakeStorage { queues: storage.Queues = Map() }
@@ -24,29 +24,25 @@ WillingRelay is Relay {
 
 with Storage = FakeStorage {}, Relay = WillingRelay {}
 
-fn address(text: Str) -> smtp.Address { smtp.Address.parse(text) else panic("a valid address") }
-
 // Runs the mailer with these revisions in the windows file, and returns what it reported.
-fn run_with(revisions: [Revision]) -> List<Text> {
+fn run_with(revisions: [Revision], audience: Audience = the_list()) -> List<Text> {
   var published = Map<WindowId, List<Revision>>(), events = List<Text>()
   for one in revisions { published.get_or_insert(one.window, []).push(one) }
-  addresses = Addresses {
-    sender: address("a@example.com"),
-    recipient: :list,
-    to: address("b@example.com"),
-  }
+  run(published, address("ops@example.com"), audience, (window, number, recipient, event) => {
+    events.push("{window} {number}{short_name(recipient else :list)} {kind(event)}")
+  })
 
-  run(
-    published,
-    addresses,
-    (window, number, event) => events.push("{window} {number} {kind(event)}"),
-  )
   events
+}
+
+fn short_name(recipient: Recipient) -> Text {
+  if recipient is :subscriber(key) { " {key.trim_suffix("@example.com")}" } else { "" }
 }
 
 fn kind(event: Event) -> Str {
   match event {
     :mailed => "mailed"
+    :queued_for_nobody => "nobody"
     :reworded => "reworded"
     :overtaken(_) => "overtaken"
     :refused(_) => "refused"
@@ -60,12 +56,23 @@ fn three_revisions() -> List<Revision> {
 }
 
 fn sent() -> List<Text> {
-  Relay.send.calls.map(call => "{call.args.notice.window} {call.args.notice.number}")
+  Relay.send.calls.map(call => {
+    mail = call.args.notice
+    "{mail.window} {mail.number}{short_name(mail.addresses.recipient)}"
+  })
 }
 
 fn is_in(queue: Queue, mail: Notice, state: State) -> Bool {
   queue.window == mail.window
-    and queue.entries.any(entry => entry.revision.number == mail.number and entry.state == state)
+    and queue.entries.any(
+      entry => entry.revision.number == mail.number
+        and entry.state_for(mail.addresses.recipient) == state
+    )
+}
+
+fn accepted_for(entry: Entry) -> List<Recipient> {
+  copies = entry.copies else return if entry.state == :accepted { [:list] } else { [] }
+  copies.filter((_, state) => state is :accepted).keys().map(key => Recipient.subscriber(key))
 }
 
 fn expect_saves_and_sends_in_order() {
@@ -77,12 +84,14 @@ fn expect_saves_and_sends_in_order() {
   // It is marked only after the relay has accepted it.
   expect before Storage.save(queue) {
     every entry in queue.entries {
-      entry.state != :accepted
-        or any Relay.send(mail) returned outcome {
+      every recipient in accepted_for(entry) {
+        any Relay.send(mail) returned outcome {
           outcome is :accepted
             and mail.window == queue.window
             and mail.number == entry.revision.number
+            and mail.addresses.recipient == recipient
         }
+      }
     }
   }
 
@@ -96,7 +105,9 @@ fn expect_saves_and_sends_in_order() {
   // Nor is it sent after a later revision, even one that the relay may not have taken.
   expect before Relay.send(mail) {
     every Relay.send(earlier) returned _ {
-      earlier.window != mail.window or earlier.number <= mail.number
+      earlier.window != mail.window
+        or earlier.addresses.recipient != mail.addresses.recipient
+        or earlier.number <= mail.number
     }
   }
 }
@@ -156,6 +167,53 @@ test "a reworded or late revision is reported, and holds nothing up" {
   reworded = Revision { ..revision("db", 1), title: "Oops" }
   expect run_with([reworded, revision("db", 2), revision("db", 4)])
     == ["db 1 reworded", "db 2 overtaken", "db 4 mailed"]
+}
+
+test "a copy that isn't accepted holds up only that address's later copies of that window" {
+  audience = people(["bob", "ann"])
+  outcome: Relay.send = each(:refused("no"), :unconfirmed("hm"), :timed_out, :canceled, :malformed)
+  Relay.send.answer_next(outcome)
+  expect run_with(three_revisions(), audience) == [
+    if outcome is :refused(_) { "db 1 ann refused" } else { "db 1 ann unconfirmed" },
+    "db 1 bob mailed",
+    "db 2 bob mailed",
+    "dns 1 ann mailed",
+    "dns 1 bob mailed",
+  ]
+
+  _ = tasks.sleep(1h)
+  expect run_with([], audience) == ["db 1 ann mailed", "db 2 ann mailed"]
+  expect Relay.send.calls[5].args.notice.text == Relay.send.calls[0].args.notice.text
+  expect_saves_and_sends_in_order()
+}
+
+test "the copies of someone who has left wait in silence, and go when they return" {
+  Relay.send.answer_next(:unavailable("down"))
+  expect run_with([revision("db", 1)], people(["ann", "bob"])) == ["db 1 ann unavailable"]
+  expect run_with([revision("db", 2)], people(["bob"])) == ["db 1 bob mailed", "db 2 bob mailed"]
+
+  saves = Storage.save.calls.size
+  expect run_with([], people(["bob"])) == [] and Storage.save.calls.size == saves
+  expect run_with([revision("db", 3)], people(["ANN:"])) == ["db 1 ann mailed", "db 3 ann mailed"]
+  expect_saves_and_sends_in_order()
+}
+
+test "a revision for nobody is reported once, and isn't mailed to someone who joins later" {
+  expect run_with([revision("db", 1)], people(["ann:dns"])) == ["db 1 nobody"]
+  expect run_with([revision("db", 1)], people(["ann"])) == []
+}
+
+test "one window that has moved, or can't, refuses the whole run" {
+  has_moved = each(false, true)
+  Relay.send.answer_next(:refused("no"))
+  _ = run_with([revision("web", 1)], if has_moved { people([]) } else { the_list() })
+
+  calls = (Storage.save.calls.size, Relay.send.calls.size)
+  expect run_with(
+    three_revisions(),
+    if has_moved { the_list() } else { people(["ann"]) },
+  ) fails WrongAudience {}
+  expect (Storage.save.calls.size, Relay.send.calls.size) == calls
 }
 
 fn skip_saved(window: WindowId, number: RevisionNumber) {

@@ -1,10 +1,10 @@
 // The command line, and what each command prints.
 import cli
 import io
-import notice { Addresses }
 import relay { Login, Relay, Security, SmtpRelay }
 import settings
 import smtp
+import subscribers { Audience, Recipient }
 import system
 import windows { Line, Revision, RevisionNumber, WindowId }
 import outbox/queue { Queue, keeps_history }
@@ -102,7 +102,7 @@ fn send(windows_file: Path, options: Send) -> u8 {
   // used.
   claim mailer.run.calls.size <= 1
   claim after storage.Folder.lock(_) returned _ { mailer.run called }
-  claim before mailer.run(published, _, _) {
+  claim before mailer.run(published, _, _, _) {
     if windows.parse returned _ {
       is_listed_in(windows_file, published)
     } else {
@@ -112,7 +112,7 @@ fn send(windows_file: Path, options: Send) -> u8 {
 
   // No step is left out, unless the one before it has failed.
   claim if succeeds { relay_of failed _ or mailer.run returned _ }
-  claim before mailer.run(_, _, _) { io.read(windows_file) failed _ or windows.parse called }
+  claim before mailer.run(_, _, _, _) { io.read(windows_file) failed _ or windows.parse called }
 
   smtp_relay = relay_of(options) catch e { return cli.report(e) }
   folder = storage.Folder { path: options.outbox.path() }
@@ -127,17 +127,20 @@ fn send(windows_file: Path, options: Send) -> u8 {
     Map<WindowId, List<Revision>>()
   }
 
-  addresses = Addresses { sender: parsed(options.from), recipient: :list, to: parsed(options.to) }
+  audience = Audience.list(parsed(options.to))
   with Storage = folder, Relay = smtp_relay {
-    mailer.run(published, addresses, (window, number, event) => {
-      name = "{window} revision {number}"
+    mailer.run(published, parsed(options.from), audience, (window, number, recipient, event) => {
+      name = name_of(window, number, recipient)
       if problem(event) is some(reason) {
         complain("{system.unquoted_line(name)} {reason}")
         needs_attention = true
       } else {
         Console.print("mailed {name}")
       }
-    })
+    }) catch mailer.WrongAudience {
+      complain("nothing was queued or mailed: this outbox has moved on, and needs --subscribers")
+      needs_attention = true
+    }
   }
 
   if needs_attention { exit_needs_attention } else { 0 }
@@ -225,10 +228,16 @@ fn parsed(address: Address) -> smtp.Address {
   smtp.Address.parse(address) else panic("the command line was checked")
 }
 
-// Returns what went wrong, as the end of a sentence about the revision.
+fn name_of(window: WindowId, number: RevisionNumber, recipient: Recipient?) -> Text {
+  name = "{window} revision {number}"
+  if recipient is some(:subscriber(key)) { "{name} for {key}" } else { name }
+}
+
+// Returns what went wrong, as the end of a sentence about the revision or its copy.
 fn problem(event: mailer.Event) -> LogLine? {
   match event {
     :mailed => none
+    :queued_for_nobody => "goes to nobody, since no subscriber follows it"
     :reworded => "was edited after it was queued: give the change a new revision number"
     :overtaken(later) => "won't be mailed, since revision {later} was queued first"
     :refused(why) => "wasn't accepted, and stays queued: {why}"

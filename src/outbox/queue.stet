@@ -29,6 +29,17 @@ pub fn Entry.state_for(self, recipient: Recipient) -> State? {
 // In choosing, threading and wording later copies, a list notice counts as every subscriber's.
 pub fn Entry.counts_for(self, recipient: Recipient) -> State? { @state else @state_for(recipient) }
 
+// Returns those whose copies wait, in order of address.
+pub fn Entry.waiting(self) -> List<Recipient> {
+  claim every recipient: Recipient { result.has(recipient) == (@state_for(recipient) == :waiting) }
+
+  var recipients = List<Recipient>()
+  if @state == :waiting { recipients.push(:list) }
+  copies = @copies else return recipients
+  keys = copies.filter((_, state) => state is :waiting).keys().sorted()
+  recipients + keys.map(key => Recipient.subscriber(key))
+}
+
 pub type Queue { pub readonly window: WindowId, pub readonly entries: List<Entry> = [] }
   claim every entry in @entries { entry.revision.window == @window }
   claim every entry in @entries { (entry.state is none) != (entry.copies is none) }

@@ -32,6 +32,15 @@ pub type Audience = list(smtp.Address) | subscribers(Subscribers)
 // Whom one copy is for. The list is the same recipient whatever its address is.
 pub type Recipient = list | subscriber(AddressKey)
 
+// Returns none if this run doesn't mail the recipient.
+pub fn Audience.address_of(self, recipient: Recipient) -> smtp.Address? {
+  match (self, recipient) {
+    (:list(address), :list) => address
+    (:subscribers(subscribers), :subscriber(key)) => subscribers.get(key)?.address
+    else => none
+  }
+}
+
 // An entry of the file. A null could mean every window or none, so it is refused.
 data Listing { address: Text, services: List<Text>? }
 
