@@ -30,17 +30,20 @@ const exit_outbox_unusable: u8 = 3
 type Command =
   | init(Outbox)  // start an outbox: run this once, by hand
   | send(windows: cli.File, Send)  // queue the file's new revisions, and mail all that are waiting
-  | status(Outbox)  // list every revision in the outbox, and what became of it
+  | status(Outbox)  // list every copy in the outbox, and what became of it
   | skip(window: WindowId, revision: RevisionNumber, Outbox)  // give up a notice that is stuck
 
 data Send {
   outbox: cli.File,           // the folder that records what is queued and mailed
   relay: settings.Peer,       // the SMTP relay
   from: Address,              // the sender
-  to: Address,                // the subscribers' mailing list
+  subscribers: cli.File?,     // the subscribers, and the services that each follows
+  to: Address?,               // a mailing list, until the outbox has moved to --subscribers
   tls: Security = :starttls,  // how the connection to the relay is secured
   user: Line?,                // sign in as this user, with the password in $SMTP_PASSWORD
-} where user is none or tls is not :off, "--user needs TLS, so that nobody can read the password"
+}
+  where (to is none) != (subscribers is none), "give either --subscribers or --to",
+    user is none or tls is not :off, "--user needs TLS, so that nobody can read the password"
 
 data Outbox {
   outbox: cli.File,  // the folder that records what is queued and mailed
@@ -55,6 +58,7 @@ Send is cli.Cli {
   outbox as "--outbox DIR"
   relay as "--relay HOST:PORT"
   from as "--from ADDRESS"
+  subscribers as "--subscribers FILE"
   to as "--to ADDRESS"
   tls as "--tls"
   user as "--user NAME"
@@ -101,7 +105,7 @@ fn send(windows_file: Path, options: Send) -> u8 {
   // The mailer runs once. It gets all that the windows file lists, or nothing if that can't be
   // used.
   claim mailer.run.calls.size <= 1
-  claim after storage.Folder.lock(_) returned _ { mailer.run called }
+  claim after storage.Folder.lock(_) returned _ { audience_of failed _ or mailer.run called }
   claim before mailer.run(published, _, _, _) {
     if windows.parse returned _ {
       is_listed_in(windows_file, published)
@@ -110,16 +114,32 @@ fn send(windows_file: Path, options: Send) -> u8 {
     }
   }
 
+  // It mails the audience that the options give, and doesn't run if they give none.
+  claim before mailer.run(_, _, audience, _) {
+    any audience_of(_) returned given { identical(given, audience) }
+  }
+
   // No step is left out, unless the one before it has failed.
-  claim if succeeds { relay_of failed _ or mailer.run returned _ }
+  claim if succeeds {
+    relay_of failed _
+      or audience_of failed _
+      or mailer.run returned _
+      or mailer.run failed mailer.WrongAudience { .. }
+  }
+
   claim before mailer.run(_, _, _, _) { io.read(windows_file) failed _ or windows.parse called }
 
   smtp_relay = relay_of(options) catch e { return cli.report(e) }
   folder = storage.Folder { path: options.outbox.path() }
   _lock = folder.lock()
 
-  // The file is read under the lock, so that runs see its versions in order. A mistake in it
-  // doesn't hold up the notices that were queued earlier.
+  // Both files are read under the lock, so that runs see their versions in order.
+  audience = audience_of(options) catch e {
+    complain("nothing was queued or mailed, since the subscribers file can't be used: {e}")
+    return exit_needs_attention
+  }
+
+  // A mistake in this one doesn't hold up the notices that were queued earlier.
   var needs_attention = false
   published = windows.parse(io.read(windows_file)) catch e {
     complain("nothing new was queued, since the windows file can't be used: {e}")
@@ -127,7 +147,6 @@ fn send(windows_file: Path, options: Send) -> u8 {
     Map<WindowId, List<Revision>>()
   }
 
-  audience = Audience.list(parsed(options.to))
   with Storage = folder, Relay = smtp_relay {
     mailer.run(published, parsed(options.from), audience, (window, number, recipient, event) => {
       name = name_of(window, number, recipient)
@@ -138,12 +157,25 @@ fn send(windows_file: Path, options: Send) -> u8 {
         Console.print("mailed {name}")
       }
     }) catch mailer.WrongAudience {
-      complain("nothing was queued or mailed: this outbox has moved on, and needs --subscribers")
+      complain("nothing was queued or mailed, since {why_refused(audience)}")
       needs_attention = true
     }
   }
 
   if needs_attention { exit_needs_attention } else { 0 }
+}
+
+fn audience_of(options: Send) -> Audience {
+  if options.to is some(list) { return :list(parsed(list)) }
+  file = options.subscribers else panic("the command line was checked")
+  :subscribers(subscribers.parse(io.read(file.path())))
+}
+
+fn why_refused(audience: Audience) -> LogLine {
+  match audience {
+    :list(_) => "this outbox has moved from the list: use --subscribers"
+    :subscribers(_) => "a notice to the list is still waiting: mail it with --to, or skip it"
+  }
 }
 
 spec fn is_listed_in(windows_file: Path, published: Map<WindowId, List<Revision>>) -> Bool {
@@ -159,8 +191,18 @@ fn status(folder: storage.Folder) -> u8 {
   queues = with Storage = folder { storage.load() }
   for _, queue in queues {
     for entry in queue.entries {
+      number = entry.revision.number
       if entry.state is some(state) {
-        Console.print("{queue.window} revision {entry.revision.number}: {state.name}")
+        Console.print("{name_of(queue.window, number, :list)}: {state.name}")
+      }
+
+      copies = entry.copies else continue
+      if copies.is_empty() {
+        Console.print("{name_of(queue.window, number)}: no subscribers")
+      }
+
+      for key in copies.keys().sorted() {
+        Console.print("{name_of(queue.window, number, :subscriber(key))}: {copies[key].name}")
       }
     }
   }
@@ -228,7 +270,7 @@ fn parsed(address: Address) -> smtp.Address {
   smtp.Address.parse(address) else panic("the command line was checked")
 }
 
-fn name_of(window: WindowId, number: RevisionNumber, recipient: Recipient?) -> Text {
+fn name_of(window: WindowId, number: RevisionNumber, recipient: Recipient? = none) -> Text {
   name = "{window} revision {number}"
   if recipient is some(:subscriber(key)) { "{name} for {key}" } else { name }
 }

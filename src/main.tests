@@ -6,6 +6,7 @@ import server/scenarios {
   mail_relay_address, main_host, power_loss, read_file, remove_file, run_command,
   set_certificate_problem, set_disk_fault, set_peer, start_command, wait, write_file,
 }
+import windows { Line, RevisionNumber }
 import windows/samples { at, revision }
 
 with scenarios
@@ -420,15 +421,18 @@ test "a notice is mailed after signing in" {
   })
 }
 
-// Subscribers have all three notices, in order, and any copies are of the same mail.
-fn expect_all_mailed_in_order() {
-  var ids = mailed_ids().filter(id => id != dns_1)
+// The mails are all three notices, in order, and any copies are of the same mail.
+fn expect_all_in_order(mails: [OutgoingCall]) {
+  all_ids = mails.map(mail => mail.header("message-id"))
+  var ids = all_ids.filter(id => id != dns_1)
   ids.dedup()
-  expect ids == [db_1, db_2] and mailed_ids().has(dns_1)
-  for copies in inbox().group_by(mail => mail.header("message-id")).values() {
+  expect ids == [db_1, db_2] and all_ids.has(dns_1)
+  for copies in mails.group_by(mail => mail.header("message-id")).values() {
     expect copies.all(mail => mail.text == copies[0].text)
   }
 }
+
+fn expect_all_mailed_in_order() { expect_all_in_order(inbox()) }
 
 fn publish_three() {
   publish([revision("db", 1), revision("db", 2), revision("dns", 1)])
@@ -592,5 +596,209 @@ test "a skip and a send can overlap at any file operation" {
     publish([revision("db", 3)])
     set_peer("smtp", :down)
     check_concurrent("skip db 1 --outbox outbox", send_command(), reads: ["status --outbox outbox"])
+  })
+}
+
+// ## Subscribers
+
+const ann_and_bob = `[{"address": "Bob@Example.com"}, {"address": "ann@example.com"}]`
+
+fn subscribe(file: Str) { write_file("subscribers.json", file) }
+
+fn subscribers_command() -> Text {
+  send_command().replace("--to announce@example.com", "--subscribers subscribers.json")
+}
+
+fn send_to_subscribers() -> CommandResult { run_command(subscribers_command()) }
+
+fn status_lines() -> List<Text> {
+  run_command("status --outbox outbox").stdout.lines().map(line => "{line}")
+}
+
+fn inbox_of(address: Str) -> List<OutgoingCall> { Checkpoint {}.outgoing_calls("MAIL {address} ") }
+
+fn ids_for(address: Str) -> List<Text> { inbox_of(address).map(mail => mail.header("message-id")) }
+
+fn about(window: Line, number: RevisionNumber, service: Line) -> Revision {
+  Revision { ..revision(window, number), services: [service] }
+}
+
+test "each subscriber gets a mail of their own about their services, until after they're dropped" {
+  with_tool(() => {
+    subscribe(
+      `[{"address": "Bob@Example.com"}, {"address": "ann@example.com", "services": ["api"]}]`
+    )
+    publish([about("db", 1, "api"), about("db", 2, "web"), about("dns", 1, "web")])
+    expect send_to_subscribers() == CommandResult {
+      stdout: """
+        mailed db revision 1 for ann@example.com
+        mailed db revision 1 for bob@example.com
+        mailed db revision 2 for ann@example.com
+        mailed db revision 2 for bob@example.com
+        mailed dns revision 1 for bob@example.com
+
+        """,
+    }
+
+    expect send_to_subscribers() == CommandResult {}
+    expect ids_for("ann@example.com") == [db_1, db_2]
+    expect ids_for("Bob@Example.com") == [db_1, db_2, dns_1]
+    expect inbox_of("ann@example.com")[1].contains("No longer affected: api")
+    expect inbox_of("ann@example.com").all(mail => not mail.text.lower_ascii().contains("bob"))
+    expect inbox_of("Bob@Example.com")
+      .all(mail => mail.header("to") == "Bob@Example.com" and not mail.contains("ann@"))
+  })
+}
+
+test "a revision for nobody is queued, and named by that run alone" {
+  with_tool(() => {
+    subscribe(each("[]", `[{"address": "ann@example.com", "services": ["API"]}]`))
+    publish([revision("web", 1)])
+    expect send_to_subscribers() == CommandResult {
+      exit_code: 1,
+      stderr: complaint("web revision 1 goes to nobody, since no subscriber follows it"),
+    }
+
+    subscribe(ann_and_bob)
+    expect send_to_subscribers() == CommandResult {}
+    expect status_lines() == ["web revision 1: no subscribers"]
+  })
+}
+
+// Leaves the three revisions waiting for Ann and for Bob.
+fn queue_three_for_both() {
+  subscribe(ann_and_bob)
+  publish_three()
+  set_peer("smtp", :down)
+  result = send_to_subscribers()
+  expect result.exit_code == 1 and result.stderr.lines().size == 1
+  expect result.stderr.starts_with("window-notices: db revision 1 for ann@example.com stays queued")
+  set_peer("smtp", :ok)
+}
+
+test "a subscribers file that can't be used is named, and nothing is queued or mailed" {
+  with_tool(() => {
+    queue_three_for_both()
+    publish([revision("db", 3)])
+    (file, named) = each(
+      ("", "subscribers.json"),
+      (`[{"address": "ann@example.com", "service": []}]`, "service"),
+      (`[{"address": "ann@example.com"}, {"address": "bob@"}]`, "bob@"),
+      (`[{"address": "ann@example.com"}, {"address": "ANN@example.com"}]`, "ann@example.com"),
+    )
+
+    if file == "" { remove_file("subscribers.json") } else { subscribe(file) }
+    before = disk_contents()
+    result = send_to_subscribers()
+    expect result.exit_code == 1 and result.stdout == "" and result.stderr.contains(named)
+    expect disk_contents() == before and Checkpoint {}.outgoing_calls("MAIL").is_empty()
+  })
+}
+
+test "send takes either a list or subscribers" {
+  with_tool(() => {
+    result = run_command(
+      each(
+        "{subscribers_command()} --to announce@example.com",
+        send_command().replace(" --to announce@example.com", ""),
+      )
+    )
+
+    expect result.exit_code == 2 and result.stderr.contains("either --subscribers or --to")
+  })
+}
+
+test "the move waits for the list's notices, goes on from them, and is one way" {
+  with_tool(() => {
+    queue_three()
+    subscribe(`[{"address": "ann@example.com", "services": []}]`)
+    publish([revision("db", 3)])
+    waiting = disk_contents()
+    expect send_to_subscribers() == CommandResult {
+      exit_code: 1,
+      stderr: complaint(
+        "nothing was queued or mailed, since a notice to the list is still waiting:"
+          + " mail it with --to, or skip it"
+      ),
+    }
+
+    expect disk_contents() == waiting
+
+    // A run that queues nothing doesn't make the move.
+    publish([])
+    expect run_send().exit_code == 0 and send_to_subscribers() == CommandResult {}
+    expect run_send() == CommandResult {}
+
+    publish([revision("db", 3)])
+    expect send_to_subscribers().exit_code == 0
+    [mail] = inbox_of("ann@example.com") else panic("Ann has one mail")
+    expect mail.header("in-reply-to") == db_2 and mail.contains("Since revision 2")
+
+    publish([revision("dns", 2)])
+    moved = disk_contents()
+    expect run_send() == CommandResult {
+      exit_code: 1,
+      stderr: complaint(
+        "nothing was queued or mailed, since this outbox has moved from the list: use --subscribers"
+      ),
+    }
+
+    expect disk_contents() == moved and mailed_ids() == [db_1, db_2, dns_1]
+  })
+}
+
+test "status goes by window, revision and address, in byte order for text" {
+  with_tool(() => {
+    subscribe(`[{"address": "Z@x.test"}, {"address": "a@x.test"}, {"address": "_@x.test"}]`)
+    publish(
+      [("é", 1), ("db-2", 1), ("db", 10), ("db", 9), ("DB", 1)].map(((id, n)) => revision(id, n))
+    )
+    expect send_to_subscribers().exit_code == 0
+
+    names = ["DB revision 1", "db revision 9", "db revision 10", "db-2 revision 1", "é revision 1"]
+    expect status_lines()
+      == names.flat_map(name => ["_", "a", "z"].map(user => "{name} for {user}@x.test: accepted"))
+  })
+}
+
+fn expect_both_have_all_in_order() {
+  for address in ["ann@example.com", "Bob@Example.com"] { expect_all_in_order(inbox_of(address)) }
+}
+
+test "whatever fails during a run to subscribers, the next one finishes the job" {
+  set_time_limit(120s)
+  with_tool(() => {
+    subscribe(ann_and_bob)
+    publish_three()
+    first = simulate(() => send_to_subscribers())
+    if each(false, true) { power_loss() }
+    expect send_to_subscribers().exit_code == 0
+    expect_both_have_all_in_order()
+
+    // What was reported as mailed had been recorded, so it wasn't sent again.
+    for (name, id) in [
+      ("db revision 1", db_1),
+      ("db revision 2", db_2),
+      ("dns revision 1", dns_1),
+    ] {
+      for address in ["ann@example.com", "Bob@Example.com"] {
+        if first.stdout.contains("{name} for {address.lower_ascii()}") {
+          expect ids_for(address).count(mailed => mailed == id) == 1
+        }
+      }
+    }
+
+    power_loss()
+    expect send_to_subscribers() == CommandResult {}
+  })
+}
+
+test "runs at the same time mail each copy once" {
+  with_tool(() => {
+    subscribe(ann_and_bob)
+    publish_three()
+    results = simulate(only: [], () => tasks.map_index(3, _ => send_to_subscribers()))
+    expect results.all(result => result.exit_code == 0)
+    expect ids_for(each("ann@example.com", "Bob@Example.com")) == [db_1, db_2, dns_1]
   })
 }
