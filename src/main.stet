@@ -4,10 +4,10 @@ import io
 import relay { Login, Relay, Security, SmtpRelay }
 import settings
 import smtp
-import subscribers { Audience, Recipient }
+import subscribers { AddressKey, Audience, Recipient }
 import system
 import windows { Line, Revision, RevisionNumber, WindowId }
-import outbox/queue { Queue, keeps_history }
+import outbox/queue { Queue, can_skip, skips_only }
 import outbox/storage { Storage }
 import ./mailer
 
@@ -31,7 +31,7 @@ type Command =
   | init(Outbox)  // start an outbox: run this once, by hand
   | send(windows: cli.File, Send)  // queue the file's new revisions, and mail all that are waiting
   | status(Outbox)  // list every copy in the outbox, and what became of it
-  | skip(window: WindowId, revision: RevisionNumber, Outbox)  // give up a notice that is stuck
+  | skip(window: WindowId, revision: RevisionNumber, Skip)  // give up copies that are stuck
 
 data Send {
   outbox: cli.File,           // the folder that records what is queued and mailed
@@ -49,10 +49,16 @@ data Outbox {
   outbox: cli.File,  // the folder that records what is queued and mailed
 }
 
+data Skip {
+  outbox: cli.File,   // the folder that records what is queued and mailed
+  address: Address?,  // give up only this subscriber's copy
+}
+
 type Address = Text where smtp.Address.parse(it) is not none, "must be one email address"
 
 Command is cli.Cli
 Outbox is cli.Cli { outbox as "--outbox DIR" }
+Skip is cli.Cli { outbox as "--outbox DIR", address as "--address ADDRESS" }
 
 Send is cli.Cli {
   outbox as "--outbox DIR"
@@ -82,8 +88,10 @@ fn run(command: Command) -> u8 {
     :init(options) => init(storage.Folder { path: options.outbox.path() })
     :send(file, options) => send(file.path(), options)
     :status(options) => status(storage.Folder { path: options.outbox.path() })
-    :skip(window, number, options) =>
-      skip(storage.Folder { path: options.outbox.path() }, window, number)
+    :skip(window, number, options) => {
+      only = options.address.map(address => subscribers.key_of(parsed(address)))
+      skip(storage.Folder { path: options.outbox.path() }, window, number, only)
+    }
   }
 }
 
@@ -210,49 +218,53 @@ fn status(folder: storage.Folder) -> u8 {
   0
 }
 
-fn skip(folder: storage.Folder, window: WindowId, number: RevisionNumber) -> u8 {
+fn skip(folder: storage.Folder, window: WindowId, number: RevisionNumber, only: AddressKey?) -> u8 {
   claim before storage.load() { storage.Folder.lock returned _ }
 
-  // It only says that the revision is skipped, in words or by its exit code, once that is saved.
+  // It only says that a copy is skipped, in words or by its exit code, once that is saved.
   claim before Console.print(_) { is_skip_saved(window, number) }
   claim if succeeds and result == 0 { is_skip_saved(window, number) }
 
-  // It saves a queue that it has read, with nothing changed but that revision's state.
+  // It saves a queue that it has read, with just the copies that were asked for given up.
   claim before storage.save(now) {
     any storage.load() returned queues {
-      queues.get(window) is some(was) and skips_only(number, was, now)
+      queues.get(window) is some(was)
+        and any Queue.skip_copies(_, _, _) returned skipped {
+          skips_only(number, skipped, was, now) and every recipient: Recipient {
+            skipped.has(recipient) == can_skip(was, number, only, recipient)
+          }
+        }
     }
   }
 
   _lock = folder.lock()
-  name = "{window} revision {number}"
   with Storage = folder {
     var queue = copy storage.load().get(window) else Queue(window)
-    if not queue.skip(number, :list) {
+    skipped = queue.skip_copies(number, only)
+    if skipped.is_empty() {
+      name = name_of(window, number, only.map(key => Recipient.subscriber(key)))
       complain("{system.unquoted_line(name)} isn't the next one waiting in its window")
       return exit_needs_attention
     }
 
     storage.save(queue)
+    for recipient in skipped {
+      Console.print("skipped {name_of(window, number, recipient)}")
+    }
   }
 
-  Console.print("skipped {name}")
   0
 }
 
 spec fn is_skip_saved(window: WindowId, number: RevisionNumber) -> Bool {
-  any storage.save(queue) returned _ {
-    queue.window == window
-      and any entry in queue.entries { entry.revision.number == number and entry.state == :skipped }
-  }
-}
-
-spec fn skips_only(number: RevisionNumber, was: Queue, now: Queue) -> Bool {
-  keeps_history(was, now)
-    and now.entries.size == was.entries.size
-    and every at, entry in was.entries {
-      now.entries[at].state == if entry.revision.number == number { :skipped } else { entry.state }
+  any Queue.skip_copies(_, _, _) returned skipped {
+    not skipped.is_empty() and any storage.save(queue) returned _ {
+      queue.window == window and any entry in queue.entries {
+        entry.revision.number == number
+          and every recipient in skipped { entry.state_for(recipient) == :skipped }
+      }
     }
+  }
 }
 
 fn relay_of(options: Send) -> SmtpRelay {

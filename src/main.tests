@@ -802,3 +802,110 @@ test "runs at the same time mail each copy once" {
     expect ids_for(each("ann@example.com", "Bob@Example.com")) == [db_1, db_2, dns_1]
   })
 }
+
+fn run_skip(arguments: Str) -> CommandResult { run_command("skip {arguments} --outbox outbox") }
+
+test "skip gives up only copies that are their address's earliest waiting ones" {
+  with_tool(() => {
+    queue_three_for_both()
+    before = disk_contents()
+    expect run_skip("db 2").exit_code == 1 and run_skip("db 3").exit_code == 1
+    expect run_skip("db 1 --address cy@example.com").exit_code == 1
+    expect run_skip("db 1 --address bob").exit_code == 2
+    expect run_skip("db 2 --address Ann@example.com") == CommandResult {
+      exit_code: 1,
+      stderr: complaint(
+        "db revision 2 for ann@example.com isn't the next one waiting in its window"
+      ),
+    }
+
+    expect disk_contents() == before
+
+    expect run_skip("db 1 --address BOB@example.com")
+      == CommandResult { stdout: "skipped db revision 1 for bob@example.com\n" }
+    expect run_skip("db 2")
+      == CommandResult { stdout: "skipped db revision 2 for bob@example.com\n" }
+    expect run_skip("dns 1").stdout
+      == "skipped dns revision 1 for ann@example.com\nskipped dns revision 1 for bob@example.com\n"
+    expect run_skip("dns 1").exit_code == 1
+
+    expect send_to_subscribers().exit_code == 0
+    expect ids_for("ann@example.com") == [db_1, db_2] and ids_for("Bob@Example.com") == []
+  })
+}
+
+test "a list notice is nobody's to skip by address" {
+  with_tool(() => {
+    queue_three()
+    expect run_skip("db 1 --address announce@example.com").exit_code == 1
+    expect status_lines()[0] == "db revision 1: waiting"
+  })
+}
+
+test "the ticket's outbox moves from the list, and keeps track of each copy" {
+  with_tool(() => {
+    publish([about("dns", 1, "dns")])
+    expect run_send().exit_code == 0
+    set_peer("smtp", :down)
+
+    subscribe(
+      `[{"address": "Bob@example.com", "services": ["billing"]},`
+        + `{"address": "ann@example.com", "services": ["api"]}]`
+    )
+    publish([
+      about("web", 1, "API"),
+      about("db", 1, "api"),
+      about("db", 2, "billing"),
+      about("db", 3, "billing"),
+      about("dns", 1, "dns"),
+      about("dns", 2, "dns"),
+    ])
+    first = send_to_subscribers()
+    expect first.exit_code == 1 and first.stdout == "" and first.stderr.contains("nobody")
+
+    subscribe(
+      `[{"address": "cy@example.com"}, {"address": "Ann@Example.com", "services": []},`
+        + `{"address": "di@example.com", "services": ["api"]}]`
+    )
+    publish([about("db", 3, "billing"), about("db", 10, "billing"), about("web", 1, "API")])
+    second = send_to_subscribers()
+    expect second.exit_code == 1 and second.stdout == "" and second.stderr.contains("queued")
+
+    expect run_skip("db 2")
+      == CommandResult { stdout: "skipped db revision 2 for bob@example.com\n" }
+    expect run_skip("dns 2 --address ANN@example.com")
+      == CommandResult { stdout: "skipped dns revision 2 for ann@example.com\n" }
+
+    publish([about("db", 11, "billing")])
+    to_list = run_send()
+    expect to_list.exit_code == 1 and to_list.stderr.contains("--subscribers")
+    subscribe(`[{"address": "cy@example.com"}, {"address": "CY@example.com", "services": ["api"]}]`)
+    repeated = send_to_subscribers()
+    expect repeated.exit_code == 1 and repeated.stderr.contains("cy@example.com")
+
+    expect status_lines() == [
+      "db revision 1 for ann@example.com: waiting",
+      "db revision 2 for ann@example.com: waiting",
+      "db revision 2 for bob@example.com: skipped",
+      "db revision 3 for ann@example.com: waiting",
+      "db revision 3 for bob@example.com: waiting",
+      "db revision 10 for ann@example.com: waiting",
+      "db revision 10 for cy@example.com: waiting",
+      "dns revision 1: accepted",
+      "dns revision 2 for ann@example.com: skipped",
+      "dns revision 2 for bob@example.com: waiting",
+      "web revision 1: no subscribers",
+    ]
+  })
+}
+
+test "a copy is skipped or mailed, and not both, when the two commands race" {
+  with_tool(() => {
+    queue_three_for_both()
+    commands = [subscribers_command(), "skip db 1 --address ann@example.com --outbox outbox"]
+    results = simulate(only: [], () => tasks.map_index(2, i => run_command(commands[i])))
+    expect ids_for("Bob@Example.com") == [db_1, db_2, dns_1]
+    expect ids_for("ann@example.com")
+      == if results[1].exit_code == 0 { [db_2, dns_1] } else { [db_1, db_2, dns_1] }
+  })
+}

@@ -13,11 +13,12 @@ import threading
 
 class Relay:
     """Takes one connection at a time. `on_mail` is called before it confirms a mail, and may
-    return another reply."""
+    return another reply. It refuses the addresses in `unknown`."""
 
-    def __init__(self, tls="off", context=None):
-        self.tls, self.context = tls, context
+    def __init__(self, tls="off", context=None, audience=("--to", "announce@example.com")):
+        self.tls, self.context, self.audience = tls, context, audience
         self.mails, self.logins, self.on_mail = [], [], lambda: None
+        self.recipients, self.unknown = [], set()
         self.listener = socket.create_server(("127.0.0.1", 0))
         threading.Thread(target=self.serve, daemon=True).start()
 
@@ -50,7 +51,11 @@ class Relay:
                 login = base64.b64decode(line.split()[2])
                 self.logins.append(login)
                 reply = b"235 ok" if login == b"\0ops\0right" else b"535 not " + login[5:]
+            elif line.startswith(b"RCPT"):
+                recipient = line.decode().strip().removeprefix("RCPT TO:<").removesuffix(">")
+                reply = b"550 who" if recipient in self.unknown else reply
             elif line.startswith(b"DATA"):
+                self.recipients.append(recipient)
                 connection.sendall(b"354 go on\r\n")
                 body = iter(lambda: next(lines), b".\r\n")
                 self.mails.append(b"".join(part.removeprefix(b".") for part in body))
@@ -63,7 +68,7 @@ class Relay:
         return subprocess.Popen(
             [os.environ["PROGRAM"], "send", "windows.json", "--outbox", outbox, "--tls", self.tls,
              "--relay", f"127.0.0.1:{self.listener.getsockname()[1]}",
-             "--from", "ops@example.com", "--to", "announce@example.com", *options],
+             "--from", "ops@example.com", *self.audience, *options],
             env={**os.environ, **environment}, stdout=subprocess.DEVNULL, stderr=subprocess.PIPE,
             text=True)
 
@@ -130,6 +135,28 @@ def test_a_refusal_holds_up_only_its_window():
     assert relay.ids() == [identity(*revision) for revision in sent], relay.ids()
 
 
+def relay_for(addresses):
+    with open("subscribers.json", "w") as file:
+        json.dump([{"address": address} for address in addresses], file)
+    return Relay(audience=("--subscribers", "subscribers.json"))
+
+
+def test_a_refused_address_holds_up_only_itself():
+    init("unknown")
+    publish([("db", 1), ("db", 2)])
+    ann, bob = "Ann@example.com", "bob@example.com"
+    relay = relay_for([ann, bob])
+    relay.unknown = {ann}
+    for _ in range(2):
+        assert relay.send("unknown") == (
+            1, "window-notices: db revision 1 for ann@example.com wasn't accepted,"
+               " and stays queued: the relay answered 550 who\n")
+    relay.unknown = set()
+    assert relay.send("unknown") == (0, "")
+    assert relay.recipients == [mail["To"] for mail in relay.parsed()] == [bob, bob, ann, ann]
+    assert relay.ids() == [identity("db", number) for number in (1, 2, 1, 2)], relay.ids()
+
+
 def test_tls_and_login():
     subprocess.run(
         "openssl req -x509 -newkey rsa:2048 -nodes -days 2 -subj /CN=relay -keyout key.pem"
@@ -176,6 +203,7 @@ def test_a_large_file():
 
 test_kill_before_the_relay_confirms()
 test_a_refusal_holds_up_only_its_window()
+test_a_refused_address_holds_up_only_itself()
 test_tls_and_login()
 test_another_reader_gets_the_same_text()
 test_a_large_file()

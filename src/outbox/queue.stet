@@ -259,6 +259,48 @@ pub fn Queue.skip(edit self, number: RevisionNumber, recipient: Recipient) -> Bo
   true
 }
 
+// Gives up each copy of a revision that is its recipient's next, or only the one for an address.
+// Returns whose they were, in order of address.
+pub fn Queue.skip_copies(edit self, number: RevisionNumber, only: AddressKey?) -> List<Recipient> {
+  claim every recipient: Recipient {
+    result.has(recipient) == can_skip(old self, number, only, recipient)
+  }
+
+  claim skips_only(number, result, old self, self)
+
+  var skipped = List<Recipient>()
+  entry = @entries.first_where(entry => entry.revision.number == number) else return skipped
+  recipients: List<Recipient> = if only is some(key) { [:subscriber(key)] } else { entry.waiting() }
+  for recipient in recipients {
+    if @skip(number, recipient) { skipped.push(recipient) }
+  }
+
+  skipped
+}
+
+// The recipient is asked for, and this revision is the earliest of theirs that waits.
+pub spec fn can_skip(queue: Queue, number: Int, only: AddressKey?, recipient: Recipient) -> Bool {
+  (if only is some(key) { recipient == :subscriber(key) })
+    and (any entry in queue.entries {
+      entry.revision.number == number and entry.state_for(recipient) == :waiting
+    })
+    and every entry in queue.entries {
+      entry.revision.number >= number or entry.state_for(recipient) != :waiting
+    }
+}
+
+pub spec fn skips_only(number: Int, skipped: [Recipient], was: Queue, now: Queue) -> Bool {
+  keeps_history(was, now)
+    and now.entries.size == was.entries.size
+    and every at, entry in was.entries {
+      every recipient: Recipient {
+        is_named = entry.revision.number == number and skipped.has(recipient)
+        now.entries[at].state_for(recipient)
+          == if is_named { :skipped } else { entry.state_for(recipient) }
+      }
+    }
+}
+
 // Returns the latest revision that the recipient is known to have been sent.
 pub fn Queue.last_accepted(self, recipient: Recipient) -> Revision? {
   claim @is_last_accepted(recipient, result)
