@@ -5,7 +5,9 @@ import relay { Relay }
 import smtp
 import subscribers { Audience, Recipient }
 import windows { Revision, RevisionNumber, WindowId, is_ascending }
-import outbox/queue { Queue, follows_gap, has_reached, has_right_copies, is_settled, keeps_history }
+import outbox/queue {
+  Acceptance, Queue, follows_gap, has_reached, has_right_copies, is_settled, keeps_history,
+}
 import outbox/storage
 
 // What happened to a revision, or to one copy of it, during a run.
@@ -239,6 +241,13 @@ fn mail_waiting(
   // A waiting copy is marked only if the relay has accepted it.
   claim before storage.save(queue) { marks_only_accepted(saved, queue) }
 
+  // The outbox is told of a single change only if nothing else has changed since the last save.
+  claim before storage.save(queue, only_change) {
+    if only_change is some(acceptance) {
+      last storage.save(latest) returned _ and accepts_only(acceptance, latest, queue)
+    }
+  }
+
   // Unless the relay is unavailable, every waiting copy for the audience is accepted, or waits for
   // one of the same recipient's that was sent and wasn't. So nobody else's can hold it up.
   claim if succeeds and result is :finished {
@@ -331,6 +340,7 @@ fn mail_waiting(
     if held_up.has(recipient) { continue }
 
     entry = queue.next(recipient) else panic("each turn is for a waiting copy")
+    prove entry.revision.number == number
     history = History {
       last_accepted: queue.last_accepted(recipient),
       follows_gap: queue.next_follows_gap(recipient),
@@ -340,7 +350,7 @@ fn mail_waiting(
     event = event_of(Relay.send(notice.write(entry.revision, history, entry.queued_at, addresses)))
     if event is :mailed {
       queue.settle_next(recipient, :accepted)
-      storage.save(queue)
+      storage.save(queue, acceptance_of(number, recipient))
     } else {
       held_up.add(recipient)
     }
@@ -366,6 +376,12 @@ fn turns_of(queue: Queue, audience: Audience) -> List<Turn> {
   }
 
   turns
+}
+
+// A list notice has none, since a queue with one state for each revision is quick to save whole.
+fn acceptance_of(number: RevisionNumber, recipient: Recipient) -> Acceptance? {
+  :subscriber(address) = recipient else return none
+  Acceptance { number, address }
 }
 
 fn event_of(outcome: Relay.send) -> Event {
@@ -456,6 +472,17 @@ spec fn marks_only_accepted(was: Queue, now: Queue) -> Bool {
     every recipient: Recipient {
       now.entries[at].state_for(recipient) == entry.state_for(recipient)
         or relay_accepted(entry.revision.number, recipient)
+    }
+  }
+}
+
+spec fn accepts_only(acceptance: Acceptance, was: Queue, now: Queue) -> Bool {
+  now.entries.size == was.entries.size and every at, entry in was.entries {
+    every recipient: Recipient {
+      is_named =
+        entry.revision.number == acceptance.number and recipient == :subscriber(acceptance.address)
+      now.entries[at].state_for(recipient)
+        == if is_named { :accepted } else { entry.state_for(recipient) }
     }
   }
 }

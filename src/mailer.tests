@@ -10,7 +10,7 @@ shared type FakeStorage { queues: storage.Queues = Map() }
 FakeStorage is Storage {
   fn load(self) -> Storage.load { :loaded(@queues) }
 
-  fn save(edit self, queue: Queue) -> Storage.save {
+  fn save(edit self, queue: Queue, _only_change: Acceptance?) -> Storage.save {
     @queues[queue.window] = queue
     :saved
   }

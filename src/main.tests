@@ -793,6 +793,34 @@ test "whatever fails during a run to subscribers, the next one finishes the job"
   })
 }
 
+test "runs that can't write the outbox don't each mail the same copy" {
+  with_tool(() => {
+    queue_three_for_both()
+    set_disk_fault(each(:full, :error))
+    for _ in 0..3 { expect send_to_subscribers().exit_code == 3 }
+
+    set_disk_fault(:ok)
+    expect send_to_subscribers().exit_code == 0
+    expect ids_for("ann@example.com") == [db_1, db_2, dns_1]
+  })
+}
+
+test "status loses no acceptance to a skip that saves the queue whole" {
+  with_tool(() => {
+    subscribe(ann_and_bob)
+    publish([revision("db", 1)])
+    set_peer("smtp", :slow(1m))
+    _ = start_command(subscribers_command())
+    wait(90s)
+    power_loss()
+    expect status_lines() == [
+      "db revision 1 for ann@example.com: accepted",
+      "db revision 1 for bob@example.com: waiting",
+    ]
+    check_concurrent("skip db 1 --outbox outbox", "status --outbox outbox")
+  })
+}
+
 test "runs at the same time mail each copy once" {
   with_tool(() => {
     subscribe(ann_and_bob)

@@ -201,9 +201,23 @@ def test_a_large_file():
     assert ids[:300] == [identity(*revision) for revision in revisions[:300]]
 
 
+def test_thousands_of_subscribers():
+    init("thousands")
+    publish([("db", 1), ("db", 2)])
+    addresses = [f"User-{index:04}@example.com" for index in range(3000)]
+    relay = relay_for(addresses[::-1])
+    relay.unknown = {addresses.pop(1000)}
+    for _ in range(2):
+        code, errors = relay.send("thousands")
+        assert code == 1 and errors.count("\n") == 1, errors
+    assert relay.recipients == addresses * 2
+    assert relay.ids() == [identity("db", number) for number in (1, 2) for _ in addresses]
+
+
 test_kill_before_the_relay_confirms()
 test_a_refusal_holds_up_only_its_window()
 test_a_refused_address_holds_up_only_itself()
 test_tls_and_login()
 test_another_reader_gets_the_same_text()
 test_a_large_file()
+test_thousands_of_subscribers()

@@ -242,6 +242,18 @@ pub fn Queue.settle_next(edit self, recipient: Recipient, outcome: State) {
   }
 }
 
+// The relay has accepted a subscriber's copy of a revision.
+pub data Acceptance { number: RevisionNumber, address: AddressKey }
+
+// Marks the copy as accepted, if it isn't yet. Returns false if it can't have been mailed.
+pub fn Queue.restore(edit self, acceptance: Acceptance) -> Bool {
+  recipient = Recipient.subscriber(acceptance.address)
+  if @next(recipient)?.revision.number == acceptance.number { @settle_next(recipient, :accepted) }
+  @entries.any(entry => {
+    entry.revision.number == acceptance.number and entry.state_for(recipient) == :accepted
+  })
+}
+
 // Gives up the recipient's copy of a revision, if it is their next. Returns whether it was.
 pub fn Queue.skip(edit self, number: RevisionNumber, recipient: Recipient) -> Bool {
   claim result == ((old self).next(recipient)?.revision.number == number)

@@ -1,15 +1,24 @@
 // The outbox on disk: a folder with one file for each window's queue, which is replaced whole, and
 // a marker that tells it from other folders while nothing is queued.
+//
+// A queue with thousands of subscribers is too large to rewrite after every mail. So their latest
+// acceptances are saved in a small file beside it, until the queue is next saved whole.
 pub module
 
 import codec
 import io
-import json
+import json { Json }
 import windows { WindowId }
-import ./queue { Queue }
+import ./queue { Acceptance, Queue }
 
 // Only this file's name is ever read.
 const marker_name = "window-notices.outbox"
+
+const max_recent_acceptances = 100
+
+data Recent { accepted: List<Acceptance> }
+
+Recent is Json { is_saved = true }
 
 pub type Queues = Map<WindowId, Queue>
 
@@ -25,8 +34,9 @@ pub port Storage {
       every _, queue in queues { not queue.entries.is_empty() }
     }
 
-  // The queue outlasts a power cut once this returns `saved`.
-  save(queue: Queue) keeps within forever -> saved | failed(LogLine)
+  // The queue outlasts a power cut once this returns `saved`. `only_change` is given if it is all
+  // that has changed since this run last saved the queue.
+  save(queue: Queue, only_change: Acceptance?) keeps within forever -> saved | failed(LogLine)
 }
 
 // The outbox can't be read or written. A save that fails may still have been made.
@@ -45,13 +55,13 @@ pub fn load() -> Queues {
   }
 }
 
-pub fn save(queue: Queue) {
+pub fn save(queue: Queue, only_change: Acceptance? = none) {
   // An empty queue couldn't be loaded again.
   proved require not queue.entries.is_empty()
 
-  claim if succeeds { Storage.save(queue) returned :saved }
+  claim if succeeds { Storage.save(queue, only_change) returned :saved }
 
-  match Storage.save(queue) {
+  match Storage.save(queue, only_change) {
     :saved => {}
     :failed(reason) => fail Unusable { reason }
     :timed_out | :canceled | :malformed => fail Unusable { reason: "saving was interrupted" }
@@ -150,22 +160,67 @@ pub Folder is Storage {
 
     var queues = Queues()
     names = @outbox_names() catch e { return :failed(e.reason) }
+    listed = Set.of(names)
     for name in names.filter(is_queue_file) {
+      // This is read first, so that `status` misses none that a run moves to the queue's file.
+      var recent = Recent { accepted: [] }
+      if listed.has(recent_name(name)) {
+        recent = @read_recent(name) catch e { return :failed(e.reason) }
+      }
+
       saved = io.read("{@path}/{name}") catch e { return :failed("{e}") }
-      queue = json.decode_saved<Queue>(saved) catch e { return :failed("{name} is damaged: {e}") }
+      var queue = json.decode_saved<Queue>(saved) catch e {
+        return :failed("{name} is damaged: {e}")
+      }
+
       if queue.entries.is_empty() { return :failed("{name} is damaged: it has no entries") }
       if name != file_name(queue) { return :failed("{name} isn't named after its window") }
+      for acceptance in recent.accepted {
+        if not queue.restore(acceptance) {
+          return :failed("{recent_name(name)} is damaged: it doesn't match its queue")
+        }
+      }
+
       queues[queue.window] = queue
     }
 
     :loaded(queues)
   }
 
-  fn save(self, queue: Queue) -> Storage.save {
-    io.save("{@path}/{file_name(queue)}", json.encode(queue)) catch e { return :failed("{e}") }
+  fn save(self, queue: Queue, only_change: Acceptance?) -> Storage.save {
+    name = file_name(queue)
+    recent_path: Path = "{@path}/{recent_name(name)}"
+    if only_change is some(acceptance) {
+      var recent = @read_recent(name) catch e { return :failed(e.reason) }
+      if recent.accepted.size < max_recent_acceptances {
+        recent.accepted.push(acceptance)
+        io.save(recent_path, json.encode(recent)) catch e { return :failed("{e}") }
+        return :saved
+      }
+    }
+
+    io.save("{@path}/{name}", json.encode(queue)) catch e { return :failed("{e}") }
+
+    // A crash may leave this file behind, which only repeats what the queue's file now says.
+    if queue.entries.last()?.copies is not none {
+      io.remove(recent_path) catch e { return :failed("{e}") }
+    }
+
     :saved
   }
 }
+
+fn Folder.read_recent(self, queue_name: Str) -> Recent {
+  name = recent_name(queue_name)
+  saved = io.read("{@path}/{name}") catch e {
+    if e.reason is :missing { return Recent { accepted: [] } }
+    fail Unusable { reason: "{e}" }
+  }
+
+  json.decode_saved<Recent>(saved) catch e { fail Unusable { reason: "{name} is damaged: {e}" } }
+}
+
+fn recent_name(queue_name: Str) -> Text { "{queue_name}.recent" }
 
 // In hex, any id is a file name, and ids stay apart on a disk that ignores case.
 fn file_name(queue: Queue) -> Text { "{codec.hex(queue.window)}.queue" }
