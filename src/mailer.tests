@@ -265,19 +265,20 @@ test "whichever are skipped, a notice compares only with an accepted one just be
 type Answer = accepts | refuses | loses_reply | is_down
 type Round { revisions: List<(Bool, u8)>, answers: List<Answer>, has_full_disk: Bool }
 
+fn outcome_of(answer: Answer) -> Relay.send {
+  match answer {
+    :accepts => :accepted
+    :refuses => :refused("no")
+    :loses_reply => :unconfirmed("hm")
+    :is_down => :unavailable("down")
+  }
+}
+
 test "whatever is published and answered, the rules hold and the outbox drains" (
   rounds: List<Round>,
 ) {
   for round in rounds {
-    for answer in round.answers {
-      Relay.send.answer_next(match answer {
-        :accepts => :accepted
-        :refuses => :refused("no")
-        :loses_reply => :unconfirmed("hm")
-        :is_down => :unavailable("down")
-      })
-    }
-
+    for answer in round.answers { Relay.send.answer_next(outcome_of(answer)) }
     if round.has_full_disk { Storage.save.answer_next(:failed("full")) }
     published = round.revisions.map(
       ((is_db, number)) => revision(if is_db { "db" } else { "dns" }, number % 8)
@@ -291,5 +292,160 @@ test "whatever is published and answered, the rules hold and the outbox drains" 
   }
 
   expect storage.load().values().all(queue => queue.next(:list) is none)
+  expect_saves_and_sends_in_order()
+}
+
+// ## A slow model of mailing one window to subscribers, from the owner's words
+
+type Person = ann | bob | cy
+type Service = api | dns
+type Interest = absent | everything | only(List<Service>)
+
+type Day {
+  interests: [Interest; 3],
+  revisions: List<List<Service>> where it.size <= 3,
+  answers: List<Answer>,
+  skip: (u8, Person?)?,
+}
+
+type Days = List<Day> where it.size <= 8
+
+// Its revisions are numbered from 0 to `size` - 1. A list notice is kept as a copy for everyone.
+type Model { size: Size = 0, copies: Map<(Int, Person), State> = Map(), mails: List<Text> = [] }
+
+fn Model.is_earliest_waiting(self, number: Int, person: Person) -> Bool {
+  @copies.get((number, person)) == :waiting
+    and every earlier in 0..number { @copies.get((earlier, person)) != :waiting }
+}
+
+fn Model.has_earlier(self, number: Int, person: Person) -> Bool {
+  any earlier in 0..number { @copies.has((earlier, person)) }
+}
+
+fn Model.queue(edit self, services: [Service], interests: [Interest]) {
+  for person in Person.all {
+    is_due = match interests[Int(person)] {
+      :absent => false
+      :everything => true
+      :only(followed) => followed.any(one => services.has(one)) or @has_earlier(@size, person)
+    }
+
+    if is_due { @copies[(@size, person)] = :waiting }
+  }
+
+  @size += 1
+}
+
+// Returns how many of the answers it used. The relay accepts every mail after those.
+fn Model.mail(edit self, interests: [Interest], answers: [Answer]) -> Size {
+  var used: Size = 0
+  for number in 0..@size {
+    for person in Person.all {
+      if interests[Int(person)] is :absent or not @is_earliest_waiting(number, person) { continue }
+
+      var parent: Int? = none
+      for earlier in 0..number {
+        if @copies.get((earlier, person)) == :accepted { parent = earlier }
+      }
+
+      wording = if not @has_earlier(number, person) {
+        "first"
+      } else if parent == number - 1 {
+        "changes"
+      } else {
+        "replaces"
+      }
+
+      @mails.push("{number} to {person.name}@example.com under {parent else -1}: {wording}")
+      answer = answers.get(used) else :accepts
+      used += 1
+      if answer is :is_down { return used }
+      if answer is :accepts { @copies[(number, person)] = :accepted }
+    }
+  }
+
+  used
+}
+
+// Describes a mail as the model does, from nothing but its text.
+fn describe(text: Str) -> Text {
+  number = header(text, "Message-ID: <")?.cut('.').0 else "none"
+  parent = header(text, "In-Reply-To: <")?.cut('.').0 else "-1"
+  wording = match (text.contains("Since revision {parent}:"), text.contains("This replaces all")) {
+    (false, false) => "first"
+    (true, false) => "changes"
+    (false, true) => "replaces"
+    (true, true) => "both"
+  }
+
+  "{number} to {header(text, "To: ") else "none"} under {parent}: {wording}"
+}
+
+fn header(text: Str, start: Str) -> Str? { (try text.cut_text("\r\n{start}").1).cut('\r').0 }
+
+fn audience_with(interests: [Interest]) -> Audience {
+  var entries = List<Text>()
+  for person in reverse Person.all {
+    match interests[Int(person)] {
+      :absent => {}
+      :everything => entries.push(person.name)
+      :only(followed) => entries.push("{person.name}:{followed.map(one => one.name).join(",")}")
+    }
+  }
+
+  people(entries.map(entry => entry[..]))
+}
+
+fn key(person: Person) -> subscribers.AddressKey { "{person.name}@example.com" }
+
+test "whoever comes and goes, and whatever is answered or skipped, the mails match the model" (
+  list_notice: Bool?,
+  days: Days,
+) {
+  set_time_limit(120s)
+
+  var model = Model {}
+  if list_notice is some(is_accepted) {
+    Relay.send.answer_next(if is_accepted { :accepted } else { :refused("no") })
+    _ = run_with([revision("db", 0)])
+    if not is_accepted { skip_saved("db", 0) }
+    model.size = 1
+    for person in Person.all {
+      model.copies[(0, person)] = if is_accepted { :accepted } else { :skipped }
+    }
+  }
+
+  for day in days {
+    var published = List<Revision>()
+    for services in day.revisions {
+      published.push(Revision {
+        ..revision("db", model.size),
+        services: services.map(one => one.name),
+      })
+
+      model.queue(services, day.interests)
+    }
+
+    for at in 0..model.mail(day.interests, day.answers) {
+      Relay.send.answer_next(outcome_of(day.answers.get(at) else :accepts))
+    }
+
+    _ = run_with(published, audience_with(day.interests))
+
+    (drawn, only) = day.skip else continue
+    number = Int(drawn) % (model.size + 1)
+    skipped = Person.all.filter(
+      person => (only else person) == person and model.is_earliest_waiting(number, person)
+    )
+    for person in skipped { model.copies[(number, person)] = :skipped }
+
+    var queue = copy queue_of(storage.load(), "db")
+    expect queue.skip_copies(number, only.map(key))
+      == skipped.map(person => Recipient.subscriber(key(person)))
+    if not skipped.is_empty() { storage.save(queue) }
+  }
+
+  copies = Relay.send.calls.filter(call => call.args.notice.addresses.recipient is not :list)
+  expect copies.map(call => describe(call.args.notice.text)) == model.mails
   expect_saves_and_sends_in_order()
 }
