@@ -6,7 +6,8 @@ import smtp
 import subscribers { Audience, Recipient }
 import windows { Revision, RevisionNumber, WindowId, is_ascending }
 import outbox/queue {
-  Acceptance, Queue, follows_gap, has_reached, has_right_copies, is_settled, keeps_history,
+  Acceptance, Entry, Queue, follows_accepted, follows_gap, has_right_copies, is_settled,
+  keeps_history,
 }
 import outbox/storage
 
@@ -89,9 +90,7 @@ pub fn run(
   // Nobody gets a revision again once it's recorded for them, or gets one after a later one.
   claim before Relay.send(mail) {
     every storage.load() returned loaded {
-      every entry in queue_of(loaded, mail.window).entries {
-        not is_settled(entry, mail.addresses.recipient) or entry.revision.number < mail.number
-      }
+      is_after_settled(queue_of(loaded, mail.window), mail.number, mail.addresses.recipient)
     }
   }
 
@@ -140,8 +139,12 @@ pub fn run(
     invariant every Relay.send(earlier) returned _ { not _rest.has(earlier.window) }
 
     // This carries what `mail_waiting` claims of its queue over to the one that was loaded.
-    prove every entry in queue_of(loaded, queue.window).entries {
-      any kept in queue.entries { identical(kept, entry) }
+    prove every number: RevisionNumber {
+      every recipient: Recipient {
+        if is_after_settled(queue, number, recipient) {
+          is_after_settled(queue_of(loaded, queue.window), number, recipient)
+        }
+      }
     }
 
     ending = mail_waiting(queue, sender, audience, report)
@@ -203,6 +206,10 @@ fn mail_waiting(
     mail.window == saved.window and is_waiting(saved, mail.number, mail.addresses.recipient)
   }
 
+  claim before Relay.send(_) {
+    any storage.save(queue) returned _ { identical(queue, saved) }
+  }
+
   // It goes to the address that this run has for its recipient, so not to someone who has left.
   claim before Relay.send(mail) {
     audience.address_of(mail.addresses.recipient) == mail.addresses.to
@@ -210,9 +217,7 @@ fn mail_waiting(
 
   // It is later than all of that recipient's that were settled, or that have been sent since.
   claim before Relay.send(mail) {
-    every entry in saved.entries {
-      not is_settled(entry, mail.addresses.recipient) or entry.revision.number < mail.number
-    }
+    is_after_settled(saved, mail.number, mail.addresses.recipient)
   }
 
   claim before Relay.send(mail) {
@@ -313,9 +318,10 @@ fn mail_waiting(
   storage.save(saved)
 
   var queue = copy saved, held_up = Set<Recipient>()
-  for done, Turn { number, recipient, to } in turns {
+  for done, Turn { recipient, to, .. } in turns {
     invariant keeps_history(saved, queue) and queue.entries.size == saved.entries.size
     invariant marks_only_accepted(saved, queue)
+    invariant every Relay.send(earlier) returned _ { earlier.window == saved.window }
     invariant every Relay.send(earlier) returned outcome {
       outcome is not :unavailable(_)
         and if outcome is :accepted {
@@ -326,8 +332,9 @@ fn mail_waiting(
     }
 
     invariant every recipient in held_up { is_held_up(recipient) }
-    invariant every turn in turns[..done] {
-      held_up.has(turn.recipient) or not is_waiting(queue, turn.number, turn.recipient)
+    invariant every at in 0..done {
+      held_up.has(turns[at].recipient)
+        or not is_waiting(queue, turns[at].number, turns[at].recipient)
     }
 
     invariant every storage.save(earlier) returned _ { keeps_history(earlier, queue) }
@@ -340,14 +347,24 @@ fn mail_waiting(
     if held_up.has(recipient) { continue }
 
     entry = queue.next(recipient) else panic("each turn is for a waiting copy")
-    prove entry.revision.number == number
-    history = History {
-      last_accepted: queue.last_accepted(recipient),
-      follows_gap: queue.next_follows_gap(recipient),
+    number = entry.revision.number
+    prove is_waiting(saved, number, recipient)
+    prove any at in 0..turns.size {
+      turns[at].number == number and turns[at].recipient == recipient
+    }
+
+    prove every at in 0..done {
+      turns[at].number != number or turns[at].recipient != recipient
+    }
+
+    prove number >= turns[done].number
+    prove every Relay.send(earlier) returned outcome {
+      earlier.addresses.recipient != recipient or (outcome is :accepted and earlier.number < number)
     }
 
     addresses = Addresses { sender, recipient, to }
-    event = event_of(Relay.send(notice.write(entry.revision, history, entry.queued_at, addresses)))
+    mail = notice.write(entry.revision, history_for(recipient, queue), entry.queued_at, addresses)
+    event = event_of(Relay.send(mail))
     if event is :mailed {
       queue.settle_next(recipient, :accepted)
       storage.save(queue, acceptance_of(number, recipient))
@@ -367,15 +384,66 @@ data Turn { number: RevisionNumber, recipient: Recipient, to: smtp.Address }
 
 // Returns the audience's waiting copies, by revision and then by address.
 fn turns_of(queue: Queue, audience: Audience) -> List<Turn> {
+  claim are_turns_of(queue.entries, audience, result)
+
   var turns = List<Turn>()
-  for entry in queue.entries {
-    for recipient in entry.waiting() {
-      to = audience.address_of(recipient) else continue
-      turns.push(Turn { number: entry.revision.number, recipient, to })
+  for done, entry in queue.entries {
+    invariant are_turns_of(queue.entries[..done], audience, turns)
+    invariant every turn in turns {
+      done > 0 and turn.number <= queue.entries[done - 1].revision.number
     }
+
+    turns += turns_in(entry, audience)
   }
 
   turns
+}
+
+fn turns_in(entry: Entry, audience: Audience) -> List<Turn> {
+  claim every turn in result {
+    turn.number == entry.revision.number and audience.address_of(turn.recipient) == turn.to
+  }
+
+  claim has_turns_for(entry, audience, result)
+
+  entry.waiting().filter_map(recipient => {
+    Turn { number: entry.revision.number, recipient, to: try audience.address_of(recipient) }
+  })
+}
+
+spec fn are_turns_of(entries: [Entry], audience: Audience, turns: [Turn]) -> Bool {
+  (every turn in turns { audience.address_of(turn.recipient) == turn.to })
+    and (every entry in entries { has_turns_for(entry, audience, turns) })
+    and every later in 0..turns.size {
+      every earlier in 0..later { turns[earlier].number <= turns[later].number }
+    }
+}
+
+spec fn has_turns_for(entry: Entry, audience: Audience, turns: [Turn]) -> Bool {
+  every recipient: Recipient {
+    entry.state_for(recipient) != :waiting
+      or audience.address_of(recipient) is none
+      or any turn in turns {
+        turn.number == entry.revision.number and turn.recipient == recipient
+      }
+  }
+}
+
+// Returns what came before the recipient's next copy.
+fn history_for(recipient: Recipient, queue: Queue) -> History {
+  claim queue.is_last_accepted(recipient, result.last_accepted)
+  claim if queue.next(recipient) is some(next) {
+    result.follows_gap == follows_gap(queue, next.revision, recipient)
+  }
+
+  claim if queue.next(recipient) is some(next) and result.last_accepted is some(was) {
+    result.follows_gap or follows_accepted(queue, was, next.revision, recipient)
+  }
+
+  History {
+    last_accepted: queue.last_accepted(recipient),
+    follows_gap: queue.next_follows_gap(recipient),
+  }
 }
 
 // A list notice has none, since a queue with one state for each revision is quick to save whole.
@@ -461,6 +529,12 @@ spec fn is_waiting(queue: Queue, number: Int, recipient: Recipient) -> Bool {
   }
 }
 
+spec fn is_after_settled(queue: Queue, number: Int, recipient: Recipient) -> Bool {
+  every entry in queue.entries {
+    not is_settled(entry, recipient) or entry.revision.number < number
+  }
+}
+
 spec fn is_accepted(queue: Queue, mail: notice.Notice) -> Bool {
   any entry in queue.entries {
     entry.revision.number == mail.number and entry.state_for(mail.addresses.recipient) == :accepted
@@ -484,14 +558,6 @@ spec fn accepts_only(acceptance: Acceptance, was: Queue, now: Queue) -> Bool {
       now.entries[at].state_for(recipient)
         == if is_named { :accepted } else { entry.state_for(recipient) }
     }
-  }
-}
-
-spec fn follows_accepted(queue: Queue, was: Revision, now: Revision, recipient: Recipient) -> Bool {
-  any at in 1..queue.entries.size {
-    queue.entries[at].revision == now
-      and queue.entries[at - 1].revision == was
-      and has_reached(queue.entries[at - 1], recipient)
   }
 }
 

@@ -29,6 +29,25 @@ pub fn Entry.state_for(self, recipient: Recipient) -> State? {
 // In choosing, threading and wording later copies, a list notice counts as every subscriber's.
 pub fn Entry.counts_for(self, recipient: Recipient) -> State? { @state else @state_for(recipient) }
 
+fn Entry.settle(edit self, recipient: Recipient, outcome: State) {
+  require @state_for(recipient) is not none
+
+  claim @revision == old @revision and @queued_at == old @queued_at
+  claim (@copies is none) == (old @copies is none)
+  claim @state == if recipient is :list { outcome } else { old @state }
+  claim every other: Recipient {
+    @state_for(other) == if other == recipient { outcome } else { (old self).state_for(other) }
+  }
+
+  match recipient {
+    :list => @state = outcome
+    :subscriber(key) => {
+      edit copies = @copies else panic("the subscriber has a copy")
+      copies[key] = outcome
+    }
+  }
+}
+
 // Returns those whose copies wait, in order of address.
 pub fn Entry.waiting(self) -> List<Recipient> {
   claim every recipient: Recipient { result.has(recipient) == (@state_for(recipient) == :waiting) }
@@ -78,6 +97,20 @@ proof fn all_pairs_in_order(entries: [Entry]) {
   }
 
   if entries.size > 0 { all_pairs_in_order(entries[..entries.size - 1]) }
+}
+
+proof fn none_reached_from(queue: Queue, at: Size, recipient: Recipient) {
+  require queue.entries.get(at)?.state_for(recipient) == :waiting
+
+  claim every later in at..queue.entries.size { not has_reached(queue.entries[later], recipient) }
+
+  all_pairs_in_order(queue.entries)
+  prove every later in at..queue.entries.size {
+    queue.entries[later].state == queue.entries[at].state
+  }
+
+  prove is_not_overtaken(queue.entries, at)
+  prove every later in at..queue.entries.size { not is_settled(queue.entries[later], recipient) }
 }
 
 // No entry is lost or reworded, none gains or loses a copy, and a settled copy stays as it is.
@@ -137,6 +170,15 @@ pub fn Queue.add(edit self, revision: Revision, audience: Audience, now: Moment)
     identical(@entries, old @entries)
   }
 
+  // Nobody in the file who had a copy of this window is left to rely on an outdated notice.
+  claim if @entries.size > (old @entries).size and audience is :subscribers(subscribers) {
+    every key, _ in subscribers {
+      if any entry in old @entries { entry.state_for(:subscriber(key)) is not none } {
+        @entries[@entries.size - 1].state_for(:subscriber(key)) == :waiting
+      }
+    }
+  }
+
   if @entries.last() is some(latest) and latest.revision.number >= revision.number {
     same = @entries.first_where(entry => entry.revision.number == revision.number)
       else return :overtaken(latest.revision.number)
@@ -145,19 +187,32 @@ pub fn Queue.add(edit self, revision: Revision, audience: Audience, now: Moment)
 
   match audience {
     :list(_) => {
-      @entries.push(Entry { revision, queued_at: now, state: :waiting })
+      added = Entry { revision, queued_at: now, state: :waiting }
+      prove added.state_for(:list) is not none
+      @entries.push(added)
       :queued
     }
     :subscribers(subscribers) => {
       copies = @copies_of(revision, subscribers)
       is_for_nobody = copies.is_empty()
-      @entries.push(Entry { revision, queued_at: now, copies })
+      spec keys = copies.keys()
+      added = Entry { revision, queued_at: now, copies }
+      prove is_for_nobody or added.state_for(:subscriber(keys[0])) is not none
+      @entries.push(added)
       if is_for_nobody { :queued_for_nobody } else { :queued }
     }
   }
 }
 
 fn Queue.copies_of(self, revision: Revision, subscribers: Subscribers) -> Map<AddressKey, State> {
+  claim every key: AddressKey {
+    if is_due(:subscriber(key), revision, @entries, :subscribers(subscribers)) {
+      result.get(key) == :waiting
+    } else {
+      not result.has(key)
+    }
+  }
+
   var copies = Map<AddressKey, State>()
   for key, subscriber in subscribers {
     recipient = Recipient.subscriber(key)
@@ -233,13 +288,7 @@ pub fn Queue.settle_next(edit self, recipient: Recipient, outcome: State) {
 
   proof all_pairs_in_order(@entries)
   at = @next_at(recipient) else panic("a copy is waiting")
-  match recipient {
-    :list => @entries[at].state = outcome
-    :subscriber(key) => {
-      edit copies = @entries[at].copies else panic("the subscriber has a copy")
-      copies[key] = outcome
-    }
-  }
+  @entries[at].settle(recipient, outcome)
 }
 
 // The relay has accepted a subscriber's copy of a revision.
@@ -283,7 +332,13 @@ pub fn Queue.skip_copies(edit self, number: RevisionNumber, only: AddressKey?) -
   var skipped = List<Recipient>()
   entry = @entries.first_where(entry => entry.revision.number == number) else return skipped
   recipients: List<Recipient> = if only is some(key) { [:subscriber(key)] } else { entry.waiting() }
-  for recipient in recipients {
+  for done, recipient in recipients {
+    invariant skips_only(number, skipped, old self, self)
+    invariant every other: Recipient {
+      skipped.has(other)
+        == (recipients[..done].has(other) and can_skip(old self, number, only, other))
+    }
+
     if @skip(number, recipient) { skipped.push(recipient) }
   }
 
@@ -340,10 +395,38 @@ pub spec fn has_reached(entry: Entry, recipient: Recipient) -> Bool {
 pub fn Queue.next_follows_gap(self, recipient: Recipient) -> Bool {
   claim result == (@next(recipient) is some(next) and follows_gap(self, next.revision, recipient))
 
+  // If there's no gap, the last revision that was accepted is the one just before.
+  claim if @next(recipient) is some(next) and @last_accepted(recipient) is some(was) {
+    result or follows_accepted(self, was, next.revision, recipient)
+  }
+
   proof all_pairs_in_order(@entries)
-  earlier = @entries[..@next_at(recipient) else return false]
-  earlier.any(entry => entry.counts_for(recipient) is not none)
-    and earlier[earlier.size - 1].counts_for(recipient) != :accepted
+  at = @next_at(recipient) else return false
+  proof none_reached_from(self, at, recipient)
+  prove @next(recipient)?.revision == @entries[at].revision
+  prove every other in 0..@entries.size {
+    other == at or @entries[other].revision.number != @entries[at].revision.number
+  }
+
+  prove if at > 0 and has_reached(@entries[at - 1], recipient) {
+    @last_accepted(recipient) == @entries[at - 1].revision
+  }
+
+  @entries[..at].any(entry => entry.counts_for(recipient) is not none)
+    and @entries[at - 1].counts_for(recipient) != :accepted
+}
+
+pub spec fn follows_accepted(
+  queue: Queue,
+  was: Revision,
+  now: Revision,
+  recipient: Recipient,
+) -> Bool {
+  any at in 1..queue.entries.size {
+    queue.entries[at].revision == now
+      and queue.entries[at - 1].revision == was
+      and has_reached(queue.entries[at - 1], recipient)
+  }
 }
 
 pub spec fn follows_gap(queue: Queue, revision: Revision, recipient: Recipient) -> Bool {

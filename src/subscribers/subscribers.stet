@@ -6,7 +6,8 @@ import smtp
 import windows { Line, Revision }
 
 // A subscriber's address as it is compared, stored and printed.
-pub type AddressKey = Line where it == it.lower_ascii(), "must be in lower case"
+pub type AddressKey = Line
+  where not it.bytes.any(byte => byte is 'A'..='Z'), "must be in lower case"
 
 pub fn key_of(address: smtp.Address) -> AddressKey { address.as_str().lower_ascii() }
 
