@@ -99,18 +99,14 @@ proof fn all_pairs_in_order(entries: [Entry]) {
   if entries.size > 0 { all_pairs_in_order(entries[..entries.size - 1]) }
 }
 
+// While a recipient's copy waits, nothing later has been accepted for them or for the list.
 proof fn none_reached_from(queue: Queue, at: Size, recipient: Recipient) {
   require queue.entries.get(at)?.state_for(recipient) == :waiting
 
   claim every later in at..queue.entries.size { not has_reached(queue.entries[later], recipient) }
 
   all_pairs_in_order(queue.entries)
-  prove every later in at..queue.entries.size {
-    queue.entries[later].state == queue.entries[at].state
-  }
-
   prove is_not_overtaken(queue.entries, at)
-  prove every later in at..queue.entries.size { not is_settled(queue.entries[later], recipient) }
 }
 
 // No entry is lost or reworded, none gains or loses a copy, and a settled copy stays as it is.
@@ -138,7 +134,6 @@ pub fn Queue.allows(self, audience: Audience) -> Bool {
     if audience is :list(_) { entry.copies is none } else { entry.state != :waiting }
   }
 
-  proof all_pairs_in_order(@entries)
   latest = @entries.last() else return true
   match audience {
     :list(_) => latest.copies is none
