@@ -18,7 +18,7 @@ class Relay:
     def __init__(self, tls="off", context=None, audience=("--to", "announce@example.com")):
         self.tls, self.context, self.audience = tls, context, audience
         self.mails, self.logins, self.on_mail = [], [], lambda: None
-        self.recipients, self.unknown = [], set()
+        self.recipients, self.unknown, self.pipelines = [], set(), False
         self.listener = socket.create_server(("127.0.0.1", 0))
         threading.Thread(target=self.serve, daemon=True).start()
 
@@ -43,7 +43,7 @@ class Relay:
             reply = b"250 ok"
             if line.startswith(b"EHLO"):
                 offer = b"AUTH PLAIN" if isinstance(connection, ssl.SSLSocket) else b"STARTTLS"
-                reply = b"250-hello\r\n250 " + offer
+                reply = b"250-hello\r\n" + b"250-PIPELINING\r\n" * self.pipelines + b"250 " + offer
             elif line.startswith(b"STARTTLS"):
                 connection.sendall(b"220 go on\r\n")
                 return self.converse(self.context.wrap_socket(connection, server_side=True))
@@ -54,6 +54,8 @@ class Relay:
             elif line.startswith(b"RCPT"):
                 recipient = line.decode().strip().removeprefix("RCPT TO:<").removesuffix(">")
                 reply = b"550 who" if recipient in self.unknown else reply
+            elif line.startswith(b"DATA") and recipient in self.unknown:
+                reply = b"554 no valid recipients"
             elif line.startswith(b"DATA"):
                 self.recipients.append(recipient)
                 connection.sendall(b"354 go on\r\n")
@@ -147,7 +149,8 @@ def test_a_refused_address_holds_up_only_itself():
     ann, bob = "Ann@example.com", "bob@example.com"
     relay = relay_for([ann, bob])
     relay.unknown = {ann}
-    for _ in range(2):
+    for pipelines in (False, True):
+        relay.pipelines = pipelines
         assert relay.send("unknown") == (
             1, "window-notices: db revision 1 for ann@example.com wasn't accepted,"
                " and stays queued: the relay answered 550 who\n")
