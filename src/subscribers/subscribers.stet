@@ -35,6 +35,19 @@ pub type Recipient = list | subscriber(AddressKey)
 
 // Returns none if this run doesn't mail the recipient.
 pub fn Audience.address_of(self, recipient: Recipient) -> smtp.Address? {
+  // Everyone who is listed is mailed at their own address, and nobody else is mailed.
+  claim if self is :list(address) {
+    result == if recipient is :list { address } else { none }
+  }
+
+  claim if self is :subscribers(listed) {
+    if recipient is :subscriber(key) and listed.has(key) {
+      result == listed[key].address
+    } else {
+      result is none
+    }
+  }
+
   match (self, recipient) {
     (:list(address), :list) => address
     (:subscribers(subscribers), :subscriber(key)) => subscribers.get(key)?.address
