@@ -50,8 +50,8 @@
   skipped one. It doesn't for `skip --address`.
 - The sender, the list's address and the spelling of a subscriber's aren't stored, so a waiting
   notice has those of the run that mails it.
-- A run tries each copy once, a window at a time, and within that an address at a time. A copy that
-  is refused or unconfirmed holds up only that address's later copies of that window, until it is
+- A run tries each copy once, a window at a time, by revision and then address. A copy that is
+  refused or unconfirmed holds up only that address's later copies of that window, until it is
   accepted or skipped.
 - A 4xx or 5xx answer to a subscriber's address refuses that copy, except 421, by which a relay says
   that it is shutting down. Any other trouble before the relay asks for the notice's text, as with
@@ -67,6 +67,10 @@
 - `send` and `skip` wait for any other run on the same outbox. `status` and `init` don't.
 - A folder is an outbox if it holds the file `window-notices.outbox`, which `init` writes, or a
   queue file, even a damaged one. That is any name that ends in `.queue` and isn't hidden.
-- A file in the outbox that can't be read, has no entries or has them out of order stops every
-  command, rather than risk mailing its window again.
-- A queue file that is deleted, restored or altered into another well-formed one isn't detected.
+- A window's latest acceptances for subscribers, up to 100, are in a `.queue.recent` file beside its
+  queue file. They move to the queue file whenever that is saved.
+- A file in the outbox that can't be read, has no entries, has them out of order or records an
+  acceptance that can't have happened stops every command, rather than risk mailing its window
+  again.
+- A queue file or a `.recent` file that is deleted, restored or altered into another well-formed one
+  isn't detected.

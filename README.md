@@ -1,7 +1,8 @@
 # window-notices
 
-Mails one notice for each revision of a maintenance window. It queues new revisions in an outbox on
-disk and mails them from there, so after a crash or a relay's outage you just run it again.
+Mails one notice for each revision of a maintenance window, to each subscriber whom it concerns. It
+queues new revisions in an outbox on disk and mails them from there, so after a crash or a relay's
+outage you just run it again.
 
 ## Running it
 Build it with `stet release`, which writes the program to out/main. Keep that folder together.
@@ -24,87 +25,130 @@ List the revisions in a JSON file, such as windows.json:
 ```
 
 To revise a window, add an entry with a higher number, in which only `note` is optional. An entry
-may be removed once it is queued. Then, by hand or from cron:
+may be removed once it is queued. List the subscribers in another file, such as subscribers.json:
+
+```json
+[{"address": "ann@example.com", "services": ["api"]}, {"address": "cy@example.com"}]
+```
+
+Leaving out `services` follows every window, and an empty list follows none. Services are compared
+exactly. Addresses are compared without case, printed in lower case, and mailed as the file spells
+them. Then, by hand or from cron:
 
     out/main send windows.json --outbox outbox --relay localhost:2525 --tls off \
-      --from ops@example.com --to announce@example.com
+      --from ops@example.com --subscribers subscribers.json
     out/main status --outbox outbox
-    out/main skip acme/db-upgrade 1 --outbox outbox
+    out/main skip acme/db-upgrade 1 --address ann@example.com --outbox outbox
 
 - `init` makes the folder and its parents if need be, and leaves any other files there alone. If the
   folder is an outbox already, it changes nothing. One that holds a window's queue file counts, so
   an outbox from before `init` needs no extra step.
-- `send` queues and mails. `--to` is the subscribers' mailing list. Without `--tls`, the relay has
-  to offer STARTTLS, and `--tls implicit` is for port 465. `--user NAME` signs in with the password
-  in `SMTP_PASSWORD`. `SSL_CERT_FILE` can name a certificate authority of your own.
-- `status` lists each revision as waiting, accepted or skipped.
-- `skip` gives up a notice that the relay keeps refusing, so that its window's later ones can go.
-  The next one lists no changes, and says that it replaces all earlier notices.
+- `send` queues and mails. If the subscribers file can't be read, or has an unknown field, a bad
+  address or a repeated one, it does neither. Without `--tls`, the relay has to offer STARTTLS, and
+  `--tls implicit` is for port 465. `--user NAME` signs in with the password in `SMTP_PASSWORD`.
+  `SSL_CERT_FILE` can name a certificate authority of your own.
+- `status` lists each copy as waiting, accepted or skipped, by window, revision and address. A
+  revision with no copies has `no subscribers`.
+- `skip` gives up a copy that the relay keeps refusing, so that the address's later ones of that
+  window can go. The next one lists no changes, and says that it replaces all earlier notices.
+  Without `--address`, it gives up each copy of the revision that is its address's earliest waiting.
 
-It exits with 0 if all went well, 1 if a revision or the windows file needs attention or `init`
-finds an outbox, 2 for a wrong command line, and 3 if the outbox isn't there or can't be read or
-written.
+It exits with 0 if all went well, 1 if a revision, a copy or either file needs attention, the outbox
+needs the other of `--to` and `--subscribers`, `skip` has nothing to give up or `init` finds an
+outbox, 2 for a wrong command line, and 3 if the outbox isn't there or can't be read or written.
 
+### Who gets a revision
+That is fixed when it is queued. A copy is queued for each subscriber then in the file who follows
+every window, follows one of the revision's services, or had a copy of an earlier revision of that
+window. So people hear when their service is dropped, and someone who joins later starts at the next
+revision. A revision for nobody is still queued, and that run says so and exits with 1.
+
+Each copy is its own mail, to one address. If the address leaves the file, its waiting copies aren't
+mailed or reported by `send`. They stay waiting, and go if it returns.
+
+### Moving from a mailing list
+`--to ADDRESS`, in place of `--subscribers`, sends one notice of every revision to a mailing list.
+The move to `--subscribers` is one way. It is refused while a list notice waits, so mail or skip
+those first. Once a revision has been queued under `--subscribers`, `--to` is refused, and older
+releases can't read the outbox.
+
+A list notice counts as every subscriber's copy. So everyone in the file gets the later revisions of
+a window that began on the list, whatever they follow.
+
+### The outbox
 Keep the outbox: it is the only record of what was mailed, and a new one mails the whole windows
 file. Given a path that isn't an outbox, `send`, `status` and `skip` create and mail nothing.
 
-Leave its files alone, too. A window's queue file that is deleted, restored from a backup or altered
-into another well-formed one isn't detected, so what it has forgotten can be mailed again.
-Nor does a run notice if the folder is emptied or replaced after the run has loaded it.
+Leave its files alone, too. A window's `.queue` or `.queue.recent` file that is deleted, restored
+from a backup or altered into another well-formed one isn't detected, so what it has forgotten can
+be mailed again. Nor does a run notice if the folder is emptied or replaced after the run has loaded
+it.
 
 A notice's Message-ID comes from its `window` and `revision` alone, so never reuse a window's id,
 and put your organization's name in it.
 
 ## What is proved
-These are about one command. "The outbox" is what that command loaded and what it has saved since.
+These are about one command. "The outbox" is what that command loaded and what it has saved since. A
+"recipient" is a subscriber, or the list.
 - **Identity.** Two pairs of window and revision number get the same identity only if they are the
   same pair. Every notice's text has a `Message-ID` line with its identity, and that text is what
   the SMTP client is given.
 - **The outbox.** `send` and `skip` save and mail nothing until they have found `init`'s marker or a
   queue file in the folder. Only `init` writes the marker. It writes nothing unless it has looked
   and found neither, and it never replaces a file.
-- **Queuing.** If the windows file can be used, each revision in it that is later than all of its
-  window's queued ones is saved as waiting, unless the outbox fails. Nothing else is added.
-- **History.** A window's queue stays in order of revision. No save loses or rewords an entry, and
-  an entry that is accepted or skipped stays so.
-- **Sending.** A revision is sent only if this run has saved it as waiting, and at most once in a
-  run. It is later than all of its window's that were accepted, skipped or sent before it.
-- **Accepting.** `send` marks a revision only after the SMTP client has reported the relay's yes.
-  That mark is saved before its window's next notice is sent, and before the run ends, unless the
-  save fails.
-- **Progress.** Each window's saved queue is mailed until nothing in it waits, or a notice isn't
-  accepted. Other windows still get their turn, unless a save fails or the relay is unavailable. It
-  counts as unavailable exactly when the trouble came before the SMTP client was given the notice.
-- **Contents.** The code that writes a notice is given the revision and the date that were queued,
-  the last revision of its window that was accepted, and whether the one just before was skipped.
-  It works out changes only against the revision queued just before, and only if that one was
-  accepted. The words that it writes are only tested.
-- **Skipping.** `skip` changes only the revision that it was given, and reports success only once
-  that is saved.
+- **Queuing.** If both files can be used, each revision that is later than all of its window's
+  queued ones is saved, unless the outbox fails or the move's rule refuses the run. Nothing else is
+  added. It has a waiting copy for exactly those whom "Who gets a revision" names, or for the list.
+  So a subscriber who had a copy of a window gets every later one queued while they're listed.
+- **The move.** Nothing is saved or sent under `--subscribers` while a list notice waits, or under
+  `--to` once a revision has been queued for subscribers. The rule refuses no other run.
+- **History.** A window's queue stays in order of revision. No save loses or rewords a revision or
+  changes who has a copy of it, and a copy that is accepted or skipped stays so.
+- **Sending.** A copy is sent only if this run has saved it as waiting, and at most once in a run.
+  It is later than all of its recipient's in that window that were accepted, skipped or sent before
+  it. It is sent only if the run has an address for its recipient, and the SMTP client is given that
+  address and no other.
+- **Accepting.** `send` marks a copy only after the SMTP client has reported the relay's yes to it.
+  That mark is saved before its window's next copy is sent, and before the run ends, unless the save
+  fails.
+- **Progress.** Each listed recipient's waiting copies of a window are mailed until none is left, or
+  one of their own isn't accepted. Only a failed save or an unavailable relay stops that. The relay
+  counts as unavailable exactly when the trouble came before the SMTP client was given the notice,
+  and wasn't a refusal of a subscriber's address. Telling such a refusal is only tested.
+- **Contents.** The code that writes a copy is given the revision and the date that were queued, the
+  window's last revision that was accepted for its recipient or the list, and whether it replaces
+  earlier notices. It works out changes only against the revision queued just before, and only if
+  that one was accepted for its recipient or the list. The words that it writes are only tested.
+- **Skipping.** `skip` gives up exactly the copies that were asked for and are their recipient's
+  earliest waiting ones, changes nothing else, and reports success only once that is saved.
 - **Locking.** `send` and `skip` take a lock before they load the outbox, and `send` before it reads
   the windows file. That it is the outbox's own lock is only tested.
 
 ## What is only tested
 The proofs stop at the disk, the SMTP client and the JSON reader.
-- That the rules carry over from one run to the next: a load gives what was last saved, through
-  kills, power cuts and a failing disk, and the lock keeps other runs out until the command ends.
+- That the rules carry over from one run to the next: a load gives what was last saved, in the
+  queue file or beside it, through kills, power cuts and a failing disk, and the lock keeps other
+  runs out until the command ends.
 - Which names count as queue files, that an outbox in use before `init` still opens, and that `init`
   does start one, even beside another run.
-- That a notice has no second Message-ID, and that a second copy is the same mail.
+- That a notice has no second Message-ID, that its text shows no other subscriber's address, and
+  that a retry is the same mail.
 - The SMTP conversation: the bytes that reach the relay, the addresses, which answers count as a
   yes or a refusal, the time limits, TLS and signing in.
 - Which windows files can be used, and telling an edited revision from a repeated one.
+- Which subscribers files can be used, and that a run's subscribers are just those in the file.
 - The wording and threading of notices, and that writing one never panics.
-- That `skip` goes through for a window's next waiting revision, what `init`, `send` and `status`
-  print, and their exit codes.
+- That `skip` goes through when it has a copy to give up, what each command prints, and the exit
+  codes.
 
 ## What is checked as it runs
-Whenever a queue is read from disk, it is checked to have entries, in order. Each revision's fields
-are checked there and in the windows file.
+Whenever a queue is read from disk, it is checked to have entries, in order for each recipient.
+Each revision's fields are checked there and in the windows file.
 
 Order means the order in which notices are handed to the relay. What the relay and mail readers then
 do is up to them.
 
 ## The code
-src/windows reads the windows file, src/outbox keeps the queues, src/notice writes a mail and
-src/relay sends it. src/mailer.stet puts those in order, and src/main.stet is the command line.
+src/windows and src/subscribers read the two files, src/outbox keeps the queues, src/notice writes a
+mail and src/relay sends it. src/mailer.stet puts those in order, and src/main.stet is the command
+line.
