@@ -1,10 +1,11 @@
 # Notes
 
 ## Open questions
-- A list notice counts as every subscriber's copy. So a window that began on the list goes on to
-  everyone in the file, even someone who follows nothing or joined after the move, and their first
-  mail may list changes since a notice that they never got. Should that be narrower? The outbox
-  doesn't know who was on the list.
+- `unskip` refuses a copy if its address has any later copy of that window, even one that is only
+  waiting or skipped. The outbox doesn't record tries, so the later one may have arrived without
+  being confirmed, and rule 5 outranks the ticket. So even a skip of a moment ago can't be undone
+  while a later revision waits behind it, and the address gets just that later one. Should `send`
+  record its tries, so that `unskip` can allow this when the later copy was never tried?
 
 ## Rules that must always hold
 "I" am one subscriber, or the mailing list until the move from it.
@@ -25,6 +26,8 @@
    the subscribers file.
 10. Another subscriber's refused or unconfirmed copy never holds up or repeats mine, and no copy
     shows another subscriber's address.
+11. A copy that was accepted is never put back.
+12. `unskip` changes only the copies that were asked for, and prints one only once that's saved.
 
 ## Other rules
 - Revision numbers start at 0 or above, may have gaps, and may come in any order in the file.
@@ -47,7 +50,8 @@
   for its address. Otherwise it says "This replaces all earlier notices about this window.", even if
   none was accepted. An address's first copy of a window has neither.
 - In choosing, threading and wording copies, a list notice counts as every subscriber's copy, even a
-  skipped one. It doesn't for `skip --address`.
+  skipped one. So a window that began on the list goes on to everyone in the file. It doesn't count
+  for `--address` in `skip` or `unskip`.
 - The sender, the list's address and the spelling of a subscriber's aren't stored, so a waiting
   notice has those of the run that mails it.
 - A run tries each copy once, a window at a time, by revision and then address. A copy that is
@@ -60,11 +64,18 @@
   queues a revision for nobody does.
 - The relay has five minutes to ask for a notice, and ten more to confirm it.
 - Only an address's earliest waiting copy of a window can be skipped, whether or not the address is
-  still in the file. A skipped one is never sent again, though it may have arrived earlier without
-  being confirmed.
+  still in the file. A skipped one isn't sent again unless it is put back, though it may have
+  arrived earlier without being confirmed.
+- Only an address's latest copy of a window can be put back, whether or not the address is still in
+  the file. A later revision that was queued without them is no obstacle. The copy then waits like
+  any other, with the identity and date that it was queued with, and can be skipped again.
+- A list notice can be put back only if it is its window's latest, and no window in the outbox has
+  been queued for subscribers. It then holds up the move, like any list notice that waits.
+- `unskip` names each skipped copy that it can't put back, with the reason, puts back the others and
+  exits with 1. It also exits with 1 if nothing that was asked for is skipped.
 - Nothing is mailed while its window's file in the outbox can't be written, as on a full disk. The
   run stops there.
-- `send` and `skip` wait for any other run on the same outbox. `status` and `init` don't.
+- `send`, `skip` and `unskip` wait for any other run on the same outbox. `status` and `init` don't.
 - A folder is an outbox if it holds the file `window-notices.outbox`, which `init` writes, or a
   queue file, even a damaged one. That is any name that ends in `.queue` and isn't hidden.
 - A window's latest acceptances for subscribers, up to 100, are in a `.queue.recent` file beside its
