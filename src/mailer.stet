@@ -406,7 +406,7 @@ fn turns_in(entry: Entry, audience: Audience) -> List<Turn> {
 
   claim has_turns_for(entry, audience, result)
 
-  entry.waiting().filter_map(recipient => {
+  entry.recipients(:waiting).filter_map(recipient => {
     Turn { number: entry.revision.number, recipient, to: try audience.address_of(recipient) }
   })
 }

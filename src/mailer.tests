@@ -306,6 +306,7 @@ type Day {
   revisions: List<List<Service>> where it.size <= 3,
   answers: List<Answer>,
   skip: (u8, Person?)?,
+  unskip: (u8, Person?)?,
 }
 
 type Days = List<Day> where it.size <= 8
@@ -320,6 +321,10 @@ fn Model.is_earliest_waiting(self, number: Int, person: Person) -> Bool {
 
 fn Model.has_earlier(self, number: Int, person: Person) -> Bool {
   any earlier in 0..number { @copies.has((earlier, person)) }
+}
+
+fn Model.has_later(self, number: Int, person: Person) -> Bool {
+  any later in number + 1..@size { @copies.has((later, person)) }
 }
 
 fn Model.queue(edit self, services: [Service], interests: [Interest]) {
@@ -398,6 +403,36 @@ fn audience_with(interests: [Interest]) -> Audience {
 
 fn key(person: Person) -> subscribers.AddressKey { "{person.name}@example.com" }
 
+fn recipients_of(persons: [Person]) -> List<Recipient> {
+  persons.map(person => Recipient.subscriber(key(person)))
+}
+
+fn skip_in_both(edit model: Model, number: RevisionNumber, only: Person?) {
+  skipped = Person.all.filter(
+    person => (only else person) == person and model.is_earliest_waiting(number, person)
+  )
+  for person in skipped { model.copies[(number, person)] = :skipped }
+
+  var queue = copy queue_of(storage.load(), "db")
+  expect queue.skip_copies(number, only.map(key)) == recipients_of(skipped)
+  if not skipped.is_empty() { storage.save(queue) }
+}
+
+fn unskip_in_both(edit model: Model, number: RevisionNumber, only: Person?) {
+  asked = Person.all.filter(
+    person => (only else person) == person and model.copies.get((number, person)) == :skipped
+  )
+  refused = asked.filter(person => model.has_later(number, person))
+  put_back = asked.filter(person => not refused.has(person))
+  for person in put_back { model.copies[(number, person)] = :waiting }
+
+  var queue = copy queue_of(storage.load(), "db")
+  outcome = queue.unskip_copies(number, only.map(key), true)
+  expect outcome.put_back == recipients_of(put_back)
+  expect outcome.refused.map(((recipient, _)) => recipient) == recipients_of(refused)
+  if not put_back.is_empty() { storage.save(queue) }
+}
+
 test "whoever comes and goes, and whatever is answered or skipped, the mails match the model" (
   list_notice: Bool?,
   days: Days,
@@ -432,17 +467,20 @@ test "whoever comes and goes, and whatever is answered or skipped, the mails mat
 
     _ = run_with(published, audience_with(day.interests))
 
-    (drawn, only) = day.skip else continue
-    number = Int(drawn) % (model.size + 1)
-    skipped = Person.all.filter(
-      person => (only else person) == person and model.is_earliest_waiting(number, person)
-    )
-    for person in skipped { model.copies[(number, person)] = :skipped }
+    if day.skip is some((drawn, only)) {
+      skip_in_both(edit model, Int(drawn) % (model.size + 1), only)
+    }
 
-    var queue = copy queue_of(storage.load(), "db")
-    expect queue.skip_copies(number, only.map(key))
-      == skipped.map(person => Recipient.subscriber(key(person)))
-    if not skipped.is_empty() { storage.save(queue) }
+    if day.unskip is some((drawn, only)) {
+      number = Int(drawn) % (model.size + 1)
+      if list_notice is none or number > 0 {
+        unskip_in_both(edit model, number, only)
+      } else {
+        // The model has the list notice as everyone's copy, but it's nobody's to put back.
+        var queue = copy queue_of(storage.load(), "db")
+        expect queue.unskip_copies(0, only.map(key), true).put_back.is_empty()
+      }
+    }
   }
 
   copies = Relay.send.calls.filter(call => call.args.notice.addresses.recipient is not :list)

@@ -8,7 +8,7 @@ import subscribers { AddressKey, Audience, Recipient, Subscribers }
 import windows { Revision, RevisionNumber, WindowId }
 
 // A copy is `waiting` until the relay's acceptance is recorded, so it may have been sent already.
-// It is `skipped` if the operator has given it up.
+// It is `skipped` if the operator has given it up, which may have been after such a try.
 pub type State = waiting | accepted | skipped
 
 pub data Entry {
@@ -29,7 +29,7 @@ pub fn Entry.state_for(self, recipient: Recipient) -> State? {
 // In choosing, threading and wording later copies, a list notice counts as every subscriber's.
 pub fn Entry.counts_for(self, recipient: Recipient) -> State? { @state else @state_for(recipient) }
 
-fn Entry.settle(edit self, recipient: Recipient, outcome: State) {
+fn Entry.set_state(edit self, recipient: Recipient, outcome: State) {
   require @state_for(recipient) is not none
 
   claim @revision == old @revision and @queued_at == old @queued_at
@@ -48,14 +48,14 @@ fn Entry.settle(edit self, recipient: Recipient, outcome: State) {
   }
 }
 
-// Returns those whose copies wait, in order of address.
-pub fn Entry.waiting(self) -> List<Recipient> {
-  claim every recipient: Recipient { result.has(recipient) == (@state_for(recipient) == :waiting) }
+// Returns those whose copies are in this state, in order of address.
+pub fn Entry.recipients(self, wanted: State) -> List<Recipient> {
+  claim every recipient: Recipient { result.has(recipient) == (@state_for(recipient) == wanted) }
 
   var recipients = List<Recipient>()
-  if @state == :waiting { recipients.push(:list) }
+  if @state == wanted { recipients.push(:list) }
   copies = @copies else return recipients
-  keys = copies.filter((_, state) => state is :waiting).keys().sorted()
+  keys = copies.filter((_, state) => state == wanted).keys().sorted()
   recipients + keys.map(key => Recipient.subscriber(key))
 }
 
@@ -64,7 +64,7 @@ pub type Queue { pub readonly window: WindowId, pub readonly entries: List<Entry
   claim every entry in @entries { (entry.state is none) != (entry.copies is none) }
   claim every at in 1..@entries.size { may_follow(@entries[at - 1], @entries[at]) }
   claim every at in 0..@entries.size { is_not_overtaken(@entries, at) }
-  claim every method { keeps_history(old self, self) }
+  claim every method except [unskip, unskip_copies] { keeps_history(old self, self) }
 
 pub Queue is Json { is_saved = true }
 
@@ -139,6 +139,13 @@ pub fn Queue.allows(self, audience: Audience) -> Bool {
     :list(_) => latest.copies is none
     :subscribers(_) => latest.state != :waiting
   }
+}
+
+// Returns whether a revision has been queued for subscribers, even if it was for none of them.
+pub fn Queue.has_moved(self) -> Bool {
+  claim result == any entry in @entries { entry.copies is not none }
+
+  @entries.any(entry => entry.copies is not none)
 }
 
 // What came of offering a revision to its queue.
@@ -283,7 +290,7 @@ pub fn Queue.settle_next(edit self, recipient: Recipient, outcome: State) {
 
   proof all_pairs_in_order(@entries)
   at = @next_at(recipient) else panic("a copy is waiting")
-  @entries[at].settle(recipient, outcome)
+  @entries[at].set_state(recipient, outcome)
 }
 
 // The relay has accepted a subscriber's copy of a revision.
@@ -326,7 +333,12 @@ pub fn Queue.skip_copies(edit self, number: RevisionNumber, only: AddressKey?) -
 
   var skipped = List<Recipient>()
   entry = @entries.first_where(entry => entry.revision.number == number) else return skipped
-  recipients: List<Recipient> = if only is some(key) { [:subscriber(key)] } else { entry.waiting() }
+  recipients: List<Recipient> = if only is some(key) {
+    [:subscriber(key)]
+  } else {
+    entry.recipients(:waiting)
+  }
+
   for done, recipient in recipients {
     invariant skips_only(number, skipped, old self, self)
     invariant every other: Recipient {
@@ -361,6 +373,56 @@ pub spec fn skips_only(number: Int, skipped: [Recipient], was: Queue, now: Queue
           == if is_named { :skipped } else { entry.state_for(recipient) }
       }
     }
+}
+
+// Why a skipped copy can't be put back.
+pub type Obstacle =
+  | moved  // It is a list notice, and the outbox has moved to subscribers.
+  | later_copy(number: RevisionNumber, state: State)  // This is its recipient's latest.
+
+// What came of the skipped copies that were asked for. Both lists are in order of address.
+pub data Unskipping { put_back: List<Recipient> = [], refused: List<(Recipient, Obstacle)> = [] }
+
+// Puts a revision's skipped copies back to waiting, or only the one for an address. `has_moved` is
+// about the whole outbox.
+pub fn Queue.unskip_copies(
+  edit self,
+  number: RevisionNumber,
+  only: AddressKey?,
+  has_moved: Bool,
+) -> Unskipping {
+  require has_moved or not @has_moved()
+
+  var outcome = Unskipping {}
+  at = @entries.find_where(entry => entry.revision.number == number) else return outcome
+  for recipient in @entries[at].recipients(:skipped) {
+    if only is some(key) and recipient != :subscriber(key) { continue }
+
+    if @unskip(at, recipient, has_moved) is some(obstacle) {
+      outcome.refused.push((recipient, obstacle))
+    } else {
+      outcome.put_back.push(recipient)
+    }
+  }
+
+  outcome
+}
+
+// Puts one skipped copy back to waiting, or returns why it can't.
+fn Queue.unskip(edit self, at: Size, recipient: Recipient, has_moved: Bool) -> Obstacle? {
+  require @entries.get(at)?.state_for(recipient) == :skipped, has_moved or not @has_moved()
+
+  if recipient is :list and has_moved { return :moved }
+
+  // A later copy may have arrived whatever its state is, and this one mustn't be mailed after it.
+  for later in reverse @entries[at + 1..] {
+    if later.state_for(recipient) is some(state) {
+      return :later_copy(later.revision.number, state)
+    }
+  }
+
+  @entries[at].set_state(recipient, :waiting)
+  none
 }
 
 // Returns the latest revision that the recipient is known to have been sent.

@@ -140,6 +140,53 @@ test "a list notice counts as every subscriber's copy, and the move is one way" 
   expect queue.allows(people([])) and not queue.allows(the_list())
 }
 
+test "skipped copies are put back as they were queued, and no others change" {
+  var queue = Queue("db")
+  _ = queue.add(revision("db", 1), people(["di", "cy", "bob", "ann"]), now)
+  queue.settle_next(:subscriber("cy@example.com"), :accepted)
+  before = copy queue
+  expect queue.skip(1, ann) and queue.skip(1, bob)
+
+  expect queue.unskip_copies(2, none, true) == Unskipping {}
+  for name in ["cy", "di", "ed"] {
+    expect queue.unskip_copies(1, "{name}@example.com", true) == Unskipping {}
+  }
+
+  expect queue.unskip_copies(1, "bob@example.com", true) == Unskipping { put_back: [bob] }
+  expect queue.next(ann) is none and queue.skip(1, bob)
+  expect queue.unskip_copies(1, none, true) == Unskipping { put_back: [ann, bob] }
+  expect queue == before
+}
+
+test "a copy isn't put back behind a later one of mine, whatever became of that" {
+  var queue = Queue("db")
+  _ = queue.add(revision("db", 1), people(["ann", "bob"]), now)
+  _ = queue.add(revision("db", 2), people(["cy"]), now)
+  _ = queue.add(revision("db", 3), people(["ann"]), now)
+  expect queue.skip_copies(1, none) == [ann, bob]
+
+  state = each(State.all)
+  if state is not :waiting { queue.settle_next(ann, state) }
+  expect queue.unskip_copies(1, none, true)
+    == Unskipping { put_back: [bob], refused: [(ann, :later_copy(3, state))] }
+  expect queue.entries[0].state_for(ann) == :skipped
+  expect json.decode_saved<Queue>(json.encode(queue)) == queue
+}
+
+test "only the latest list notice is put back, and only before the move" {
+  var queue = queue_of([1, 2, 3])
+  for number in [1, 2, 3] { expect queue.skip(number, :list) }
+  before = copy queue
+  expect queue.unskip_copies(1, none, false)
+    == Unskipping { refused: [(:list, :later_copy(3, :skipped))] }
+  expect queue.unskip_copies(3, none, true) == Unskipping { refused: [(:list, :moved)] }
+  expect queue.unskip_copies(3, "announce@example.com", false) == Unskipping {}
+  expect queue == before
+
+  expect queue.unskip_copies(3, none, false) == Unskipping { put_back: [:list] }
+  expect queue.next(:list)?.revision.number == 3 and not queue.allows(people([]))
+}
+
 // Reads a queue whose entries have these fields, besides their revisions and dates.
 fn read_queue(fields: [Str]) -> Queue {
   entries = List.filled_by(fields.size, at => {
