@@ -7,7 +7,7 @@ import smtp
 import subscribers { AddressKey, Audience, Recipient }
 import system
 import windows { Line, Revision, RevisionNumber, WindowId }
-import outbox/queue { Queue, can_skip, skips_only }
+import outbox/queue { Obstacle, Queue, Unskipping, can_skip, skips_only }
 import outbox/storage { Storage }
 import ./mailer
 
@@ -16,8 +16,9 @@ claim never uses Relay.send except [mailer.mail_waiting]
 claim never uses mailer.mail_waiting except [mailer.run]
 claim never uses mailer.run except [send]
 
-// The claims of `enqueue`, `mail_waiting` and `skip` cover every change to a queue's file.
-claim never uses storage.save except [mailer.enqueue, mailer.mail_waiting, skip]
+// The claims of `enqueue`, `mail_waiting`, `skip` and `unskip` cover every change to a queue's
+// file.
+claim never uses storage.save except [mailer.enqueue, mailer.mail_waiting, skip, unskip]
 claim never uses mailer.enqueue except [mailer.run]
 claim never uses Storage.save except [storage.save]
 
@@ -32,6 +33,8 @@ type Command =
   | send(windows: cli.File, Send)  // queue the file's new revisions, and mail all that are waiting
   | status(Outbox)  // list every copy in the outbox, and what became of it
   | skip(window: WindowId, revision: RevisionNumber, Skip)  // give up copies that are stuck
+  // put skipped copies back to waiting
+  | unskip(window: WindowId, revision: RevisionNumber, Unskip)
 
 data Send {
   outbox: cli.File,           // the folder that records what is queued and mailed
@@ -54,11 +57,17 @@ data Skip {
   address: Address?,  // give up only this subscriber's copy
 }
 
+data Unskip {
+  outbox: cli.File,   // the folder that records what is queued and mailed
+  address: Address?,  // put back only this subscriber's copy
+}
+
 type Address = Text where smtp.Address.parse(it) is not none, "must be one email address"
 
 Command is cli.Cli
 Outbox is cli.Cli { outbox as "--outbox DIR" }
 Skip is cli.Cli { outbox as "--outbox DIR", address as "--address ADDRESS" }
+Unskip is cli.Cli { outbox as "--outbox DIR", address as "--address ADDRESS" }
 
 Send is cli.Cli {
   outbox as "--outbox DIR"
@@ -91,6 +100,10 @@ fn run(command: Command) -> u8 {
     :skip(window, number, options) => {
       only = options.address.map(address => subscribers.key_of(parsed(address)))
       skip(storage.Folder { path: options.outbox.path() }, window, number, only)
+    }
+    :unskip(window, number, options) => {
+      only = options.address.map(address => subscribers.key_of(parsed(address)))
+      unskip(storage.Folder { path: options.outbox.path() }, window, number, only)
     }
   }
 }
@@ -264,6 +277,47 @@ spec fn is_skip_saved(window: WindowId, number: RevisionNumber) -> Bool {
           and every recipient in skipped { entry.state_for(recipient) == :skipped }
       }
     }
+  }
+}
+
+fn unskip(
+  folder: storage.Folder,
+  window: WindowId,
+  number: RevisionNumber,
+  only: AddressKey?,
+) -> u8 {
+  _lock = folder.lock()
+  with Storage = folder {
+    queues = storage.load()
+    has_moved = queues.any((_, queue) => queue.has_moved())
+    var queue = copy queues.get(window) else Queue(window)
+    Unskipping { put_back, refused } = queue.unskip_copies(number, only, has_moved)
+    if put_back.is_empty() and refused.is_empty() {
+      name = name_of(window, number, only.map(key => Recipient.subscriber(key)))
+      complain("{system.unquoted_line(name)} has no skipped copy")
+      return exit_needs_attention
+    }
+
+    for (recipient, obstacle) in refused {
+      name = name_of(window, number, recipient)
+      complain("{system.unquoted_line(name)} stays skipped, since {why_not_put_back(obstacle)}")
+    }
+
+    if not put_back.is_empty() { storage.save(queue) }
+    for recipient in put_back {
+      Console.print("unskipped {name_of(window, number, recipient)}")
+    }
+
+    if refused.is_empty() { 0 } else { exit_needs_attention }
+  }
+}
+
+fn why_not_put_back(obstacle: Obstacle) -> LogLine {
+  match obstacle {
+    :moved => "this outbox has moved from the list"
+    :later_copy(later, :accepted) => "it can't be mailed after revision {later}, which was accepted"
+    :later_copy(later, state) =>
+      "it can't be mailed after revision {later}, which is {state.name} but may have arrived"
   }
 }
 

@@ -1,4 +1,5 @@
 // These tests run the real main on a simulated machine, beside a relay.
+import codec
 import json
 import tasks
 import server/scenarios {
@@ -182,7 +183,8 @@ test "without an outbox, a command creates nothing, mails nothing, and points to
     before = disk_contents()
 
     for path in ["box", "mail/box", "empty", "mnt", "mnt/other.txt"] {
-      for command in [send_command(path), "status --outbox {path}", "skip db 1 --outbox {path}"] {
+      others = ["status", "skip db 1", "unskip db 1"].map(start => "{start} --outbox {path}")
+      for command in [send_command(path)] + others {
         expect run_command(command) == CommandResult {
           exit_code: 3,
           stderr: complaint(
@@ -240,7 +242,8 @@ test "a damaged outbox stops every command, and nothing is mailed again" {
     publish([revision("db", 1)])
     _ = run_send()
     write_file("outbox/6462.queue", "")
-    for command in [send_command(), "status --outbox outbox", "skip dns 1 --outbox outbox"] {
+    others = ["status", "skip dns 1", "unskip dns 1"].map(start => "{start} --outbox outbox")
+    for command in [send_command()] + others {
       result = run_command(command)
       expect result.exit_code == 3 and result.stderr.contains(`"6462.queue" is damaged`)
     }
@@ -935,5 +938,171 @@ test "a copy is skipped or mailed, and not both, when the two commands race" {
     expect ids_for("Bob@Example.com") == [db_1, db_2, dns_1]
     expect ids_for("ann@example.com")
       == if results[1].exit_code == 0 { [db_2, dns_1] } else { [db_1, db_2, dns_1] }
+  })
+}
+
+// ## Undoing a skip
+
+fn run_unskip(arguments: Str) -> CommandResult { run_command("unskip {arguments} --outbox outbox") }
+
+// Writes a queue as earlier releases did. Its revisions are numbered from 1, and have these fields.
+fn write_queue(window: Str, fields: [Str]) {
+  entries = List.filled_by(fields.size, at => {
+    `{"revision":{"window":"`
+      + window
+      + `","revision":`
+      + "{at + 1}"
+      + `,"title":"Upgrade",`
+      + `"start":"2027-03-06T22:00:00.000Z","end":"2027-03-07T02:00:00.000Z","services":["api"],`
+      + `"note":""},"queued_at":"2027-01-07T14:03:40.711887Z",`
+      + fields[at]
+      + "}"
+  })
+
+  write_file(
+    "outbox/{codec.hex(window)}.queue",
+    `{"window":"` + window + `","entries":[` + entries.join(",") + "]}",
+  )
+}
+
+test "unskip puts back the skipped copies that were asked for, but no list notice after the move" {
+  with_tool(() => {
+    write_queue("dns", [`"state":"skipped"`])
+    write_queue("db", [
+      `"copies":{"di@example.com":"skipped","bob@example.com":"accepted",`
+        + `"ann@example.com":"skipped","ed@example.com":"waiting","cy@example.com":"skipped"}`,
+    ])
+
+    expect run_unskip("db 1 --address CY@Example.com")
+      == CommandResult { stdout: "unskipped db revision 1 for cy@example.com\n" }
+    expect run_unskip("db 1 --address bob@example.com") == CommandResult {
+      exit_code: 1,
+      stderr: complaint("db revision 1 for bob@example.com has no skipped copy"),
+    }
+
+    expect run_unskip("db 1") == CommandResult {
+      stdout: """
+        unskipped db revision 1 for ann@example.com
+        unskipped db revision 1 for di@example.com
+
+        """,
+    }
+
+    expect run_unskip("dns 1") == CommandResult {
+      exit_code: 1,
+      stderr: complaint("dns revision 1 stays skipped, since this outbox has moved from the list"),
+    }
+
+    expect run_skip("db 1 --address di@example.com")
+      == CommandResult { stdout: "skipped db revision 1 for di@example.com\n" }
+    expect status_lines() == [
+      "db revision 1 for ann@example.com: waiting",
+      "db revision 1 for bob@example.com: accepted",
+      "db revision 1 for cy@example.com: waiting",
+      "db revision 1 for di@example.com: skipped",
+      "db revision 1 for ed@example.com: waiting",
+      "dns revision 1: skipped",
+    ]
+  })
+}
+
+test "a list notice that is put back holds up the move until it is mailed" {
+  with_tool(() => {
+    write_queue("db", [`"state":"accepted"`, `"state":"skipped"`])
+    expect run_unskip("db 2 --address announce@example.com").exit_code == 1
+    expect run_unskip("db 2") == CommandResult { stdout: "unskipped db revision 2\n" }
+    expect mailed_ids() == []
+
+    publish([])
+    subscribe(ann_and_bob)
+    expect send_to_subscribers().stderr.contains("a notice to the list is still waiting")
+    expect run_send() == CommandResult { stdout: "mailed db revision 2\n" }
+  })
+}
+
+test "a revision for nobody has made the move, so no list notice is put back" {
+  with_tool(() => {
+    write_queue("db", [`"state":"skipped"`])
+    write_queue("web", [`"copies":{}`])
+    expect run_unskip("db 1").stderr.contains("has moved from the list")
+    expect status_lines()[0] == "db revision 1: skipped"
+  })
+}
+
+test "unskip changes nothing if nothing that was asked for is skipped" {
+  with_tool(() => {
+    queue_three_for_both()
+    expect run_skip("dns 1 --address ann@example.com").exit_code == 0
+    before = disk_contents()
+    for arguments in ["db 1", "dns 2", "web 1", "dns 1 --address cy@example.com"] {
+      result = run_unskip(arguments)
+      expect result.exit_code == 1 and result.stdout == ""
+      expect result.stderr.ends_with("has no skipped copy\n")
+    }
+
+    expect run_unskip("dns 1 --address ann").exit_code == 2
+    expect disk_contents() == before
+  })
+}
+
+test "a copy that is put back is the same mail as before, and goes to nobody else again" {
+  with_tool(() => {
+    subscribe(ann_and_bob)
+    publish([revision("db", 1)])
+    expect send_to_subscribers().exit_code == 0
+
+    publish([revision("db", 2)])
+    set_peer("smtp", :drop)
+    expect send_to_subscribers().exit_code == 1
+    expect run_skip("db 2 --address ann@example.com").exit_code == 0
+    set_peer("smtp", :ok)
+    expect send_to_subscribers().exit_code == 0
+
+    wait(24h)
+    expect run_unskip("db 2").exit_code == 0 and ids_for("ann@example.com") == [db_1, db_2]
+    expect send_to_subscribers()
+      == CommandResult { stdout: "mailed db revision 2 for ann@example.com\n" }
+    [_, first, second] = inbox_of("ann@example.com") else panic("Ann has three mails")
+    expect second.text == first.text
+  })
+}
+
+test "a copy isn't put back once a later one may have arrived, but the others are" {
+  with_tool(() => {
+    subscribe(ann_and_bob)
+    publish([revision("db", 1)])
+    set_peer("smtp", :down)
+    _ = send_to_subscribers()
+    expect run_skip("db 1").exit_code == 0
+
+    // Revision 2 reaches Ann, whether or not the relay confirms it. Bob is away when it's queued.
+    state = each("accepted", "waiting", "skipped")
+    subscribe(`[{"address": "ann@example.com"}]`)
+    publish([revision("db", 2)])
+    set_peer("smtp", if state == "accepted" { :ok } else { :drop })
+    _ = send_to_subscribers()
+    if state == "skipped" { expect run_skip("db 2").exit_code == 0 }
+
+    fate = if state == "accepted" { "was accepted" } else { "is {state} but may have arrived" }
+    stderr = complaint(
+      "db revision 1 for ann@example.com stays skipped,"
+        + " since it can't be mailed after revision 2, which {fate}"
+    )
+
+    expect run_unskip("db 1") == CommandResult {
+      exit_code: 1,
+      stdout: "unskipped db revision 1 for bob@example.com\n",
+      stderr,
+    }
+
+    before = disk_contents()
+    expect run_unskip("db 1") == CommandResult { exit_code: 1, stderr }
+    expect disk_contents() == before
+
+    set_peer("smtp", :ok)
+    subscribe(ann_and_bob)
+    expect send_to_subscribers().exit_code == 0
+    expect ids_for("ann@example.com") == if state == "waiting" { [db_2, db_2] } else { [db_2] }
+    expect ids_for("Bob@Example.com") == [db_1]
   })
 }
