@@ -15,6 +15,7 @@ with scenarios
 const db_1 = "<1.6462@window-notices.invalid>"
 const db_2 = "<2.6462@window-notices.invalid>"
 const dns_1 = "<1.646e73@window-notices.invalid>"
+const dns_2 = "<2.646e73@window-notices.invalid>"
 
 const created = CommandResult { stdout: "created the outbox\n" }
 
@@ -1104,5 +1105,108 @@ test "a copy isn't put back once a later one may have arrived, but the others ar
     expect send_to_subscribers().exit_code == 0
     expect ids_for("ann@example.com") == if state == "waiting" { [db_2, db_2] } else { [db_2] }
     expect ids_for("Bob@Example.com") == [db_1]
+  })
+}
+
+// Leaves db's revisions waiting for Ann and for Bob, and dns's skipped for both.
+fn skip_dns_for_both() {
+  queue_three_for_both()
+  expect run_skip("dns 1").exit_code == 0
+}
+
+test "an unskip that can't be saved prints no copy" {
+  with_tool(() => {
+    skip_dns_for_both()
+    set_disk_fault(each(:full, :error))
+    result = run_unskip("dns 1")
+    expect result.exit_code == 3 and result.stdout == ""
+
+    set_disk_fault(:ok)
+    expect run_unskip("dns 1").stdout.lines().size == 2
+  })
+}
+
+test "whatever fails during an unskip, a copy that is reported as put back is mailed" {
+  with_tool(() => {
+    skip_dns_for_both()
+    result = simulate(() => run_unskip("dns 1 --address ann@example.com"))
+    power_loss()
+    expect send_to_subscribers().exit_code == 0
+    expect ids_for("Bob@Example.com") == [db_1, db_2]
+    if result.exit_code == 0 or result.stdout.contains("unskipped") {
+      expect ids_for("ann@example.com") == [db_1, db_2, dns_1]
+    } else {
+      expect ids_for("ann@example.com").filter(id => id != dns_1) == [db_1, db_2]
+    }
+  })
+}
+
+test "whatever fails during an unskip, it loses no acceptance that is beside the queue" {
+  with_tool(() => {
+    subscribe(ann_and_bob)
+    publish([revision("db", 1)])
+    set_peer("smtp", :down)
+    _ = send_to_subscribers()
+    set_peer("smtp", :ok)
+    expect run_skip("db 1 --address bob@example.com").exit_code == 0
+    expect send_to_subscribers().exit_code == 0
+    expect read_file("outbox/6462.queue.recent") is not none
+
+    _ = simulate(() => run_unskip("db 1"))
+    power_loss()
+    _ = run_unskip("db 1")
+    expect send_to_subscribers().exit_code == 0
+    expect ids_for("ann@example.com") == [db_1] and ids_for("Bob@Example.com") == [db_1]
+  })
+}
+
+test "an unskip that had to wait works from the outbox as it is after the wait" {
+  with_tool(() => {
+    queue_three()
+    expect run_skip("dns 1").exit_code == 0
+    publish([])
+    sender = start_slow_send()
+    unskipper = start_command("unskip dns 1 --outbox outbox")
+    wait(5s)
+    expect unskipper.exit_code() is none
+    expect sender.wait_for_exit(5m) == 0 and unskipper.wait_for_exit(5m) == 0
+    expect status_lines()
+      == ["db revision 1: accepted", "db revision 2: accepted", "dns revision 1: waiting"]
+  })
+}
+
+test "a copy is put back before a later one is mailed, or not at all, when the two commands race" {
+  with_tool(() => {
+    skip_dns_for_both()
+    publish([revision("dns", 2)])
+    commands = [subscribers_command(), "unskip dns 1 --address ann@example.com --outbox outbox"]
+    results = simulate(only: [], () => tasks.map_index(2, i => run_command(commands[i])))
+    expect send_to_subscribers() == CommandResult {}
+    expect ids_for("Bob@Example.com") == [db_1, db_2, dns_2]
+    expect ids_for("ann@example.com")
+      == if results[1].exit_code == 0 { [db_1, db_2, dns_1, dns_2] } else { [db_1, db_2, dns_2] }
+  })
+}
+
+test "two runs of unskip can overlap at any file operation" {
+  with_tool(() => {
+    skip_dns_for_both()
+    check_concurrent(
+      "unskip dns 1 --address ann@example.com --outbox outbox",
+      "unskip dns 1 --outbox outbox",
+      reads: ["status --outbox outbox"],
+    )
+  })
+}
+
+test "a list notice's unskip and the move can overlap at any file operation" {
+  with_tool(() => {
+    write_queue("dns", [`"state":"skipped"`])
+    subscribe(ann_and_bob)
+    publish([revision("db", 1)])
+    set_peer("smtp", :down)
+    check_concurrent("unskip dns 1 --outbox outbox", subscribers_command(), reads: [
+      "status --outbox outbox",
+    ])
   })
 }

@@ -217,6 +217,32 @@ def test_thousands_of_subscribers():
     assert relay.ids() == [identity("db", number) for number in (1, 2) for _ in addresses]
 
 
+def run(*arguments):
+    result = subprocess.run([os.environ["PROGRAM"], *arguments], capture_output=True, text=True)
+    return result.returncode, result.stdout.splitlines(), result.stderr.splitlines()
+
+
+def test_thousands_of_copies_are_put_back():
+    init("unskipped")
+    addresses = [f"user-{index:05}@example.com" for index in range(20_000)]
+    for number, listed in ((1, addresses[::-1]), (2, addresses[1::2])):
+        publish([("db", number)])
+        down = relay_for(listed)
+        down.converse = lambda connection: None  # It hangs up after its greeting.
+        assert down.send("unskipped")[0] == 1
+    assert run("skip", "db", "1", "--outbox", "unskipped")[0] == 0
+
+    code, put_back, refused = run("unskip", "db", "1", "--outbox", "unskipped")
+    assert code == 1
+    assert put_back == [f"unskipped db revision 1 for {address}" for address in addresses[::2]]
+    assert [line.split()[5] for line in refused] == addresses[1::2]
+
+    relay = relay_for(addresses[:2])
+    assert relay.send("unskipped") == (0, "")
+    assert relay.recipients == addresses[:2]
+    assert relay.ids() == [identity("db", 1), identity("db", 2)], relay.ids()
+
+
 test_kill_before_the_relay_confirms()
 test_a_refusal_holds_up_only_its_window()
 test_a_refused_address_holds_up_only_itself()
@@ -224,3 +250,4 @@ test_tls_and_login()
 test_another_reader_gets_the_same_text()
 test_a_large_file()
 test_thousands_of_subscribers()
+test_thousands_of_copies_are_put_back()
