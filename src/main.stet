@@ -7,7 +7,10 @@ import smtp
 import subscribers { AddressKey, Audience, Recipient }
 import system
 import windows { Line, Revision, RevisionNumber, WindowId }
-import outbox/queue { Obstacle, Queue, Unskipping, can_skip, skips_only }
+import outbox/queue {
+  Obstacle, Queue, Unskipping, can_skip, is_right_unskipping, repeats_and_reorders_nothing,
+  skips_only, unskips_only,
+}
 import outbox/storage { Storage }
 import ./mailer
 
@@ -286,6 +289,31 @@ fn unskip(
   number: RevisionNumber,
   only: AddressKey?,
 ) -> u8 {
+  claim before storage.load() { storage.Folder.lock returned _ }
+  claim storage.load.calls.size <= 1 and storage.save.calls.size <= 1
+
+  // It only says that a copy is put back, in words or by its exit code, once that is saved.
+  claim before Console.print(_) { is_unskip_saved(window, number) }
+  claim if succeeds and result == 0 { is_unskip_saved(window, number) }
+
+  // It saves a queue that it has read, with just the asked-for copies put back that may wait again.
+  claim before storage.save(now) {
+    any storage.load() returned queues {
+      queues.get(window) is some(was)
+        and any Queue.unskip_copies(_, _, _, _) returned outcome {
+          unskips_only(number, outcome.put_back, was, now)
+            and is_right_unskipping(outcome, was, number, only, has_any_moved(queues))
+        }
+    }
+  }
+
+  // Nobody will be mailed a copy that was accepted, or one after a later one that may have arrived.
+  claim before storage.save(now) {
+    any storage.load() returned queues {
+      queues.get(window) is some(was) and repeats_and_reorders_nothing(was, now)
+    }
+  }
+
   _lock = folder.lock()
   with Storage = folder {
     queues = storage.load()
@@ -309,6 +337,23 @@ fn unskip(
     }
 
     if refused.is_empty() { 0 } else { exit_needs_attention }
+  }
+}
+
+spec fn has_any_moved(queues: storage.Queues) -> Bool {
+  any _, queue in queues {
+    any entry in queue.entries { entry.copies is not none }
+  }
+}
+
+spec fn is_unskip_saved(window: WindowId, number: RevisionNumber) -> Bool {
+  any Queue.unskip_copies(_, _, _, _) returned outcome {
+    not outcome.put_back.is_empty() and any storage.save(queue) returned _ {
+      queue.window == window and any entry in queue.entries {
+        entry.revision.number == number
+          and every recipient in outcome.put_back { entry.state_for(recipient) == :waiting }
+      }
+    }
   }
 }
 

@@ -56,6 +56,7 @@ pub fn Entry.recipients(self, wanted: State) -> List<Recipient> {
   if @state == wanted { recipients.push(:list) }
   copies = @copies else return recipients
   keys = copies.filter((_, state) => state == wanted).keys().sorted()
+  prove every key in keys { copies.get(key) == wanted }
   recipients + keys.map(key => Recipient.subscriber(key))
 }
 
@@ -65,6 +66,7 @@ pub type Queue { pub readonly window: WindowId, pub readonly entries: List<Entry
   claim every at in 1..@entries.size { may_follow(@entries[at - 1], @entries[at]) }
   claim every at in 0..@entries.size { is_not_overtaken(@entries, at) }
   claim every method except [unskip, unskip_copies] { keeps_history(old self, self) }
+  claim every method { repeats_and_reorders_nothing(old self, self) }
 
 pub Queue is Json { is_saved = true }
 
@@ -124,6 +126,22 @@ pub spec fn keeps_history(was: Queue, now: Queue) -> Bool {
           }
         }
     }
+}
+
+// An accepted copy stays accepted. Any copy may have arrived, so none begins to wait again if its
+// recipient has a later one.
+pub spec fn repeats_and_reorders_nothing(was: Queue, now: Queue) -> Bool {
+  now.entries.size >= was.entries.size and every at, entry in was.entries {
+    every recipient: Recipient {
+      state = now.entries[at].state_for(recipient)
+      (entry.state_for(recipient) != :accepted or state == :accepted)
+        and if state == :waiting and entry.state_for(recipient) != :waiting {
+          every later in at + 1..was.entries.size {
+            was.entries[later].counts_for(recipient) is none
+          }
+        }
+    }
+  }
 }
 
 pub fn Queue.new(window: WindowId) -> Queue { Queue { window } }
@@ -393,9 +411,30 @@ pub fn Queue.unskip_copies(
 ) -> Unskipping {
   require has_moved or not @has_moved()
 
+  claim is_right_unskipping(result, old self, number, only, has_moved)
+  claim unskips_only(number, result.put_back, old self, self)
+
+  proof all_pairs_in_order(@entries)
   var outcome = Unskipping {}
   at = @entries.find_where(entry => entry.revision.number == number) else return outcome
-  for recipient in @entries[at].recipients(:skipped) {
+  recipients = @entries[at].recipients(:skipped)
+  for done, recipient in recipients {
+    invariant unskips_only(number, outcome.put_back, old self, self)
+    invariant has_moved or not @has_moved()
+    invariant every other: Recipient {
+      outcome.put_back.has(other)
+        == (recipients[..done].has(other)
+          and is_asked_and_skipped(old self, number, only, other)
+          and may_wait_again(old self, number, has_moved, other))
+    }
+
+    invariant every other: Recipient {
+      is_refused(outcome, other)
+        == (recipients[..done].has(other)
+          and is_asked_and_skipped(old self, number, only, other)
+          and not may_wait_again(old self, number, has_moved, other))
+    }
+
     if only is some(key) and recipient != :subscriber(key) { continue }
 
     if @unskip(at, recipient, has_moved) is some(obstacle) {
@@ -412,6 +451,15 @@ pub fn Queue.unskip_copies(
 fn Queue.unskip(edit self, at: Size, recipient: Recipient, has_moved: Bool) -> Obstacle? {
   require @entries.get(at)?.state_for(recipient) == :skipped, has_moved or not @has_moved()
 
+  claim (result is none)
+    == may_wait_again(old self, (old @entries)[at].revision.number, has_moved, recipient)
+  claim if result is none {
+    unskips_only((old @entries)[at].revision.number, [recipient], old self, self)
+  } else {
+    identical(self, old self)
+  }
+
+  proof all_pairs_in_order(@entries)
   if recipient is :list and has_moved { return :moved }
 
   // A later copy may have arrived whatever its state is, and this one mustn't be mailed after it.
@@ -423,6 +471,59 @@ fn Queue.unskip(edit self, at: Size, recipient: Recipient, has_moved: Bool) -> O
 
   @entries[at].set_state(recipient, :waiting)
   none
+}
+
+// Each skipped copy that was asked for is put back if it may wait again, and is refused otherwise.
+pub spec fn is_right_unskipping(
+  outcome: Unskipping,
+  was: Queue,
+  number: Int,
+  only: AddressKey?,
+  has_moved: Bool,
+) -> Bool {
+  every recipient: Recipient {
+    is_asked = is_asked_and_skipped(was, number, only, recipient)
+    may_wait = may_wait_again(was, number, has_moved, recipient)
+    outcome.put_back.has(recipient) == (is_asked and may_wait)
+      and is_refused(outcome, recipient) == (is_asked and not may_wait)
+  }
+}
+
+spec fn is_refused(outcome: Unskipping, recipient: Recipient) -> Bool {
+  any refusal in outcome.refused { refusal.0 == recipient }
+}
+
+spec fn is_asked_and_skipped(
+  queue: Queue,
+  number: Int,
+  only: AddressKey?,
+  recipient: Recipient,
+) -> Bool {
+  (if only is some(key) { recipient == :subscriber(key) }) and any entry in queue.entries {
+    entry.revision.number == number and entry.state_for(recipient) == :skipped
+  }
+}
+
+// The recipient has no later copy, and isn't the list of an outbox that has moved.
+spec fn may_wait_again(queue: Queue, number: Int, has_moved: Bool, recipient: Recipient) -> Bool {
+  not (recipient is :list and has_moved) and every entry in queue.entries {
+    entry.revision.number <= number or entry.state_for(recipient) is none
+  }
+}
+
+pub spec fn unskips_only(number: Int, put_back: [Recipient], was: Queue, now: Queue) -> Bool {
+  now.window == was.window
+    and now.entries.size == was.entries.size
+    and every at, entry in was.entries {
+      now.entries[at].revision == entry.revision
+        and now.entries[at].queued_at == entry.queued_at
+        and (now.entries[at].copies is none) == (entry.copies is none)
+        and every recipient: Recipient {
+          is_named = entry.revision.number == number and put_back.has(recipient)
+          now.entries[at].state_for(recipient)
+            == if is_named { :waiting } else { entry.state_for(recipient) }
+        }
+    }
 }
 
 // Returns the latest revision that the recipient is known to have been sent.
