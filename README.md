@@ -39,6 +39,7 @@ them. Then, by hand or from cron:
       --from ops@example.com --subscribers subscribers.json
     out/main status --outbox outbox
     out/main skip acme/db-upgrade 1 --address ann@example.com --outbox outbox
+    out/main unskip acme/db-upgrade 2 --outbox outbox
 
 - `init` makes the folder and its parents if need be, and leaves any other files there alone. If the
   folder is an outbox already, it changes nothing. One that holds a window's queue file counts, so
@@ -52,10 +53,15 @@ them. Then, by hand or from cron:
 - `skip` gives up a copy that the relay keeps refusing, so that the address's later ones of that
   window can go. The next one lists no changes, and says that it replaces all earlier notices.
   Without `--address`, it gives up each copy of the revision that is its address's earliest waiting.
+- `unskip` puts a revision's skipped copies back to waiting, or with `--address` just one, for the
+  next `send` to mail. Only an address's latest copy of a window can be put back, since a later one
+  may have arrived, even if it is waiting or skipped. A list notice can't be put back after the move
+  to subscribers. It names each copy that stays skipped, with the reason, and puts back the others.
 
 It exits with 0 if all went well, 1 if a revision, a copy or either file needs attention, the outbox
-needs the other of `--to` and `--subscribers`, `skip` has nothing to give up or `init` finds an
-outbox, 2 for a wrong command line, and 3 if the outbox isn't there or can't be read or written.
+needs the other of `--to` and `--subscribers`, `skip` has nothing to give up, `unskip` finds nothing
+skipped or can't put a copy back, or `init` finds an outbox, 2 for a wrong command line, and 3 if
+the outbox isn't there or can't be read or written.
 
 ### Who gets a revision
 That is fixed when it is queued. A copy is queued for each subscriber then in the file who follows
@@ -77,7 +83,7 @@ a window that began on the list, whatever they follow.
 
 ### The outbox
 Keep the outbox: it is the only record of what was mailed, and a new one mails the whole windows
-file. Given a path that isn't an outbox, `send`, `status` and `skip` create and mail nothing.
+file. Given a path that isn't an outbox, every command but `init` creates and mails nothing.
 
 Leave its files alone, too. A window's `.queue` or `.queue.recent` file that is deleted, restored
 from a backup or altered into another well-formed one isn't detected, so what it has forgotten can
@@ -93,9 +99,9 @@ These are about one command. "The outbox" is what that command loaded and what i
 - **Identity.** Two pairs of window and revision number get the same identity only if they are the
   same pair. Every notice's text has a `Message-ID` line with its identity, and that text is what
   the SMTP client is given.
-- **The outbox.** `send` and `skip` save and mail nothing until they have found `init`'s marker or a
-  queue file in the folder. Only `init` writes the marker. It writes nothing unless it has looked
-  and found neither, and it never replaces a file.
+- **The outbox.** `send`, `skip` and `unskip` save and mail nothing until they have found `init`'s
+  marker or a queue file in the folder. Only `init` writes the marker. It writes nothing unless it
+  has looked and found neither, and it never replaces a file.
 - **Queuing.** If both files can be used, each revision that is later than all of its window's
   queued ones is saved, unless the outbox fails or the move's rule refuses the run. Nothing else is
   added. It has a waiting copy for exactly those whom "Who gets a revision" names, or for the list.
@@ -103,7 +109,8 @@ These are about one command. "The outbox" is what that command loaded and what i
 - **The move.** Nothing is saved or sent under `--subscribers` while a list notice waits, or under
   `--to` once a revision has been queued for subscribers. The rule refuses no other run.
 - **History.** A window's queue stays in order of revision. No save loses or rewords a revision or
-  changes who has a copy of it, and a copy that is accepted or skipped stays so.
+  changes who has a copy of it, and a copy that is accepted stays so. A skipped one stays so, except
+  by `unskip`.
 - **Sending.** A copy is sent only if this run has saved it as waiting, and at most once in a run.
   It is later than all of its recipient's in that window that were accepted, skipped or sent before
   it. It is sent only if the run has an address for its recipient, and the SMTP client is given that
@@ -121,8 +128,12 @@ These are about one command. "The outbox" is what that command loaded and what i
   that one was accepted for its recipient or the list. The words that it writes are only tested.
 - **Skipping.** `skip` gives up exactly the copies that were asked for and are their recipient's
   earliest waiting ones, changes nothing else, and reports success only once that is saved.
-- **Locking.** `send` and `skip` take a lock before they load the outbox, and `send` before it reads
-  the windows file. That it is the outbox's own lock is only tested.
+- **Putting back.** What `unskip` saves has exactly those skipped copies waiting again that were
+  asked for, are their recipient's latest in the window, and aren't a list notice in an outbox that
+  has moved. Nothing else changes, so an accepted copy is never put back, and a copy keeps its date.
+  It mails nothing, and prints to standard output or exits with 0 only once that is saved.
+- **Locking.** `send`, `skip` and `unskip` take a lock before they load the outbox, and `send`
+  before it reads the windows file. That it is the outbox's own lock is only tested.
 
 ## What is only tested
 The proofs stop at the disk, the SMTP client and the JSON reader.
@@ -138,8 +149,8 @@ The proofs stop at the disk, the SMTP client and the JSON reader.
 - Which windows files can be used, and telling an edited revision from a repeated one.
 - Which subscribers files can be used, and that a run's subscribers are just those in the file.
 - The wording and threading of notices, and that writing one never panics.
-- That `skip` goes through when it has a copy to give up, what each command prints, and the exit
-  codes.
+- That `skip` and `unskip` go through when they have a copy to change, what each command prints, and
+  the exit codes.
 
 ## What is checked as it runs
 Whenever a queue is read from disk, it is checked to have entries, in order for each recipient.
