@@ -94,49 +94,55 @@ A notice's Message-ID comes from its `window` and `revision` alone, so never reu
 and put your organization's name in it.
 
 ## What is proved
-These are about one command. "The outbox" is what that command loaded and what it has saved since. A
-"recipient" is a subscriber, or the list.
-- **Identity.** Two pairs of window and revision number get the same identity only if they are the
-  same pair. Every notice's text has a `Message-ID` line with its identity, and that text is what
-  the SMTP client is given.
+A "recipient" is a subscriber, or the list. Three limits apply to all of these rules:
+- Each is proved of one run of a command. That the next run loads what this one saved is only
+  tested, so "never mailed again after a crash" rests on both proofs and tests.
+- They begin once the command line and the two files have been read. That the outbox, window,
+  revision and `--address` are the ones that you typed is only tested.
+- What a run has to get done, such as queuing or mailing everything, is proved only if it doesn't
+  crash or exit with 3. That it exits with 3 only when the outbox has really failed is only tested.
+
+The rules:
+- **Identity.** Every notice has a `Message-ID` that depends only on its window and revision number,
+  and no two revisions share one. The SMTP client is given the notice as it was written.
 - **The outbox.** `send`, `skip` and `unskip` save and mail nothing until they have found `init`'s
-  marker or a queue file in the folder. Only `init` writes the marker. It writes nothing unless it
+  marker or a queue file in the folder. Only `init` starts an outbox. It writes nothing unless it
   has looked and found neither, and it never replaces a file.
-- **Queuing.** If both files can be used, each revision that is later than all of its window's
-  queued ones is saved, unless the outbox fails or the move's rule refuses the run. Nothing else is
-  added. It has a waiting copy for exactly those whom "Who gets a revision" names, or for the list.
-  So a subscriber who had a copy of a window gets every later one queued while they're listed.
+- **Queuing.** If both files can be used, and the move's rule allows the run, `send` queues each
+  revision that is later than all of its window's queued ones, and nothing else. Each gets a waiting
+  copy for exactly those whom "Who gets a revision" names, or one for the list.
 - **The move.** Nothing is saved or sent under `--subscribers` while a list notice waits, or under
-  `--to` once a revision has been queued for subscribers. The rule refuses no other run.
+  `--to` once a revision has been queued for subscribers. This rule refuses no other run.
 - **History.** A window's queue stays in order of revision. No save loses or rewords a revision or
-  changes who has a copy of it, and a copy that is accepted stays so. A skipped one stays so, except
-  by `unskip`.
-- **Sending.** A copy is sent only if this run has saved it as waiting, and at most once in a run.
-  It is later than all of its recipient's in that window that were accepted, skipped or sent before
-  it. It is sent only if the run has an address for its recipient, and the SMTP client is given that
-  address and no other.
-- **Accepting.** `send` marks a copy only after the SMTP client has reported the relay's yes to it.
-  That mark is saved before its window's next copy is sent, and before the run ends, unless the save
-  fails.
+  changes who has a copy of it. An accepted copy stays accepted, and only `unskip` changes a skipped
+  one.
+- **Sending.** A copy is sent only once this run has saved it as waiting, and at most once in a run.
+  It is never sent once a later revision of its window has been accepted or skipped for its
+  recipient, or sent to them in this run. It goes only to someone whom the run lists, and the SMTP
+  client is given their address and no other.
+- **Accepting.** `send` marks a copy as accepted only after the SMTP client has reported the relay's
+  yes to it. The mark is saved before the window's next copy is sent, and before the run ends.
 - **Progress.** Each listed recipient's waiting copies of a window are mailed until none is left, or
-  one of their own isn't accepted. Only a failed save or an unavailable relay stops that. The relay
-  counts as unavailable exactly when the trouble came before the SMTP client was given the notice,
-  and wasn't a refusal of a subscriber's address. Telling such a refusal is only tested.
+  one of their own isn't accepted. But trouble before the relay asks for a notice's text ends the
+  run's sending for everyone, unless it is a refusal of a subscriber's address. Recognizing that
+  refusal is only tested.
 - **Contents.** The code that writes a copy is given the revision and the date that were queued, the
-  window's last revision that was accepted for its recipient or the list, and whether it replaces
-  earlier notices. It works out changes only against the revision queued just before, and only if
-  that one was accepted for its recipient or the list. The words that it writes are only tested.
-- **Skipping.** `skip` gives up exactly the copies that were asked for and are their recipient's
-  earliest waiting ones, changes nothing else, and reports success only once that is saved.
-- **Putting back.** What `unskip` saves has exactly those skipped copies waiting again that were
-  asked for, are their recipient's latest in the window, and aren't a list notice in an outbox that
-  has moved. Nothing else changes, so an accepted copy is never put back, and a copy keeps its date.
-  It mails nothing, and prints to standard output or exits with 0 only once that is saved.
+  window's last revision that was accepted for its recipient or the list, and whether the copy
+  replaces earlier notices. It lists changes only against the revision queued just before, and only
+  if that one was accepted for its recipient or the list. The words that it writes are only tested.
+- **Skipping.** If `skip` changes anything, it gives up exactly the copies that were asked for and
+  are their recipient's earliest waiting ones in the window. It reports success only once that is
+  saved.
+- **Putting back.** If `unskip` changes anything, it puts back exactly the skipped copies that were
+  asked for and are their recipient's latest in the window, but never a list notice after the move.
+  So an accepted copy is never put back, and a copy keeps its date. It mails nothing, and reports a
+  copy as put back only once the change is saved.
 - **Locking.** `send`, `skip` and `unskip` take a lock before they load the outbox, and `send`
   before it reads the windows file. That it is the outbox's own lock is only tested.
 
 ## What is only tested
-The proofs stop at the disk, the SMTP client and the JSON reader.
+The proofs don't cover how queues are written to disk and read back, the SMTP client or the JSON
+reader.
 - That the rules carry over from one run to the next: a load gives what was last saved, in the
   queue file or beside it, through kills, power cuts and a failing disk, and the lock keeps other
   runs out until the command ends.
@@ -147,8 +153,9 @@ The proofs stop at the disk, the SMTP client and the JSON reader.
 - The SMTP conversation: the bytes that reach the relay, the addresses, which answers count as a
   yes or a refusal, the time limits, TLS and signing in.
 - Which windows files can be used, and telling an edited revision from a repeated one.
-- Which subscribers files can be used, and that a run's subscribers are just those in the file.
-- The wording and threading of notices, and that writing one never panics.
+- Which subscribers files can be used, that a run's subscribers and the services that they follow
+  are just those in the file, and that addresses are compared without case.
+- The wording and threading of notices, and that writing or sending one never panics.
 - That `skip` and `unskip` go through when they have a copy to change, what each command prints, and
   the exit codes.
 
