@@ -13,12 +13,14 @@ import threading
 
 class Relay:
     """Takes one connection at a time. `on_mail` is called before it confirms a mail, and may
-    return another reply. It refuses the addresses in `unknown`."""
+    return another reply. It refuses the addresses in `unknown`. `endings` maps a command and an
+    address to the last words before it hangs up."""
 
     def __init__(self, tls="off", context=None, audience=("--to", "announce@example.com")):
         self.tls, self.context, self.audience = tls, context, audience
         self.mails, self.logins, self.on_mail = [], [], lambda: None
         self.recipients, self.unknown, self.pipelines = [], set(), False
+        self.endings = {}
         self.listener = socket.create_server(("127.0.0.1", 0))
         threading.Thread(target=self.serve, daemon=True).start()
 
@@ -39,8 +41,13 @@ class Relay:
 
     def converse(self, connection):
         lines = connection.makefile("rb")
+        recipient = None
         for line in lines:
             reply = b"250 ok"
+            if line.startswith(b"RCPT"):
+                recipient = line.decode().strip().removeprefix("RCPT TO:<").removesuffix(">")
+            if (line[:4], recipient) in self.endings:
+                return connection.sendall(self.endings[line[:4], recipient])
             if line.startswith(b"EHLO"):
                 offer = b"AUTH PLAIN" if isinstance(connection, ssl.SSLSocket) else b"STARTTLS"
                 reply = b"250-hello\r\n" + b"250-PIPELINING\r\n" * self.pipelines + b"250 " + offer
@@ -52,7 +59,6 @@ class Relay:
                 self.logins.append(login)
                 reply = b"235 ok" if login == b"\0ops\0right" else b"535 not " + login[5:]
             elif line.startswith(b"RCPT"):
-                recipient = line.decode().strip().removeprefix("RCPT TO:<").removesuffix(">")
                 reply = b"550 who" if recipient in self.unknown else reply
             elif line.startswith(b"DATA") and recipient in self.unknown:
                 reply = b"554 no valid recipients"
@@ -160,6 +166,29 @@ def test_a_refused_address_holds_up_only_itself():
     assert relay.ids() == [identity("db", number) for number in (1, 2, 1, 2)], relay.ids()
 
 
+def test_other_trouble_with_an_address_holds_up_only_itself():
+    publish([("db", 1), ("db", 2), ("dns", 1)])
+    ann, bob = "ann@example.com", "bob@example.com"
+    troubles = [(b"DATA", b"554 no\r\n", "the relay answered 554 no"),
+                (b"RCPT", b"421 bye\r\n", "the relay answered 421 bye"),
+                (b"RCPT", b"", "the relay closed the connection")]
+    for index, (command, words, reason) in enumerate(troubles):
+        for pipelines in (False, True):
+            outbox = f"trouble-{index}-{pipelines}"
+            init(outbox)
+            relay = relay_for([ann, bob])
+            relay.pipelines, relay.endings = pipelines, {(command, ann): words}
+            code, errors = relay.send(outbox)
+            assert relay.recipients == [bob] * 3, errors
+            assert code == 1 and errors.splitlines() == [
+                f"window-notices: {window} revision 1 for {ann} wasn't accepted,"
+                f" and stays queued: {reason}" for window in ("db", "dns")], errors
+            relay.endings = {}
+            assert relay.send(outbox) == (0, "")
+            assert relay.recipients == [bob] * 3 + [ann] * 3
+            assert relay.ids() == [identity("db", 1), identity("db", 2), identity("dns", 1)] * 2
+
+
 def test_tls_and_login():
     subprocess.run(
         "openssl req -x509 -newkey rsa:2048 -nodes -days 2 -subj /CN=relay -keyout key.pem"
@@ -246,6 +275,7 @@ def test_thousands_of_copies_are_put_back():
 test_kill_before_the_relay_confirms()
 test_a_refusal_holds_up_only_its_window()
 test_a_refused_address_holds_up_only_itself()
+test_other_trouble_with_an_address_holds_up_only_itself()
 test_tls_and_login()
 test_another_reader_gets_the_same_text()
 test_a_large_file()
