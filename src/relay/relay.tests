@@ -42,13 +42,15 @@ fn reply(turn: Turn, fault: (Turn, Misstep)?, delays: [(Turn, Duration)]) -> Lis
   }
 }
 
-// Sends a notice to a relay that behaves well, but for one fault and any delays.
+// Sends a notice to a relay that behaves well, but for one fault and any delays. One that
+// `pipelines` answers a batch of commands together, so if it breaks off, none of them is answered.
 fn send_with(
   fault: (Turn, Misstep)?,
   note: Str = "",
   security: Security = :off,
   delays: [(Turn, Duration)] = [],
   recipient: Recipient = :list,
+  pipelines: Bool = false,
 ) -> Transcript {
   to = address(if recipient is :list { "announce@example.com" } else { "Ann@Example.com" })
   relay = smtp_relay(security)
@@ -64,15 +66,28 @@ fn send_with(
     [test_peers.Server { port: 25 }],
     [],
     (event, received) => {
-      if event.kind is not :opened {
-        end = if Turn.all.get(turns) == :body { "\r\n.\r\n" } else { "\r\n" }
-        said = test_peers.read_until(edit received, end) else return []
-        heard.push(said.utf8_lossy())
+      var steps = List<Step>()
+      loop {
+        if turns > 0 {
+          end = if Turn.all.get(turns) == :body { "\r\n.\r\n" } else { "\r\n" }
+          said = test_peers.read_until(edit received, end) else break
+          heard.push(said.utf8_lossy())
+        }
+
+        turn = Turn.all.get(turns) else break
+        turns += 1
+        if pipelines and turn is :hello and fault?.0 != :hello {
+          steps.push(test_peers.send(0, "250-hello\r\n250-PIPELINING\r\n"))
+        }
+
+        if fault is some((at, :hangs_up | :resets | :stalls)) and at == turn {
+          return reply(turn, fault, delays)
+        }
+
+        steps += reply(turn, fault, delays)
       }
 
-      turn = Turn.all.get(turns) else return []
-      turns += 1
-      reply(turn, fault, delays)
+      steps
     },
     () => with Relay = relay { Relay.send(mail) },
   )
@@ -116,16 +131,31 @@ test "a refusal of a subscriber's address is a refusal of their copy, unlike one
   expect send_with((:to, :says("{code} who"))).outcome is :unavailable(_)
 }
 
-test "other trouble before a subscriber's copy means that the relay is unavailable" {
-  turn: Turn = each(:greeting, :hello, :sender, :to, :data)
-  misstep: Misstep = each(:says("421 busy"), :says("what?"), :hangs_up, :resets, :stalls)
-  expect send_with((turn, misstep), recipient: ann).outcome is :unavailable(_)
-  if turn is not :to {
-    expect send_with((turn, :says("550 no")), recipient: ann).outcome is :unavailable(_)
+// Every way to refuse a command, to answer it with nonsense, or not to answer it.
+fn missteps() -> List<Misstep> {
+  List.filled_by(200, at => Misstep.says("{400 + at} so"))
+    + [:says("100 so"), :says("300 so"), :says("what?"), :says("250-and")]
+    + [:hangs_up, :resets, :stalls]
+}
+
+test "no trouble with a subscriber's copy ends the run once the relay has accepted the sender" {
+  turn: Turn = each(:to, :data, :body)
+  pipelines = each(false, true)
+  for misstep in missteps() {
+    outcome = send_with((turn, misstep), recipient: ann, pipelines: pipelines).outcome
+    expect outcome is :refused(_) or (turn is :body and outcome is :unconfirmed(_))
   }
 }
 
-test "a relay that refuses DATA has seen no notice, so it is unavailable" {
+test "trouble before the relay has accepted the sender means that it is unavailable" {
+  turn: Turn = each(:greeting, :hello, :sender)
+  misstep: Misstep =
+    each(:says("421 busy"), :says("550 no"), :says("what?"), :hangs_up, :resets, :stalls)
+  outcome = send_with((turn, misstep), recipient: ann, pipelines: each(false, true)).outcome
+  expect outcome is :unavailable(_)
+}
+
+test "a relay that refuses DATA has seen no notice, so it is unavailable to the list" {
   code = each(451, 554)
   outcome = send_with((:data, :says("{code} not now"))).outcome
   expect outcome is :unavailable(reason) and "{reason}" == "the relay answered {code} \"not now\""
