@@ -25,7 +25,8 @@
 9. Once a revision of a window is queued for me, so is every later one that's queued while I'm in
    the subscribers file.
 10. Another subscriber's refused or unconfirmed copy never holds up or repeats mine, and no copy
-    shows another subscriber's address.
+    shows another subscriber's address. Once the relay has accepted the sender, trouble with their
+    copy never keeps mine from being tried in that run.
 11. A copy that was accepted is never put back.
 12. `unskip` changes only the copies that were asked for, and prints one only once that's saved.
 
@@ -57,9 +58,9 @@
 - A run tries each copy once, a window at a time, by revision and then address. A copy that is
   refused or unconfirmed holds up only that address's later copies of that window, until it is
   accepted or skipped.
-- A 4xx or 5xx answer to a subscriber's address refuses that copy, except 421, by which a relay says
-  that it is shutting down. Any other trouble before the relay asks for the notice's text, as with
-  the connection, the login, the sender or the list's address, ends the run's sending.
+- A subscriber's address is given only once the relay has accepted the sender, even if the relay
+  offers pipelining. From then on a 421, a hang-up or silence is that copy's own trouble too.
+- With `--to`, any trouble before the relay asks for the notice's text ends the run's sending.
 - A run with `--subscribers` that queues nothing doesn't make the move from the list. One that
   queues a revision for nobody does.
 - The relay has five minutes to ask for a notice, and ten more to confirm it.

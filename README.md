@@ -72,6 +72,13 @@ revision. A revision for nobody is still queued, and that run says so and exits 
 Each copy is its own mail, to one address. If the address leaves the file, its waiting copies aren't
 mailed or reported by `send`. They stay waiting, and go if it returns.
 
+### When the relay fails
+Once the relay has accepted the sender, any trouble with a subscriber's copy is that copy's own. It
+is reported and stays waiting, it holds up only that address's later copies of that window, and the
+run goes on. So a relay that fails everyone after accepting the sender is tried for each of them, in
+each window. Earlier trouble, as with the connection, TLS, the login or the sender, ends the run's
+sending. Either way the run exits with 1.
+
 ### Moving from a mailing list
 `--to ADDRESS`, in place of `--subscribers`, sends one notice of every revision to a mailing list.
 The move to `--subscribers` is one way. It is refused while a list notice waits, so mail or skip
@@ -123,9 +130,9 @@ The rules:
 - **Accepting.** `send` marks a copy as accepted only after the SMTP client has reported the relay's
   yes to it. The mark is saved before the window's next copy is sent, and before the run ends.
 - **Progress.** Each listed recipient's waiting copies of a window are mailed until none is left, or
-  one of their own isn't accepted. But trouble before the relay asks for a notice's text ends the
-  run's sending for everyone, unless it is a refusal of a subscriber's address. Recognizing that
-  refusal is only tested.
+  one of their own isn't accepted. But trouble before the relay has accepted the sender, or has
+  asked for a list notice's text, ends the run's sending for everyone. Recognizing that the sender
+  was accepted is only tested.
 - **Contents.** The code that writes a copy is given the revision and the date that were queued, the
   window's last revision that was accepted for its recipient or the list, and whether the copy
   replaces earlier notices. It lists changes only against the revision queued just before, and only

@@ -14,9 +14,10 @@ const handover_timeout = 5m
 const acceptance_timeout = 10m
 
 pub port Relay {
-  // - `refused`: this notice or its subscriber's address wasn't taken, but another might be.
+  // - `refused`: this notice wasn't taken, but another might be.
   // - `unconfirmed`: the relay may have all of the notice, and didn't say whether it took it.
-  // - `unavailable`: the trouble came before the notice itself, so any other would meet it too.
+  // - `unavailable`: the trouble came before anything that is this notice's own, so any other would
+  //   meet it too.
   send(notice: Notice) within forever
     -> accepted | refused(LogLine) | unconfirmed(LogLine) | unavailable(LogLine)
 }
@@ -40,12 +41,13 @@ pub SmtpRelay is Relay {
     // A notice is accepted exactly when the client has read the relay's yes to it.
     claim (result is :accepted) == (smtp.Client.end_data called and smtp.Client.read returned :sent)
 
-    // The relay is unavailable exactly when it was given none of the notice, and hasn't refused a
-    // subscriber's address. So a notice isn't blamed for trouble that can't be its own, and its own
-    // trouble doesn't stop others.
+    // The relay is unavailable exactly when it was given none of the notice, and hasn't accepted
+    // the sender of a subscriber's copy. So a notice isn't blamed for trouble that can't be its
+    // own, and its own trouble doesn't stop others.
     claim (result is :unavailable(_))
       == (smtp.Client.write_data never called
-        and not (notice.addresses.recipient is :subscriber(_) and is_address_refused returned true))
+        and not (notice.addresses.recipient is :subscriber(_)
+          and smtp.Client.is_sender_accepted returned true))
 
     // The relay is asked to deliver it to its own address, and no other.
     claim before smtp.Client.new(_, _, to, _) { to == [notice.addresses.to] }
@@ -54,8 +56,8 @@ pub SmtpRelay is Relay {
       else return :unavailable("the sender's domain isn't a host name")
     var out = List<u8>()
     connection = @connect(edit client, edit out) catch Setback { reason, .. } {
-      // The list's address is on every notice, but a subscriber's is only on their own.
-      is_own = notice.addresses.recipient is :subscriber(_) and is_address_refused(client)
+      // The address comes next. The list's is on every notice, but a subscriber's only on theirs.
+      is_own = notice.addresses.recipient is :subscriber(_) and client.is_sender_accepted()
       return if is_own { :refused(reason) } else { :unavailable(reason) }
     }
 
@@ -76,14 +78,11 @@ fn SmtpRelay.new_client(self, addresses: Addresses) -> smtp.Client? {
     start_tls: if @security is :off { :never } else { :required },
     implicit_tls: @security is :implicit,
     sign_in: if @login is none { :never } else { :password },
+    // A relay that breaks off at a pipelined address may never send its yes to the sender.
+    disable_pipelining: addresses.recipient is :subscriber(_),
   }
 
   smtp.Client.new(domain, addresses.sender, [addresses.to], options)
-}
-
-// A 421 says that the relay is shutting down, whichever command it answers.
-fn is_address_refused(client: smtp.Client) -> Bool {
-  client.recipient_status(0) is :refused(code, _) and code >= 400 and code != 421
 }
 
 // Returns a connection on which the relay is waiting for a notice.

@@ -72,6 +72,9 @@ fn send_with(
           end = if Turn.all.get(turns) == :body { "\r\n.\r\n" } else { "\r\n" }
           said = test_peers.read_until(edit received, end) else break
           heard.push(said.utf8_lossy())
+
+          // After a refused EHLO, the client says hello in the older way.
+          if said.starts_with("HELO") { turns -= 1 }
         }
 
         turn = Turn.all.get(turns) else break
