@@ -1210,3 +1210,106 @@ test "a list notice's unskip and the move can overlap at any file operation" {
     ])
   })
 }
+
+// ## Coming back to the subscribers file
+
+test "someone who returns is mailed the latest revision too, whatever the windows file holds" {
+  with_tool(() => {
+    subscribe(ann_and_bob)
+    publish([revision("db", 1)])
+    set_peer("smtp", :down)
+    _ = send_to_subscribers()
+
+    set_peer("smtp", :ok)
+    subscribe(`[{"address": "bob@example.com"}]`)
+    publish([Revision { ..revision("db", 2), start: at("2027-03-05T22:00:00Z") }])
+    expect send_to_subscribers().exit_code == 0
+
+    wait(24h)
+    subscribe(ann_and_bob)
+    windows_file = each("unchanged", "[]", "broken")
+    if windows_file != "unchanged" { write_file("windows.json", windows_file) }
+    result = send_to_subscribers()
+    expect result.stdout
+      == "mailed db revision 1 for ann@example.com\nmailed db revision 2 for ann@example.com\n"
+    expect result.exit_code == if windows_file == "broken" { 1 } else { 0 }
+
+    // But for its address, it is the mail that Bob had a day earlier.
+    expect inbox_of("ann@example.com")[1].text.replace("ann@", "bob@")
+      == inbox_of("bob@example.com")[1].text
+    expect send_to_subscribers().stdout == ""
+  })
+}
+
+// Returns a queue entry's field for copies such as "ann:waiting".
+fn copies_field(copies: Str) -> Text {
+  pairs = copies.words().map(one => `"` + one.replace(":", `@example.com":"`) + `"`)
+  `"copies":{` + pairs.join(",") + "}"
+}
+
+const five_subscribers =
+  `[{"address": "ann@example.com", "services": ["api"]}, {"address": "bob@example.com"},`
+    + `{"address": "Cy@Example.com", "services": []},`
+    + `{"address": "di@example.com", "services": ["api"]}, {"address": "fay@example.com"}]`
+
+// Writes an outbox in which only Bob is up to date, and runs `send` on it while the relay is down.
+fn send_after_absences() {
+  to_bob = copies_field("bob:accepted")
+  write_queue("db", [
+    copies_field("ann:waiting bob:accepted cy:accepted di:skipped ed:accepted"),
+    to_bob,
+    to_bob,
+  ])
+
+  write_queue("dns", [`"state":"accepted"`, to_bob])
+  write_queue("web", [copies_field("bob:accepted cy:accepted"), to_bob])
+  publish([about("web", 3, "web")])
+  subscribe(five_subscribers)
+  set_peer("smtp", :down)
+  result = send_to_subscribers()
+  expect result.exit_code == 1 and result.stdout == "" and result.stderr.contains("queued")
+}
+
+test "only those in the file who had a copy of their own get one, and only of the latest revision" {
+  with_tool(() => {
+    send_after_absences()
+    lines = status_lines()
+    expect lines == [
+      "db revision 1 for ann@example.com: waiting",
+      "db revision 1 for bob@example.com: accepted",
+      "db revision 1 for cy@example.com: accepted",
+      "db revision 1 for di@example.com: skipped",
+      "db revision 1 for ed@example.com: accepted",
+      "db revision 2 for bob@example.com: accepted",
+      "db revision 3 for ann@example.com: waiting",
+      "db revision 3 for bob@example.com: accepted",
+      "db revision 3 for cy@example.com: waiting",
+      "db revision 3 for di@example.com: waiting",
+      "dns revision 1: accepted",
+      "dns revision 2 for bob@example.com: accepted",
+      "web revision 1 for bob@example.com: accepted",
+      "web revision 1 for cy@example.com: accepted",
+      "web revision 2 for bob@example.com: accepted",
+      "web revision 3 for bob@example.com: waiting",
+      "web revision 3 for cy@example.com: waiting",
+      "web revision 3 for fay@example.com: waiting",
+    ]
+
+    // Ed returns too. A skipped copy of the latest revision is still a copy of it.
+    _ = run_skip("db 3")
+    write_file("windows.json", "[\{")
+    subscribe(
+      five_subscribers.replace("}]", `}, {"address": "ed@example.com", "services": ["dns"]}]`)
+    )
+    result = send_to_subscribers()
+    expect result.exit_code == 1 and result.stdout == "" and result.stderr.contains("windows")
+    expect status_lines()
+      == lines[..8]
+        + [
+          "db revision 3 for cy@example.com: skipped",
+          "db revision 3 for di@example.com: skipped",
+          "db revision 3 for ed@example.com: waiting",
+        ]
+        + lines[10..]
+  })
+}
