@@ -7,7 +7,7 @@ import subscribers { Audience, Recipient }
 import windows { Revision, RevisionNumber, WindowId, is_ascending }
 import outbox/queue {
   Acceptance, Entry, Queue, follows_accepted, follows_gap, has_right_copies, is_settled,
-  keeps_history,
+  keeps_history, leaves_nobody_behind,
 }
 import outbox/storage
 
@@ -44,6 +44,9 @@ pub fn run(
   claim before mail_waiting(queue, _, _, _) {
     any storage.load() returned loaded { is_up_to_date(queue, loaded, published, audience) }
   }
+
+  // Nobody in the file is left to rely on an outdated notice.
+  claim before mail_waiting(queue, _, _, _) { leaves_nobody_behind(queue, audience) }
 
   // It is mailed to this run's audience.
   claim before mail_waiting(_, _, mailed, _) { identical(mailed, audience) }

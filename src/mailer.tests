@@ -312,7 +312,12 @@ type Day {
 type Days = List<Day> where it.size <= 8
 
 // Its revisions are numbered from 0 to `size` - 1. A list notice is kept as a copy for everyone.
-type Model { size: Size = 0, copies: Map<(Int, Person), State> = Map(), mails: List<Text> = [] }
+type Model {
+  size: Size = 0,
+  list_notices: Size = 0,
+  copies: Map<(Int, Person), State> = Map(),
+  mails: List<Text> = [],
+}
 
 fn Model.is_earliest_waiting(self, number: Int, person: Person) -> Bool {
   @copies.get((number, person)) == :waiting
@@ -339,6 +344,15 @@ fn Model.queue(edit self, services: [Service], interests: [Interest]) {
   }
 
   @size += 1
+}
+
+fn Model.queue_latest_for_returners(edit self, interests: [Interest]) {
+  for person in Person.all {
+    has_own = any number in @list_notices..@size { @copies.has((number, person)) }
+    if interests[Int(person)] is not :absent and has_own and not @copies.has((@size - 1, person)) {
+      @copies[(@size - 1, person)] = :waiting
+    }
+  }
 }
 
 // Returns how many of the answers it used. The relay accepts every mail after those.
@@ -433,6 +447,19 @@ fn unskip_in_both(edit model: Model, number: RevisionNumber, only: Person?) {
   if not put_back.is_empty() { storage.save(queue) }
 }
 
+// Whoever is in the file and has a copy of their own is done with the latest revision.
+fn expect_nobody_outdated(interests: [Interest]) {
+  queue = queue_of(storage.load(), "db")
+  for recipient in recipients_of(
+    Person.all.filter(person => interests[Int(person)] is not :absent)
+  ) {
+    states = queue.entries.map(entry => entry.state_for(recipient))
+    if states.any(state => state is not none) {
+      expect states[states.size - 1] is some(:accepted | :skipped)
+    }
+  }
+}
+
 test "whoever comes and goes, and whatever is answered or skipped, the mails match the model" (
   list_notice: Bool?,
   days: Days,
@@ -445,6 +472,7 @@ test "whoever comes and goes, and whatever is answered or skipped, the mails mat
     _ = run_with([revision("db", 0)])
     if not is_accepted { skip_saved("db", 0) }
     model.size = 1
+    model.list_notices = 1
     for person in Person.all {
       model.copies[(0, person)] = if is_accepted { :accepted } else { :skipped }
     }
@@ -461,11 +489,13 @@ test "whoever comes and goes, and whatever is answered or skipped, the mails mat
       model.queue(services, day.interests)
     }
 
+    model.queue_latest_for_returners(day.interests)
     for at in 0..model.mail(day.interests, day.answers) {
       Relay.send.answer_next(outcome_of(day.answers.get(at) else :accepts))
     }
 
-    _ = run_with(published, audience_with(day.interests))
+    events = run_with(published, audience_with(day.interests))
+    if events.all(event => event.ends_with("mailed")) { expect_nobody_outdated(day.interests) }
 
     if day.skip is some((drawn, only)) {
       skip_in_both(edit model, Int(drawn) % (model.size + 1), only)

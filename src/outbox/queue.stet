@@ -270,6 +270,21 @@ spec fn is_due(
   }
 }
 
+// The audience has a subscriber with a copy of their own of the window, but none of its latest
+// revision.
+pub spec fn is_behind(queue: Queue, audience: Audience, recipient: Recipient) -> Bool {
+  :subscribers(subscribers) = audience else return false
+  :subscriber(key) = recipient else return false
+  latest = queue.entries.last() else return false
+  subscribers.has(key)
+    and latest.state_for(recipient) is none
+    and any entry in queue.entries { entry.state_for(recipient) is not none }
+}
+
+pub spec fn leaves_nobody_behind(queue: Queue, audience: Audience) -> Bool {
+  every recipient: Recipient { not is_behind(queue, audience, recipient) }
+}
+
 // Returns the entry to mail next to this recipient.
 pub fn Queue.next(self, recipient: Recipient) -> read Entry? {
   claim (result is none) == every entry in @entries { entry.state_for(recipient) != :waiting }
