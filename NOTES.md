@@ -29,6 +29,8 @@
     copy never keeps mine from being tried in that run.
 11. A copy that was accepted is never put back.
 12. `unskip` changes only the copies that were asked for, and prints one only once that's saved.
+13. If I'm in the file and have a copy of my own of a window, `send` exits with 0 only when my copy
+    of its latest revision is accepted or skipped.
 
 ## Other rules
 - Revision numbers start at 0 or above, may have gaps, and may come in any order in the file.
@@ -52,7 +54,10 @@
   none was accepted. An address's first copy of a window has neither.
 - In choosing, threading and wording copies, a list notice counts as every subscriber's copy, even a
   skipped one. So a window that began on the list goes on to everyone in the file. It doesn't count
-  for `--address` in `skip` or `unskip`.
+  for `--address` in `skip` or `unskip`, or as a copy of their own that earns them a latest revision
+  that was queued without them.
+- Someone who returns in a run that queues several revisions of their window gets each of those, by
+  rule 9.
 - The sender, the list's address and the spelling of a subscriber's aren't stored, so a waiting
   notice has those of the run that mails it.
 - A run tries each copy once, a window at a time, by revision and then address. A copy that is
@@ -69,7 +74,8 @@
   arrived earlier without being confirmed.
 - Only an address's latest copy of a window can be put back, whether or not the address is still in
   the file. A later revision that was queued without them is no obstacle. The copy then waits like
-  any other, with the identity and date that it was queued with, and can be skipped again.
+  any other, with the identity and date that it was queued with, and can be skipped again. Once
+  `send` has queued them the latest revision, as it does on their return, it is too late.
 - A list notice can be put back only if it is its window's latest, and no window in the outbox has
   been queued for subscribers. It then holds up the move, like any list notice that waits.
 - `unskip` names each skipped copy that it can't put back, with the reason, puts back the others and

@@ -64,13 +64,18 @@ skipped or can't put a copy back, or `init` finds an outbox, 2 for a wrong comma
 the outbox isn't there or can't be read or written.
 
 ### Who gets a revision
-That is fixed when it is queued. A copy is queued for each subscriber then in the file who follows
-every window, follows one of the revision's services, or had a copy of an earlier revision of that
-window. So people hear when their service is dropped, and someone who joins later starts at the next
+When a revision is queued, a copy is queued for each subscriber then in the file who follows every
+window, follows one of the revision's services, or had a copy of an earlier revision of that window.
+So people hear when their service is dropped, and someone who joins later starts at the next
 revision. A revision for nobody is still queued, and that run says so and exits with 1.
 
 Each copy is its own mail, to one address. If the address leaves the file, its waiting copies aren't
 mailed or reported by `send`. They stay waiting, and go if it returns.
+
+Someone in the file is *behind* if they have a copy of their own of a window, in any state, but none
+of its latest revision. A list notice isn't their own. `send` queues them that revision, with its
+identity and date, but not those in between. It does so whatever they now follow, and even if the
+windows file can't be used or no longer lists the window.
 
 ### When the relay fails
 Once the relay has accepted the sender, any trouble with a subscriber's copy is that copy's own. It
@@ -116,13 +121,16 @@ The rules:
   marker or a queue file in the folder. Only `init` starts an outbox. It writes nothing unless it
   has looked and found neither, and it never replaces a file.
 - **Queuing.** If both files can be used, and the move's rule allows the run, `send` queues each
-  revision that is later than all of its window's queued ones, and nothing else. Each gets a waiting
+  revision that is later than all of its window's queued ones, and no other. Each gets a waiting
   copy for exactly those whom "Who gets a revision" names, or one for the list.
+- **Catching up.** If the subscribers file can be used, and the move's rule allows the run, `send`
+  saves a waiting copy of each window's latest revision for everyone who is behind, even if the
+  relay is down. Nothing of a window is mailed while anyone is behind in it.
 - **The move.** Nothing is saved or sent under `--subscribers` while a list notice waits, or under
   `--to` once a revision has been queued for subscribers. This rule refuses no other run.
-- **History.** A window's queue stays in order of revision. No save loses or rewords a revision or
-  changes who has a copy of it. An accepted copy stays accepted, and only `unskip` changes a skipped
-  one.
+- **History.** A window's queue stays in order of revision. No save loses or rewords a revision, or
+  loses a copy. A queued revision gains a copy only if it is the latest, for someone who was behind.
+  An accepted copy stays accepted, and only `unskip` changes a skipped one.
 - **Sending.** A copy is sent only once this run has saved it as waiting, and at most once in a run.
   It is never sent once a later revision of its window has been accepted or skipped for its
   recipient, or sent to them in this run. It goes only to someone whom the run lists, and the SMTP

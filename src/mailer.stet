@@ -6,8 +6,8 @@ import smtp
 import subscribers { Audience, Recipient }
 import windows { Revision, RevisionNumber, WindowId, is_ascending }
 import outbox/queue {
-  Acceptance, Entry, Queue, follows_accepted, follows_gap, has_right_copies, is_settled,
-  keeps_history, leaves_nobody_behind,
+  Acceptance, Entry, Queue, follows_accepted, follows_gap, has_right_copies, is_behind, is_settled,
+  keeps_history, leaves_nobody_behind, only_catches_up,
 }
 import outbox/storage
 
@@ -24,8 +24,9 @@ pub type Event =
 // The outbox has moved from the list to subscribers, or can't do so yet.
 pub data WrongAudience {}
 
-// Saves every new revision in the outbox, and then mails all that is waiting there. The caller
-// holds the outbox's lock. `report` is given a recipient if the event is about one copy.
+// Saves every new revision in the outbox, and a copy of the latest one for whoever is behind. Then
+// it mails all that is waiting there. The caller holds the outbox's lock. `report` is given a
+// recipient if the event is about one copy.
 pub fn run(
   published: Map<WindowId, List<Revision>>,
   sender: smtp.Address,
@@ -60,7 +61,9 @@ pub fn run(
   }
 
   // Nothing is queued that wasn't published.
-  claim before enqueue(queue, revisions, _, _) { published.get(queue.window) == revisions }
+  claim before enqueue(queue, revisions, _, _) {
+    (published.get(queue.window) else []) == revisions
+  }
 
   // Every new revision is saved, even if its window doesn't get a turn.
   claim if succeeds {
@@ -71,9 +74,18 @@ pub fn run(
     }
   }
 
+  // So is a copy for everyone who was behind.
+  claim if succeeds {
+    any storage.load() returned loaded {
+      every _, was in loaded { saves_all_behind(was, audience) }
+    }
+  }
+
   // No save loses what the outbox had, or what an earlier save added to it.
   claim before storage.save(queue) {
-    any storage.load() returned loaded { keeps_history(queue_of(loaded, queue.window), queue) }
+    any storage.load() returned loaded {
+      only_gains(queue_of(loaded, queue.window), queue, audience)
+    }
   }
 
   claim before storage.save(queue) {
@@ -109,10 +121,11 @@ pub fn run(
   if not queues.all((_, queue) => queue.allows(audience)) { fail WrongAudience {} }
 
   spec loaded = queues
-  for window, revisions in published {
+  listed = with_every_window(published, queues)
+  for window, revisions in listed {
     invariant storage.is_keyed_by_window(queues)
     invariant every key, _ in loaded { queues.has(key) }
-    invariant every key, _ in published { _rest.has(key) or queues.has(key) }
+    invariant every key, _ in listed { _rest.has(key) or queues.has(key) }
     invariant every storage.save(saved) returned _ {
       not _rest.has(saved.window)
         and queues.get(saved.window) is some(queue)
@@ -131,6 +144,17 @@ pub fn run(
     edit queue = queues.get_or_insert(window, Queue(window))
     enqueue(edit queue, revisions, audience, report)
   }
+
+  prove every window, _ in published { listed.has(window) and queues.has(window) }
+  prove every window, queue in queues {
+    queue.window == window and is_up_to_date(queue, loaded, published, audience)
+  }
+
+  prove every window, revisions in published {
+    if is_ascending(revisions) { saves_all_new(revisions, queue_of(loaded, window), audience) }
+  }
+
+  prove every _, was in loaded { saves_all_behind(was, audience) }
 
   for _, queue in queues {
     invariant every key, later in queues {
@@ -155,16 +179,35 @@ pub fn run(
   }
 }
 
+// Someone may be behind in a window that is no longer published, so that is added with no
+// revisions.
+fn with_every_window(
+  published: Map<WindowId, List<Revision>>,
+  queues: storage.Queues,
+) -> Map<WindowId, List<Revision>> {
+  claim every window: WindowId {
+    result.has(window) == (published.has(window) or queues.has(window))
+  }
+
+  claim every window, revisions in result { (published.get(window) else []) == revisions }
+
+  var listed = copy published
+  for window, _ in queues {
+    if not listed.has(window) { listed[window] = [] }
+  }
+
+  listed
+}
+
 fn enqueue(
   edit queue: Queue,
   revisions: [Revision],
   audience: Audience,
   report: fn(WindowId, RevisionNumber, Recipient?, Event),
 ) {
-  // No earlier entry is lost or changed, and nothing is added but these revisions, each with a
-  // waiting copy for just those who are due one.
-  claim only_adds(revisions, old queue, queue, audience)
-  claim before storage.save(saved) { only_adds(revisions, old queue, saved, audience) }
+  claim queues_what_is_due(revisions, old queue, queue, audience)
+  claim before storage.save(saved) { queues_what_is_due(revisions, old queue, saved, audience) }
+  claim leaves_nobody_behind(queue, audience)
 
   // Every revision that is later than all that were queued is added.
   claim if succeeds and is_ascending(revisions) { adds_all_new(revisions, old queue, queue) }
@@ -190,7 +233,9 @@ fn enqueue(
     }
   }
 
-  if queue.entries.size > size_before { storage.save(queue) }
+  // A new revision already has a copy for everyone who was behind.
+  has_changed = queue.entries.size > size_before or queue.catch_up(audience)
+  if has_changed { storage.save(queue) }
 }
 
 type Ending = finished | relay_unavailable
@@ -478,7 +523,7 @@ spec fn is_as_saved(queue: Queue) -> Bool {
       or any storage.load() returned loaded { identical(queue_of(loaded, queue.window), queue) })
 }
 
-// The queue is the one that was loaded for its window, with the window's new revisions added.
+// The queue is the one that was loaded for its window, with all that is due added.
 spec fn is_up_to_date(
   queue: Queue,
   loaded: storage.Queues,
@@ -487,13 +532,20 @@ spec fn is_up_to_date(
 ) -> Bool {
   was = queue_of(loaded, queue.window)
   revisions = published.get(queue.window) else []
-  only_adds(revisions, was, queue, audience)
+  queues_what_is_due(revisions, was, queue, audience)
+    and leaves_nobody_behind(queue, audience)
     and if is_ascending(revisions) { adds_all_new(revisions, was, queue) }
 }
 
 spec fn saves_all_new(revisions: [Revision], was: Queue, audience: Audience) -> Bool {
   adds_all_new(revisions, was, was) or any storage.save(now) returned _ {
-    only_adds(revisions, was, now, audience) and adds_all_new(revisions, was, now)
+    queues_what_is_due(revisions, was, now, audience) and adds_all_new(revisions, was, now)
+  }
+}
+
+spec fn saves_all_behind(was: Queue, audience: Audience) -> Bool {
+  leaves_nobody_behind(was, audience) or any storage.save(now) returned _ {
+    now.window == was.window and leaves_nobody_behind(now, audience)
   }
 }
 
@@ -507,6 +559,21 @@ fn queue_of(queues: storage.Queues, window: WindowId) -> Queue {
   queues.get(window) else Queue(window)
 }
 
+spec fn queues_what_is_due(
+  revisions: [Revision],
+  was: Queue,
+  now: Queue,
+  audience: Audience,
+) -> Bool {
+  if now.entries.size > was.entries.size {
+    only_adds(revisions, was, now, audience)
+  } else {
+    only_catches_up(was, now, audience)
+  }
+}
+
+// No earlier entry is lost or changed, and nothing is added but these revisions, each with a
+// waiting copy for just those who are due one.
 spec fn only_adds(revisions: [Revision], was: Queue, now: Queue, audience: Audience) -> Bool {
   now.window == was.window
     and now.entries.size >= was.entries.size
@@ -524,6 +591,24 @@ spec fn adds_all_new(revisions: [Revision], was: Queue, now: Queue) -> Bool {
     (any entry in was.entries { entry.revision.number >= revision.number })
       or any entry in now.entries { entry.revision == revision }
   }
+}
+
+// This is `keeps_history`, except that whoever was behind may gain a copy of the latest revision.
+spec fn only_gains(was: Queue, now: Queue, audience: Audience) -> Bool {
+  now.window == was.window
+    and now.entries.size >= was.entries.size
+    and every at, entry in was.entries {
+      now.entries[at].revision == entry.revision
+        and now.entries[at].queued_at == entry.queued_at
+        and every recipient: Recipient {
+          if entry.state_for(recipient) == :waiting {
+            now.entries[at].state_for(recipient) is not none
+          } else {
+            now.entries[at].state_for(recipient) == entry.state_for(recipient)
+              or (at == was.entries.size - 1 and is_behind(was, audience, recipient))
+          }
+        }
+    }
 }
 
 spec fn is_waiting(queue: Queue, number: Int, recipient: Recipient) -> Bool {

@@ -1104,7 +1104,7 @@ test "a copy isn't put back once a later one may have arrived, but the others ar
     subscribe(ann_and_bob)
     expect send_to_subscribers().exit_code == 0
     expect ids_for("ann@example.com") == if state == "waiting" { [db_2, db_2] } else { [db_2] }
-    expect ids_for("Bob@Example.com") == [db_1]
+    expect ids_for("Bob@Example.com") == [db_1, db_2]
   })
 }
 
@@ -1311,5 +1311,39 @@ test "only those in the file who had a copy of their own get one, and only of th
           "db revision 3 for ed@example.com: waiting",
         ]
         + lines[10..]
+  })
+}
+
+// Ann has had revision 1 and Bob revision 2, whose acceptance is still beside the queue.
+fn return_after_revision_2() {
+  for (number, address) in [(1, "ann@example.com"), (2, "Bob@Example.com")] {
+    subscribe(`[{"address": "` + address + `"}]`)
+    publish([revision("db", number)])
+    expect send_to_subscribers().exit_code == 0
+  }
+
+  subscribe(ann_and_bob)
+}
+
+test "whatever fails as someone returns, they get the latest revision and nobody else is mailed" {
+  with_tool(() => {
+    return_after_revision_2()
+    _ = simulate(() => send_to_subscribers())
+    power_loss()
+    expect send_to_subscribers().exit_code == 0
+
+    var ids = ids_for("ann@example.com")
+    ids.dedup()
+    expect ids == [db_1, db_2] and ids_for("Bob@Example.com") == [db_2]
+  })
+}
+
+test "runs at the same time mail someone who returns once, with what has changed" {
+  with_tool(() => {
+    return_after_revision_2()
+    results = simulate(only: [], () => tasks.map_index(3, _ => send_to_subscribers()))
+    expect results.all(result => result.exit_code == 0)
+    [_, second] = inbox_of("ann@example.com") else panic("Ann has two mails")
+    expect second.header("in-reply-to") == db_1 and second.contains("Since revision 1")
   })
 }

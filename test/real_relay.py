@@ -268,8 +268,8 @@ def test_thousands_of_copies_are_put_back():
 
     relay = relay_for(addresses[:2])
     assert relay.send("unskipped") == (0, "")
-    assert relay.recipients == addresses[:2]
-    assert relay.ids() == [identity("db", 1), identity("db", 2)], relay.ids()
+    assert relay.recipients == [addresses[0], *addresses[:2]]
+    assert relay.ids() == [identity("db", number) for number in (1, 2, 2)], relay.ids()
 
 
 test_kill_before_the_relay_confirms()

@@ -48,6 +48,31 @@ fn Entry.set_state(edit self, recipient: Recipient, outcome: State) {
   }
 }
 
+fn Entry.add_copies(edit self, keys: Set<AddressKey>) {
+  require @copies is not none
+
+  claim @revision == old @revision and @queued_at == old @queued_at
+  claim @copies is not none and @state == old @state
+  claim every other: Recipient {
+    is_added = other is :subscriber(key) and keys.has(key)
+    @state_for(other) == if is_added { :waiting } else { (old self).state_for(other) }
+  }
+
+  edit copies = @copies else panic("it was queued for subscribers")
+  for key in keys {
+    invariant every other: AddressKey {
+      copies.get(other)
+        == if keys.has(other) and not _rest.has(other) {
+          :waiting
+        } else {
+          (old self).state_for(:subscriber(other))
+        }
+    }
+
+    copies[key] = :waiting
+  }
+}
+
 // Returns those whose copies are in this state, in order of address.
 pub fn Entry.recipients(self, wanted: State) -> List<Recipient> {
   claim every recipient: Recipient { result.has(recipient) == (@state_for(recipient) == wanted) }
@@ -65,7 +90,7 @@ pub type Queue { pub readonly window: WindowId, pub readonly entries: List<Entry
   claim every entry in @entries { (entry.state is none) != (entry.copies is none) }
   claim every at in 1..@entries.size { may_follow(@entries[at - 1], @entries[at]) }
   claim every at in 0..@entries.size { is_not_overtaken(@entries, at) }
-  claim every method except [unskip, unskip_copies] { keeps_history(old self, self) }
+  claim every method except [catch_up, unskip, unskip_copies] { keeps_history(old self, self) }
   claim every method { repeats_and_reorders_nothing(old self, self) }
 
 pub Queue is Json { is_saved = true }
@@ -270,8 +295,49 @@ spec fn is_due(
   }
 }
 
-// The audience has a subscriber with a copy of their own of the window, but none of its latest
-// revision.
+// Queues a copy of the latest revision for everyone who is behind. Returns whether anyone was.
+pub fn Queue.catch_up(edit self, audience: Audience) -> Bool {
+  claim only_catches_up(old self, self, audience)
+  claim if result { not @entries.is_empty() } else { identical(self, old self) }
+
+  :subscribers(subscribers) = audience else return false
+  behind = @keys_behind(subscribers)
+  if behind.is_empty() { return false }
+
+  proof all_pairs_in_order(@entries)
+  @entries[@entries.size - 1].add_copies(behind)
+  prove every at in 0..@entries.size { is_not_overtaken(old @entries, at) }
+  true
+}
+
+// This goes through the window's copies, since most subscribers may have none of them.
+fn Queue.keys_behind(self, subscribers: Subscribers) -> Set<AddressKey> {
+  claim every key: AddressKey {
+    result.has(key) == is_behind(self, :subscribers(subscribers), :subscriber(key))
+  }
+
+  proof all_pairs_in_order(@entries)
+  var behind = Set<AddressKey>()
+  latest = @entries.last()?.copies else return behind
+  for done, entry in @entries {
+    invariant every key: AddressKey {
+      behind.has(key)
+        == (subscribers.has(key)
+          and not latest.has(key)
+          and any was in @entries[..done] { was.state_for(:subscriber(key)) is not none })
+    }
+
+    copies = entry.copies else continue
+    for key, _ in copies {
+      if not latest.has(key) and subscribers.has(key) { behind.add(key) }
+    }
+  }
+
+  behind
+}
+
+// The recipient is in the subscribers file, and has a copy of their own of the window, but none of
+// its latest revision.
 pub spec fn is_behind(queue: Queue, audience: Audience, recipient: Recipient) -> Bool {
   :subscribers(subscribers) = audience else return false
   :subscriber(key) = recipient else return false
@@ -283,6 +349,21 @@ pub spec fn is_behind(queue: Queue, audience: Audience, recipient: Recipient) ->
 
 pub spec fn leaves_nobody_behind(queue: Queue, audience: Audience) -> Bool {
   every recipient: Recipient { not is_behind(queue, audience, recipient) }
+}
+
+// Those who were behind have a waiting copy of the latest revision, and nothing else has changed.
+pub spec fn only_catches_up(was: Queue, now: Queue, audience: Audience) -> Bool {
+  now.window == was.window
+    and now.entries.size == was.entries.size
+    and every at, entry in was.entries {
+      now.entries[at].revision == entry.revision
+        and now.entries[at].queued_at == entry.queued_at
+        and every recipient: Recipient {
+          is_added = at == was.entries.size - 1 and is_behind(was, audience, recipient)
+          now.entries[at].state_for(recipient)
+            == if is_added { :waiting } else { entry.state_for(recipient) }
+        }
+    }
 }
 
 // Returns the entry to mail next to this recipient.
