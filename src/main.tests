@@ -866,6 +866,26 @@ test "skip gives up only copies that are their address's earliest waiting ones" 
   })
 }
 
+fn stays_waiting(name: Str, earlier: RevisionNumber) -> Text {
+  complaint("{name} stays waiting, since revision {earlier} has to be mailed or skipped first")
+}
+
+test "skip names each copy that it leaves waiting, and still gives up the others" {
+  with_tool(() => {
+    send_after_absences()
+    expect run_skip("db 3") == CommandResult {
+      exit_code: 1,
+      stdout: "skipped db revision 3 for cy@example.com\nskipped db revision 3 for di@example.com\n",
+      stderr: stays_waiting("db revision 3 for ann@example.com", 1),
+    }
+
+    expect run_skip("db 1")
+      == CommandResult { stdout: "skipped db revision 1 for ann@example.com\n" }
+    expect run_skip("db 3")
+      == CommandResult { stdout: "skipped db revision 3 for ann@example.com\n" }
+  })
+}
+
 test "a list notice is nobody's to skip by address" {
   with_tool(() => {
     queue_three()
