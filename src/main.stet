@@ -8,8 +8,8 @@ import subscribers { AddressKey, Audience, Recipient }
 import system
 import windows { Line, Revision, RevisionNumber, WindowId }
 import outbox/queue {
-  Obstacle, Queue, Unskipping, can_skip, is_right_unskipping, repeats_and_reorders_nothing,
-  skips_only, unskips_only,
+  Obstacle, Queue, Unskipping, can_skip, is_asked_and_waiting, is_right_unskipping,
+  repeats_and_reorders_nothing, skips_only, unskips_only,
 }
 import outbox/storage { Storage }
 import ./mailer
@@ -240,6 +240,13 @@ fn skip(folder: storage.Folder, window: WindowId, number: RevisionNumber, only: 
   // It only says that a copy is skipped, in words or by its exit code, once that is saved.
   claim before Console.print(_) { is_skip_saved(window, number) }
   claim if succeeds and result == 0 { is_skip_saved(window, number) }
+
+  // It reports success only if no copy that was asked for is left to be mailed.
+  claim if succeeds and result == 0 {
+    every storage.save(now) returned _ {
+      every recipient: Recipient { not is_asked_and_waiting(now, number, only, recipient) }
+    }
+  }
 
   // It saves a queue that it has read, with just the copies that were asked for given up.
   claim before storage.save(now) {

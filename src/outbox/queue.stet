@@ -466,15 +466,22 @@ pub fn Queue.skip_copies(edit self, number: RevisionNumber, only: AddressKey?) -
   skipped
 }
 
+pub spec fn is_asked_and_waiting(
+  queue: Queue,
+  number: Int,
+  only: AddressKey?,
+  recipient: Recipient,
+) -> Bool {
+  (if only is some(key) { recipient == :subscriber(key) }) and any entry in queue.entries {
+    entry.revision.number == number and entry.state_for(recipient) == :waiting
+  }
+}
+
 // The recipient is asked for, and this revision is the earliest of theirs that waits.
 pub spec fn can_skip(queue: Queue, number: Int, only: AddressKey?, recipient: Recipient) -> Bool {
-  (if only is some(key) { recipient == :subscriber(key) })
-    and (any entry in queue.entries {
-      entry.revision.number == number and entry.state_for(recipient) == :waiting
-    })
-    and every entry in queue.entries {
-      entry.revision.number >= number or entry.state_for(recipient) != :waiting
-    }
+  is_asked_and_waiting(queue, number, only, recipient) and every entry in queue.entries {
+    entry.revision.number >= number or entry.state_for(recipient) != :waiting
+  }
 }
 
 pub spec fn skips_only(number: Int, skipped: [Recipient], was: Queue, now: Queue) -> Bool {
