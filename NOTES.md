@@ -31,6 +31,7 @@
 12. `unskip` changes only the copies that were asked for, and prints one only once that's saved.
 13. If I'm in the file and have a copy of my own of a window, `send` exits with 0 only when my copy
     of its latest revision is accepted or skipped.
+14. `skip` exits with 0 only if no copy that was asked for is still waiting.
 
 ## Other rules
 - Revision numbers start at 0 or above, may have gaps, and may come in any order in the file.
@@ -72,6 +73,7 @@
 - Only an address's earliest waiting copy of a window can be skipped, whether or not the address is
   still in the file. A skipped one isn't sent again unless it is put back, though it may have
   arrived earlier without being confirmed.
+- If several earlier revisions are in the way of a skip, the one that is named is the earliest.
 - Only an address's latest copy of a window can be put back, whether or not the address is still in
   the file. A later revision that was queued without them is no obstacle. The copy then waits like
   any other, with the identity and date that it was queued with, and can be skipped again. Once

@@ -53,15 +53,16 @@ them. Then, by hand or from cron:
 - `skip` gives up a copy that the relay keeps refusing, so that the address's later ones of that
   window can go. The next one lists no changes, and says that it replaces all earlier notices.
   Without `--address`, it gives up each copy of the revision that is its address's earliest waiting.
+  It names each copy that stays waiting, with the earlier revision in its way, and skips the others.
 - `unskip` puts a revision's skipped copies back to waiting, or with `--address` just one, for the
   next `send` to mail. Only an address's latest copy of a window can be put back, since a later one
   may have arrived, even if it is waiting or skipped. A list notice can't be put back after the move
   to subscribers. It names each copy that stays skipped, with the reason, and puts back the others.
 
 It exits with 0 if all went well, 1 if a revision, a copy or either file needs attention, the outbox
-needs the other of `--to` and `--subscribers`, `skip` has nothing to give up, `unskip` finds nothing
-skipped or can't put a copy back, or `init` finds an outbox, 2 for a wrong command line, and 3 if
-the outbox isn't there or can't be read or written.
+needs the other of `--to` and `--subscribers`, `skip` has nothing to give up or leaves a copy
+waiting, `unskip` finds nothing skipped or can't put a copy back, or `init` finds an outbox, 2 for a
+wrong command line, and 3 if the outbox isn't there or can't be read or written.
 
 ### Who gets a revision
 When a revision is queued, a copy is queued for each subscriber then in the file who follows every
@@ -147,7 +148,7 @@ The rules:
   if that one was accepted for its recipient or the list. The words that it writes are only tested.
 - **Skipping.** If `skip` changes anything, it gives up exactly the copies that were asked for and
   are their recipient's earliest waiting ones in the window. It reports success only once that is
-  saved.
+  saved, and only if no copy that was asked for is still waiting.
 - **Putting back.** If `unskip` changes anything, it puts back exactly the skipped copies that were
   asked for and are their recipient's latest in the window, but never a list notice after the move.
   So an accepted copy is never put back, and a copy keeps its date. It mails nothing, and reports a

@@ -429,6 +429,10 @@ fn skip_in_both(edit model: Model, number: RevisionNumber, only: Person?) {
 
   var queue = copy queue_of(storage.load(), "db")
   expect queue.skip_copies(number, only.map(key)) == recipients_of(skipped)
+  left = Person.all.filter(
+    person => (only else person) == person and model.copies.get((number, person)) == :waiting
+  )
+  expect queue.waiting_for(number, only.map(key)) == recipients_of(left)
   if not skipped.is_empty() { storage.save(queue) }
 }
 

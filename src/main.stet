@@ -264,19 +264,27 @@ fn skip(folder: storage.Folder, window: WindowId, number: RevisionNumber, only: 
   with Storage = folder {
     var queue = copy storage.load().get(window) else Queue(window)
     skipped = queue.skip_copies(number, only)
-    if skipped.is_empty() {
+    left = queue.waiting_for(number, only)
+    if skipped.is_empty() and left.is_empty() {
       name = name_of(window, number, only.map(key => Recipient.subscriber(key)))
       complain("{system.unquoted_line(name)} isn't the next one waiting in its window")
       return exit_needs_attention
     }
 
-    storage.save(queue)
+    for recipient in left {
+      name = name_of(window, number, recipient)
+      earlier = queue.next(recipient)?.revision.number else panic("one of their copies is waiting")
+      reason: LogLine = "revision {earlier} has to be mailed or skipped first"
+      complain("{system.unquoted_line(name)} stays waiting, since {reason}")
+    }
+
+    if not skipped.is_empty() { storage.save(queue) }
     for recipient in skipped {
       Console.print("skipped {name_of(window, number, recipient)}")
     }
-  }
 
-  0
+    if left.is_empty() { 0 } else { exit_needs_attention }
+  }
 }
 
 spec fn is_skip_saved(window: WindowId, number: RevisionNumber) -> Bool {

@@ -291,12 +291,14 @@ test "runs that can't write the outbox don't each mail the same notice" {
 test "a skipped revision is never mailed, and no longer holds up its window" {
   with_tool(() => {
     queue_three()
-    expect run_command("skip db 2 --outbox outbox") == CommandResult {
+    expect run_command("skip db 2 --outbox outbox")
+      == CommandResult { exit_code: 1, stderr: stays_waiting("db revision 2", 1) }
+
+    expect run_command("skip web 1 --outbox outbox") == CommandResult {
       exit_code: 1,
-      stderr: complaint("db revision 2 isn't the next one waiting in its window"),
+      stderr: complaint("web revision 1 isn't the next one waiting in its window"),
     }
 
-    expect run_command("skip web 1 --outbox outbox").exit_code == 1
     expect run_command("skip db 1 --outbox outbox")
       == CommandResult { stdout: "skipped db revision 1\n" }
     expect run_send().exit_code == 0
@@ -841,22 +843,25 @@ test "skip gives up only copies that are their address's earliest waiting ones" 
   with_tool(() => {
     queue_three_for_both()
     before = disk_contents()
-    expect run_skip("db 2").exit_code == 1 and run_skip("db 3").exit_code == 1
+    for_ann = stays_waiting("db revision 2 for ann@example.com", 1)
+    for_bob = stays_waiting("db revision 2 for bob@example.com", 1)
+    expect run_skip("db 2") == CommandResult { exit_code: 1, stderr: for_ann + for_bob }
+    expect run_skip("db 3").exit_code == 1
     expect run_skip("db 1 --address cy@example.com").exit_code == 1
     expect run_skip("db 1 --address bob").exit_code == 2
-    expect run_skip("db 2 --address Ann@example.com") == CommandResult {
-      exit_code: 1,
-      stderr: complaint(
-        "db revision 2 for ann@example.com isn't the next one waiting in its window"
-      ),
-    }
+    expect run_skip("db 2 --address Ann@example.com")
+      == CommandResult { exit_code: 1, stderr: for_ann }
 
     expect disk_contents() == before
 
     expect run_skip("db 1 --address BOB@example.com")
       == CommandResult { stdout: "skipped db revision 1 for bob@example.com\n" }
-    expect run_skip("db 2")
-      == CommandResult { stdout: "skipped db revision 2 for bob@example.com\n" }
+    expect run_skip("db 2") == CommandResult {
+      exit_code: 1,
+      stdout: "skipped db revision 2 for bob@example.com\n",
+      stderr: for_ann,
+    }
+
     expect run_skip("dns 1").stdout
       == "skipped dns revision 1 for ann@example.com\nskipped dns revision 1 for bob@example.com\n"
     expect run_skip("dns 1").exit_code == 1
@@ -923,8 +928,12 @@ test "the ticket's outbox moves from the list, and keeps track of each copy" {
     second = send_to_subscribers()
     expect second.exit_code == 1 and second.stdout == "" and second.stderr.contains("queued")
 
-    expect run_skip("db 2")
-      == CommandResult { stdout: "skipped db revision 2 for bob@example.com\n" }
+    expect run_skip("db 2") == CommandResult {
+      exit_code: 1,
+      stdout: "skipped db revision 2 for bob@example.com\n",
+      stderr: stays_waiting("db revision 2 for ann@example.com", 1),
+    }
+
     expect run_skip("dns 2 --address ANN@example.com")
       == CommandResult { stdout: "skipped dns revision 2 for ann@example.com\n" }
 

@@ -436,6 +436,19 @@ pub fn Queue.skip(edit self, number: RevisionNumber, recipient: Recipient) -> Bo
   true
 }
 
+// Returns whose copies of a revision are waiting, in order of address, or looks at only one
+// address.
+pub fn Queue.waiting_for(self, number: RevisionNumber, only: AddressKey?) -> List<Recipient> {
+  claim every recipient: Recipient {
+    result.has(recipient) == is_asked_and_waiting(self, number, only, recipient)
+  }
+
+  proof all_pairs_in_order(@entries)
+  entry = @entries.first_where(entry => entry.revision.number == number) else return []
+  key = only else return entry.recipients(:waiting)
+  if entry.state_for(:subscriber(key)) == :waiting { [:subscriber(key)] } else { [] }
+}
+
 // Gives up each copy of a revision that is its recipient's next, or only the one for an address.
 // Returns whose they were, in order of address.
 pub fn Queue.skip_copies(edit self, number: RevisionNumber, only: AddressKey?) -> List<Recipient> {
@@ -446,13 +459,7 @@ pub fn Queue.skip_copies(edit self, number: RevisionNumber, only: AddressKey?) -
   claim skips_only(number, result, old self, self)
 
   var skipped = List<Recipient>()
-  entry = @entries.first_where(entry => entry.revision.number == number) else return skipped
-  recipients: List<Recipient> = if only is some(key) {
-    [:subscriber(key)]
-  } else {
-    entry.recipients(:waiting)
-  }
-
+  recipients = @waiting_for(number, only)
   for done, recipient in recipients {
     invariant skips_only(number, skipped, old self, self)
     invariant every other: Recipient {
