@@ -596,6 +596,33 @@ test "a skip that had to wait works from the outbox as it is after the wait" {
   })
 }
 
+test "every command takes outbox/. for outbox, however else the path is spelled" {
+  with_tool(() => {
+    queue_three()
+    path =
+      each("outbox/.", "./outbox/./.", "outbox//.", "outbox/", "outbox/./", "outbox/../outbox/.")
+    expect run_command("init --outbox {path}").exit_code == 1
+    expect run_command("skip dns 1 --outbox {path}")
+      == CommandResult { stdout: "skipped dns revision 1\n" }
+    expect run_command("unskip dns 1 --outbox {path}")
+      == CommandResult { stdout: "unskipped dns revision 1\n" }
+    expect run_command(send_command(path)).exit_code == 0 and mailed_ids() == [db_1, db_2, dns_1]
+    expect run_command("status --outbox {path}") == run_command("status --outbox outbox")
+  })
+}
+
+test "runs that spell one outbox differently wait for each other" {
+  with_tool(() => {
+    publish([revision("db", 1)])
+    sender = start_slow_send()
+    second = start_command(send_command(each("outbox/.", "./outbox/./.", "outbox/")))
+    wait(5s)
+    expect second.exit_code() is none
+    expect sender.wait_for_exit(5m) == 0 and second.wait_for_exit(5m) == 0
+    expect mailed_ids() == [db_1]
+  })
+}
+
 test "a skip and a send can overlap at any file operation" {
   with_tool(() => {
     queue_three()

@@ -3,12 +3,14 @@
 import base64
 import email
 import email.policy
+import fcntl
 import json
 import os
 import socket
 import ssl
 import subprocess
 import threading
+import time
 
 
 class Relay:
@@ -251,6 +253,21 @@ def run(*arguments):
     return result.returncode, result.stdout.splitlines(), result.stderr.splitlines()
 
 
+def test_every_spelling_of_an_outbox_waits_for_the_folders_lock():
+    init("spelled/.")
+    os.symlink("spelled", "link")
+    publish([("db", 1)])
+    relay, folder = Relay(), os.open("spelled", os.O_RDONLY)
+    fcntl.flock(folder, fcntl.LOCK_EX)  # Earlier releases take this lock too.
+    paths = ["spelled", "spelled/.", "./spelled/./.", "link", "link/.", f"{os.getcwd()}/spelled/."]
+    runs = [relay.start_send(path) for path in paths]
+    time.sleep(1)
+    assert [process.poll() for process in runs] == [None] * len(runs) and not relay.mails
+    os.close(folder)
+    assert [process.wait() for process in runs] == [0] * len(runs)
+    assert relay.ids() == [identity("db", 1)], relay.ids()
+
+
 def test_thousands_of_copies_are_put_back():
     init("unskipped")
     addresses = [f"user-{index:05}@example.com" for index in range(20_000)]
@@ -280,4 +297,5 @@ test_tls_and_login()
 test_another_reader_gets_the_same_text()
 test_a_large_file()
 test_thousands_of_subscribers()
+test_every_spelling_of_an_outbox_waits_for_the_folders_lock()
 test_thousands_of_copies_are_put_back()
