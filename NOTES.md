@@ -84,7 +84,8 @@
   exits with 1. It also exits with 1 if nothing that was asked for is skipped.
 - Nothing is mailed while its window's file in the outbox can't be written, as on a full disk. The
   run stops there.
-- `send`, `skip` and `unskip` wait for any other run on the same outbox. `status` and `init` don't.
+- `send`, `skip` and `unskip` wait for any other run on the same outbox, however each spells its
+  path, such as `box` or `box/.`. `status` and `init` don't wait.
 - A folder is an outbox if it holds the file `window-notices.outbox`, which `init` writes, or a
   queue file, even a damaged one. That is any name that ends in `.queue` and isn't hidden.
 - A window's latest acceptances for subscribers, up to 100, are in a `.queue.recent` file beside its

@@ -136,13 +136,14 @@ fn is_outbox(names: [Text]) -> Bool {
 
 // Waits until no other run is changing the outbox, and keeps them out until the lock is dropped.
 pub fn Folder.lock(self) -> io.Lock {
-  claim never uses files except [files.read, io.lock, io.sync]
+  claim never uses files except [files.read, io.Folder.open_to_edit, io.Folder.lock, io.sync]
 
   // Any other folder is refused at once, even if it can't be locked. `load` looks again.
   _ = @outbox_names()
 
   {
-    lock = io.lock("{@path}/")
+    // `io.lock` would need a slash added, which makes a path that ends in "/." invalid.
+    lock = io.Folder.open_to_edit(@path).lock()
 
     // A run that was killed during a save may have left a file that reads as new, but that a power
     // cut would take back. Nothing may be mailed on the strength of such a file.
