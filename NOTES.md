@@ -69,7 +69,9 @@
 - With `--to`, any trouble before the relay asks for the notice's text ends the run's sending.
 - A run with `--subscribers` that queues nothing doesn't make the move from the list. One that
   queues a revision for nobody does.
-- The relay has five minutes to ask for a notice, and ten more to confirm it.
+- The relay has 10 seconds to take the connection, five minutes to ask for a notice, and ten more to
+  confirm it. Within those, it has only 25 seconds for the TLS handshake, with `--tls implicit` or
+  after STARTTLS, and 30 seconds to read each 64 KB of a notice.
 - Only an address's earliest waiting copy of a window can be skipped, whether or not the address is
   still in the file. A skipped one isn't sent again unless it is put back, though it may have
   arrived earlier without being confirmed.

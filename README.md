@@ -85,6 +85,12 @@ run goes on. So a relay that fails everyone after accepting the sender is tried 
 each window. Earlier trouble, as with the connection, TLS, the login or the sender, ends the run's
 sending. Either way the run exits with 1.
 
+For each copy, the relay has 10 seconds to take the connection, five minutes to ask for the notice,
+and ten more to confirm it. Within those, it has 30 seconds to read each 64 KB of the notice, and
+only 25 seconds for the TLS handshake, with `--tls implicit` or after STARTTLS. That is the TLS
+library's limit, which can't be raised. If the relay is slower to begin TLS, the run's sending ends,
+and everything stays queued for the next run.
+
 ### Moving from a mailing list
 `--to ADDRESS`, in place of `--subscribers`, sends one notice of every revision to a mailing list.
 The move to `--subscribers` is one way. It is refused while a list notice waits, so mail or skip

@@ -9,7 +9,8 @@ import tasks
 import tls { Tls }
 
 // The first is for all that comes before the notice. The second is RFC 5321's for the reply to it:
-// the relay has the notice by then, so giving up sooner would only cause more copies.
+// the relay has the notice by then, so giving up sooner would only cause more copies. Neither can
+// extend the library's own limits, such as `Tls.connect`'s 25 seconds.
 const handover_timeout = 5m
 const acceptance_timeout = 10m
 

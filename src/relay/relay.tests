@@ -42,6 +42,16 @@ fn reply(turn: Turn, fault: (Turn, Misstep)?, delays: [(Turn, Duration)]) -> Lis
   }
 }
 
+fn notice_for(recipient: Recipient, note: Str = "") -> Notice {
+  to = address(if recipient is :list { "announce@example.com" } else { "Ann@Example.com" })
+  notice.write(
+    Revision { ..revision("db", 1), note },
+    notice.History {},
+    Moment.epoch(),
+    Addresses { sender: address("ops@example.com"), recipient, to },
+  )
+}
+
 // Sends a notice to a relay that behaves well, but for one fault and any delays. One that
 // `pipelines` answers a batch of commands together, so if it breaks off, none of them is answered.
 fn send_with(
@@ -52,14 +62,8 @@ fn send_with(
   recipient: Recipient = :list,
   pipelines: Bool = false,
 ) -> Transcript {
-  to = address(if recipient is :list { "announce@example.com" } else { "Ann@Example.com" })
   relay = smtp_relay(security)
-  mail = notice.write(
-    Revision { ..revision("db", 1), note },
-    notice.History {},
-    Moment.epoch(),
-    Addresses { sender: address("ops@example.com"), recipient, to },
-  )
+  mail = notice_for(recipient, note)
   var turns = 0, heard = List<Text>()
   run = with_peers(
     1h,
@@ -183,6 +187,43 @@ test "the relay has five minutes in all to ask for a notice" {
   late = send_with(none, delays: [(:greeting, 4m), (turn, 61s)])
   expect late.outcome is :unavailable(_)
   expect not late.heard.any(said => said.contains("Message-ID"))
+}
+
+// Returns why and after how many seconds a relay that agrees to STARTTLS is found unavailable.
+fn give_up_on(server: test_peers.Server, security: Security) -> (Text, Int) {
+  relay = smtp_relay(security)
+  mail = notice_for(ann)
+  run = with_peers(
+    1h,
+    [server],
+    [],
+    (event, received) => {
+      if security is :implicit { return [] }
+      if event.kind is :opened { return [test_peers.send(1, "220 ready\r\n")] }
+      said = test_peers.read_line(edit received) else return []
+      words = if said.starts_with("EHLO") { "250-hello\r\n250 STARTTLS" } else { "220 go on" }
+      [test_peers.send(1, "{words}\r\n")]
+    },
+    () => {
+      start = Clock.monotonic()
+      outcome = with Relay = relay { Relay.send(mail) }
+      :unavailable(reason) = outcome else panic("the relay never gets as far as the sender")
+      ("{reason}", (Clock.monotonic() - start).seconds())
+    },
+  )
+
+  run.result else panic("the conversation ends by itself")
+}
+
+// The library sets these two limits, and README.md gives them.
+test "the relay has 25 seconds for the TLS handshake"
+    with Tls = fake_net.FakeTls { hangs_per_1000: 1000 } {
+  expect give_up_on(test_peers.Server { port: 25 }, each(:implicit, :starttls))
+    == ("TLS failed: the TLS handshake timed out", 25)
+}
+
+test "the relay has 10 seconds to take the connection" {
+  expect give_up_on(test_peers.Server { port: 25, dials: [:silent] }, :off).1 == 10
 }
 
 test "the relay has ten more minutes to confirm it, however long it took to ask" {
