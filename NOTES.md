@@ -1,11 +1,7 @@
 # Notes
 
 ## Open questions
-- `unskip` refuses a copy if its address has any later copy of that window, even one that is only
-  waiting or skipped. The outbox doesn't record tries, so the later one may have arrived without
-  being confirmed, and rule 5 outranks the ticket. So even a skip of a moment ago can't be undone
-  while a later revision waits behind it, and the address gets just that later one. Should `send`
-  record its tries, so that `unskip` can allow this when the later copy was never tried?
+None.
 
 ## Rules that must always hold
 "I" am one subscriber, or the mailing list until the move from it.
@@ -80,6 +76,8 @@
   the file. A later revision that was queued without them is no obstacle. The copy then waits like
   any other, with the identity and date that it was queued with, and can be skipped again. Once
   `send` has queued them the latest revision, as it does on their return, it is too late.
+- `send` doesn't record its tries. So a later copy that is only waiting or skipped may have arrived,
+  and by rule 5 it keeps an earlier one from being put back.
 - A list notice can be put back only if it is its window's latest, and no window in the outbox has
   been queued for subscribers. It then holds up the move, like any list notice that waits.
 - `unskip` names each skipped copy that it can't put back, with the reason, puts back the others and
