@@ -145,9 +145,9 @@ The rules:
 - **Accepting.** `send` marks a copy as accepted only after the SMTP client has reported the relay's
   yes to it. The mark is saved before the window's next copy is sent, and before the run ends.
 - **Progress.** Each listed recipient's waiting copies of a window are mailed until none is left, or
-  one of their own isn't accepted. But trouble before the relay has accepted the sender, or has
-  asked for a list notice's text, ends the run's sending for everyone. Recognizing that the sender
-  was accepted is only tested.
+  one of their own isn't accepted. But trouble before the relay has accepted the sender ends the
+  run's sending for everyone, as does any before it asks for a list notice's text. Recognizing that
+  the sender was accepted is only tested.
 - **Contents.** The code that writes a copy is given the revision and the date that were queued, the
   window's last revision that was accepted for its recipient or the list, and whether the copy
   replaces earlier notices. It lists changes only against the revision queued just before, and only

@@ -316,6 +316,7 @@ fn Queue.keys_behind(self, subscribers: Subscribers) -> Set<AddressKey> {
     result.has(key) == is_behind(self, :subscribers(subscribers), :subscriber(key))
   }
 
+  // If the latest entry is a list notice, so are all the others.
   proof all_pairs_in_order(@entries)
   var behind = Set<AddressKey>()
   latest = @entries.last()?.copies else return behind
