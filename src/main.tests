@@ -1,23 +1,19 @@
 // These tests run the real main on a simulated machine, beside a relay.
-import codec
-import json
 import tasks
 import server/scenarios {
   CommandResult, Checkpoint, HostProcess, OutgoingCall, becomes_true, check_concurrent,
   mail_relay_address, main_host, power_loss, read_file, remove_file, run_command,
   set_certificate_problem, set_disk_fault, set_peer, start_command, wait, write_file,
 }
-import windows { Line, RevisionNumber }
 import windows/samples { at, revision }
+import ./end_to_end/helpers {
+  about, ann, ann_and_bob, announce, bob, complaint, created, db_1, db_2, disk_contents, dns_1,
+  dns_2, five_subscribers, inbox, mailed_ids, publish, publish_three, queue_three, run_send,
+  run_skip, run_unskip, send_after_absences, send_command, send_with, start_slow_send, status_lines,
+  stays_waiting, subscribe, write_queue,
+}
 
 with scenarios
-
-const db_1 = "<1.6462@window-notices.invalid>"
-const db_2 = "<2.6462@window-notices.invalid>"
-const dns_1 = "<1.646e73@window-notices.invalid>"
-const dns_2 = "<2.646e73@window-notices.invalid>"
-
-const created = CommandResult { stdout: "created the outbox\n" }
 
 // The scene begins with nothing queued in the folder `outbox`.
 fn with_tool(settings: [Str] = [], scene: fn()) {
@@ -27,22 +23,6 @@ fn with_tool(settings: [Str] = [], scene: fn()) {
     scene()
   })
 }
-
-fn publish(revisions: List<Revision>) { write_file("windows.json", json.encode(revisions)) }
-
-fn send_command(outbox: Str = "outbox") -> Text {
-  "send windows.json --outbox {outbox} --relay {mail_relay_address("smtp")}"
-    + " --from ops@example.com --to announce@example.com"
-}
-
-fn run_send() -> CommandResult { run_command(send_command()) }
-
-// Every mail that the relay has passed on to subscribers, in order.
-fn inbox() -> List<OutgoingCall> { Checkpoint {}.outgoing_calls("MAIL announce@example.com") }
-
-fn mailed_ids() -> List<Text> { inbox().map(mail => mail.header("message-id")) }
-
-fn complaint(message: Str) -> Text { "window-notices: {message}\n" }
 
 test "init starts an outbox with nothing queued, and only once" {
   with_tool(() => {
@@ -86,12 +66,13 @@ test "two runs of init can overlap at any file operation" {
 test "each revision is mailed once, whether the file keeps old ones or not" {
   with_tool(() => {
     publish([revision("db", 1), revision("dns", 1)])
-    expect run_send() == CommandResult { stdout: "mailed db revision 1\nmailed dns revision 1\n" }
-    expect run_send() == CommandResult {}
+    expect run_send(:list)
+      == CommandResult { stdout: "mailed db revision 1\nmailed dns revision 1\n" }
+    expect run_send(:list) == CommandResult {}
 
     publish([revision("db", 2), revision("dns", 1)])
-    expect run_send() == CommandResult { stdout: "mailed db revision 2\n" }
-    expect mailed_ids() == [db_1, dns_1, db_2]
+    expect run_send(:list) == CommandResult { stdout: "mailed db revision 2\n" }
+    expect mailed_ids(announce) == [db_1, dns_1, db_2]
   })
 }
 
@@ -99,13 +80,13 @@ test "what was queued while the relay was down is mailed, even without a windows
   with_tool(() => {
     publish([revision("db", 2), revision("db", 1)])
     set_peer("smtp", :down)
-    failed = run_send()
+    failed = run_send(:list)
     expect failed.exit_code == 1 and failed.stdout == ""
     expect failed.stderr.starts_with("window-notices: db revision 1 stays queued, like all")
 
     set_peer("smtp", :ok)
     remove_file("windows.json")
-    expect run_send() == CommandResult {
+    expect run_send(:list) == CommandResult {
       exit_code: 1,
       stdout: "mailed db revision 1\nmailed db revision 2\n",
       stderr: complaint(
@@ -113,16 +94,16 @@ test "what was queued while the relay was down is mailed, even without a windows
       ),
     }
 
-    expect mailed_ids() == [db_1, db_2]
+    expect mailed_ids(announce) == [db_1, db_2]
   })
 }
 
 test "a late or edited revision is reported and not mailed" {
   with_tool(() => {
     publish([revision("db", 2)])
-    _ = run_send()
+    _ = run_send(:list)
     publish([revision("db", 1), Revision { ..revision("db", 2), services: [] }])
-    expect run_send() == CommandResult {
+    expect run_send(:list) == CommandResult {
       exit_code: 1,
       stderr: complaint("db revision 1 won't be mailed, since revision 2 was queued first")
         + complaint(
@@ -130,7 +111,7 @@ test "a late or edited revision is reported and not mailed" {
         ),
     }
 
-    expect mailed_ids() == [db_2]
+    expect mailed_ids(announce) == [db_2]
   })
 }
 
@@ -138,7 +119,7 @@ test "a relay that refuses the list's address ends the run's sending" {
   with_tool(() => {
     publish_three()
     set_peer("smtp", :status(554))
-    result = run_send()
+    result = run_send(:list)
     expect result.exit_code == 1 and result.stdout == ""
     expect result.stderr.starts_with(
       "window-notices: db revision 1 stays queued, like all that aren't mailed yet: the relay answered 554"
@@ -150,7 +131,7 @@ test "a relay that refuses the list's address ends the run's sending" {
 test "a sender whose domain can't greet the relay ends the run's sending" {
   with_tool(() => {
     publish_three()
-    expect run_command(send_command().replace("ops@example.com", "ops@not_a_host"))
+    expect run_command(send_with("--outbox outbox --from ops@not_a_host --to {announce}"))
       == CommandResult {
         exit_code: 1,
         stderr: complaint(
@@ -163,17 +144,13 @@ test "a sender whose domain can't greet the relay ends the run's sending" {
 test "a mistyped outbox or an empty mount point doesn't mail everything again" {
   with_tool(() => {
     publish_three()
-    expect run_send().exit_code == 0
+    expect run_send(:list).exit_code == 0
 
     main_host().edit_disk(disk => { disk.folders["mnt"] = true })
-    result = run_command(send_command(each("outbxo", "mnt")))
-    expect mailed_ids() == [db_1, db_2, dns_1]
+    result = run_command(send_command(:list, each("outbxo", "mnt")))
+    expect mailed_ids(announce) == [db_1, db_2, dns_1]
     expect result.exit_code == 3
   })
-}
-
-fn disk_contents() -> (Map<Text, List<u8>>, Map<Text, Bool>) {
-  main_host().edit_disk(disk => (disk.files, disk.folders))
 }
 
 test "without an outbox, a command creates nothing, mails nothing, and points to init" {
@@ -185,7 +162,7 @@ test "without an outbox, a command creates nothing, mails nothing, and points to
 
     for path in ["box", "mail/box", "empty", "mnt", "mnt/other.txt"] {
       others = ["status", "skip db 1", "unskip db 1"].map(start => "{start} --outbox {path}")
-      for command in [send_command(path)] + others {
+      for command in [send_command(:list, path)] + others {
         expect run_command(command) == CommandResult {
           exit_code: 3,
           stderr: complaint(
@@ -196,7 +173,7 @@ test "without an outbox, a command creates nothing, mails nothing, and points to
       }
     }
 
-    expect disk_contents() == before and mailed_ids() == []
+    expect disk_contents() == before and mailed_ids(announce) == []
   })
 }
 
@@ -214,9 +191,10 @@ test "an outbox from before init goes on working, and init leaves it as it is" {
     expect disk_contents() == before
 
     publish([Revision { ..revision("db", 1), services: ["api"] }])
-    expect run_command(send_command("old")) == CommandResult {}
+    expect run_command(send_command(:list, "old")) == CommandResult {}
     publish([revision("db", 2)])
-    expect run_command(send_command("old")) == CommandResult { stdout: "mailed db revision 2\n" }
+    expect run_command(send_command(:list, "old"))
+      == CommandResult { stdout: "mailed db revision 2\n" }
   })
 }
 
@@ -234,33 +212,35 @@ test "init and a send can overlap at any file operation" {
   with_tool(() => {
     publish([revision("db", 1)])
     set_peer("smtp", :down)
-    check_concurrent("init --outbox box", send_command("box"), reads: ["status --outbox box"])
+    check_concurrent("init --outbox box", send_command(:list, "box"), reads: [
+      "status --outbox box",
+    ])
   })
 }
 
 test "a damaged outbox stops every command, and nothing is mailed again" {
   with_tool(() => {
     publish([revision("db", 1)])
-    _ = run_send()
+    _ = run_send(:list)
     write_file("outbox/6462.queue", "")
     others = ["status", "skip dns 1", "unskip dns 1"].map(start => "{start} --outbox outbox")
-    for command in [send_command()] + others {
+    for command in [send_command(:list)] + others {
       result = run_command(command)
       expect result.exit_code == 3 and result.stderr.contains(`"6462.queue" is damaged`)
     }
 
-    expect mailed_ids() == [db_1]
+    expect mailed_ids(announce) == [db_1]
   })
 }
 
 test "status lists each revision, even while a run is sending" {
   with_tool(() => {
     publish([revision("db", 1)])
-    _ = run_send()
+    _ = run_send(:list)
 
     publish([revision("db", 2)])
     set_peer("smtp", :stall)
-    sender = start_command(send_command())
+    sender = start_command(send_command(:list))
     wait(5s)
     expect run_command("status --outbox outbox")
       == CommandResult { stdout: "db revision 1: accepted\ndb revision 2: waiting\n" }
@@ -268,68 +248,58 @@ test "status lists each revision, even while a run is sending" {
   })
 }
 
-// Leaves the three revisions waiting in the outbox.
-fn queue_three() {
-  publish_three()
-  set_peer("smtp", :down)
-  expect run_send().exit_code == 1
-  set_peer("smtp", :ok)
-}
-
 test "runs that can't write the outbox don't each mail the same notice" {
   with_tool(() => {
-    queue_three()
+    queue_three(:list)
     set_disk_fault(each(:full, :error))
-    for _ in 0..3 { expect run_send().exit_code == 3 }
+    for _ in 0..3 { expect run_send(:list).exit_code == 3 }
 
     set_disk_fault(:ok)
-    expect run_send().exit_code == 0
-    expect mailed_ids() == [db_1, db_2, dns_1]
+    expect run_send(:list).exit_code == 0
+    expect mailed_ids(announce) == [db_1, db_2, dns_1]
   })
 }
 
 test "a skipped revision is never mailed, and no longer holds up its window" {
   with_tool(() => {
-    queue_three()
-    expect run_command("skip db 2 --outbox outbox")
+    queue_three(:list)
+    expect run_skip("db 2")
       == CommandResult { exit_code: 1, stderr: stays_waiting("db revision 2", 1) }
 
-    expect run_command("skip web 1 --outbox outbox") == CommandResult {
+    expect run_skip("web 1") == CommandResult {
       exit_code: 1,
       stderr: complaint("web revision 1 isn't the next one waiting in its window"),
     }
 
-    expect run_command("skip db 1 --outbox outbox")
-      == CommandResult { stdout: "skipped db revision 1\n" }
-    expect run_send().exit_code == 0
-    expect mailed_ids() == [db_2, dns_1]
+    expect run_skip("db 1") == CommandResult { stdout: "skipped db revision 1\n" }
+    expect run_send(:list).exit_code == 0
+    expect mailed_ids(announce) == [db_2, dns_1]
   })
 }
 
 test "a skip that can't be saved is reported as a failure" {
   with_tool(() => {
-    queue_three()
+    queue_three(:list)
     set_disk_fault(each(:full, :error))
-    result = run_command("skip db 1 --outbox outbox")
+    result = run_skip("db 1")
     expect result.exit_code == 3 and result.stdout == ""
     expect result.stderr.starts_with("window-notices: the outbox can't be used")
 
     set_disk_fault(:ok)
-    expect run_command("skip db 1 --outbox outbox")
-      == CommandResult { stdout: "skipped db revision 1\n" }
+    expect run_skip("db 1") == CommandResult { stdout: "skipped db revision 1\n" }
   })
 }
 
 test "whatever fails during a skip, a revision that is reported as skipped is never mailed" {
   with_tool(() => {
-    queue_three()
-    result = simulate(() => run_command("skip db 1 --outbox outbox"))
+    queue_three(:list)
+    result = simulate(() => run_skip("db 1"))
     power_loss()
-    expect run_send().exit_code == 0
+    expect run_send(:list).exit_code == 0
     if result.exit_code == 0 or result.stdout.contains("skipped") {
-      expect mailed_ids() == [db_2, dns_1]
+      expect mailed_ids(announce) == [db_2, dns_1]
     } else {
-      expect mailed_ids().filter(id => id != db_1) == [db_2, dns_1]
+      expect mailed_ids(announce).filter(id => id != db_1) == [db_2, dns_1]
     }
   })
 }
@@ -339,17 +309,17 @@ test "a notice replies to the last accepted revision, and lists changes unless i
     retitled =
       [2, 3, 4].map(number => Revision { ..revision("db", number), title: "Take {number}" })
     publish([revision("db", 1)])
-    _ = run_send()
+    _ = run_send(:list)
 
     // Subscribers never see revision 2. They get 3 and 4 from one run.
     publish(retitled)
     set_peer("smtp", :down)
-    _ = run_send()
+    _ = run_send(:list)
     set_peer("smtp", :ok)
-    expect run_command("skip db 2 --outbox outbox").exit_code == 0
-    expect run_send().exit_code == 0
+    expect run_skip("db 2").exit_code == 0
+    expect run_send(:list).exit_code == 0
 
-    [first, third, fourth] = inbox() else panic("{mailed_ids()}")
+    [first, third, fourth] = inbox(announce) else panic("{mailed_ids(announce)}")
     expect not first.contains("In-Reply-To") and not first.contains("Since revision")
     expect third.header("in-reply-to") == db_1
     expect third.contains("This replaces all") and not third.contains("Since revision")
@@ -361,19 +331,19 @@ test "a notice replies to the last accepted revision, and lists changes unless i
 test "a notice that undoes a skipped one doesn't say that nothing has changed" {
   with_tool(() => {
     publish([revision("db", 1)])
-    expect run_send().exit_code == 0
+    expect run_send(:list).exit_code == 0
 
     // The relay passes revision 2 on, but hangs up without confirming it.
     publish([Revision { ..revision("db", 2), start: at("2027-03-06T23:00:00Z") }])
     set_peer("smtp", :drop)
-    expect run_send().exit_code == 1
-    expect run_command("skip db 2 --outbox outbox").exit_code == 0
+    expect run_send(:list).exit_code == 1
+    expect run_skip("db 2").exit_code == 0
 
     publish([revision("db", 3)])
     set_peer("smtp", :ok)
-    expect run_send().exit_code == 0
+    expect run_send(:list).exit_code == 0
 
-    [_, _, third] = inbox() else panic("{mailed_ids()}")
+    [_, _, third] = inbox(announce) else panic("{mailed_ids(announce)}")
     expect not third.contains("Since revision") and not third.contains("Nothing has changed")
     expect third.contains("billing\n\nThis replaces all earlier notices about this window.\n")
     expect third.header("in-reply-to") == db_1
@@ -382,18 +352,18 @@ test "a notice that undoes a skipped one doesn't say that nothing has changed" {
 
 test "a revision is skipped or mailed, and not both, when the two commands race" {
   with_tool(() => {
-    queue_three()
-    commands = [send_command(), "skip db 1 --outbox outbox"]
+    queue_three(:list)
+    commands = [send_command(:list), "skip db 1 --outbox outbox"]
     results = simulate(only: [], () => tasks.map_index(2, i => run_command(commands[i])))
-    expect mailed_ids()
+    expect mailed_ids(announce)
       == if results[1].exit_code == 0 { [db_2, dns_1] } else { [db_1, db_2, dns_1] }
   })
 }
 
 test "a wrong command line exits with 2" {
   with_tool(() => {
-    result =
-      run_command(send_command(each("outbox", "missing")).replace("announce@", "a@example.com,b@"))
+    addresses = "--from ops@example.com --to a@example.com,b@example.com"
+    result = run_command(send_with("--outbox {each("outbox", "missing")} {addresses}"))
     expect result.exit_code == 2 and result.stderr.contains("must be one email address")
     expect run_command("send windows.json").exit_code == 2
     expect run_command("init").exit_code == 2
@@ -405,16 +375,17 @@ test "nothing is sent to a relay whose certificate can't be trusted" {
   with_tool(() => {
     publish([revision("db", 1)])
     set_certificate_problem("smtp", :wrong_host)
-    result = run_send()
+    result = run_send(:list)
     expect result.exit_code == 1 and result.stderr.contains("TLS failed")
-    expect mailed_ids() == []
+    expect mailed_ids(announce) == []
   })
 }
 
 test "a login needs TLS and a password" {
   with_tool(() => {
-    expect run_command("{send_command()} --user ops --tls off").stderr.contains("--user needs TLS")
-    result = run_command("{send_command(each("outbox", "missing"))} --user ops")
+    expect run_command("{send_command(:list)} --user ops --tls off").stderr
+      .contains("--user needs TLS")
+    result = run_command("{send_command(:list, each("outbox", "missing"))} --user ops")
     expect result.exit_code == 2 and result.stderr.contains("SMTP_PASSWORD")
   })
 }
@@ -422,34 +393,28 @@ test "a login needs TLS and a password" {
 test "a notice is mailed after signing in" {
   with_tool(["SMTP_PASSWORD=hunter2"], () => {
     publish([revision("db", 1)])
-    expect run_command("{send_command()} --user ops")
+    expect run_command("{send_command(:list)} --user ops")
       == CommandResult { stdout: "mailed db revision 1\n" }
   })
 }
 
-// The mails are all three notices, in order, and any copies are of the same mail.
-fn expect_all_in_order(mails: [OutgoingCall]) {
-  all_ids = mails.map(mail => mail.header("message-id"))
+// The address has all three notices, in order, and any copies are of the same mail.
+fn expect_all_in_order(address: Str) {
+  all_ids = mailed_ids(address)
   var ids = all_ids.filter(id => id != dns_1)
   ids.dedup()
   expect ids == [db_1, db_2] and all_ids.has(dns_1)
-  for copies in mails.group_by(mail => mail.header("message-id")).values() {
+  for copies in inbox(address).group_by(mail => mail.header("message-id")).values() {
     expect copies.all(mail => mail.text == copies[0].text)
   }
-}
-
-fn expect_all_mailed_in_order() { expect_all_in_order(inbox()) }
-
-fn publish_three() {
-  publish([revision("db", 1), revision("db", 2), revision("dns", 1)])
 }
 
 test "whatever fails during a run, the next one finishes the job" {
   with_tool(() => {
     publish_three()
-    first = simulate(() => run_send())
-    expect run_send().exit_code == 0
-    expect_all_mailed_in_order()
+    first = simulate(() => run_send(:list))
+    expect run_send(:list).exit_code == 0
+    expect_all_in_order(announce)
 
     // What was reported as mailed had been recorded, so it wasn't sent again.
     for (name, id) in [
@@ -457,30 +422,32 @@ test "whatever fails during a run, the next one finishes the job" {
       ("db revision 2", db_2),
       ("dns revision 1", dns_1),
     ] {
-      if first.stdout.contains(name) { expect mailed_ids().count(mailed => mailed == id) == 1 }
+      if first.stdout.contains(name) {
+        expect mailed_ids(announce).count(mailed => mailed == id) == 1
+      }
     }
 
     power_loss()
-    expect run_send() == CommandResult {}
+    expect run_send(:list) == CommandResult {}
   })
 }
 
 test "a power cut after any failure doesn't bring back an earlier revision" {
   with_tool(() => {
     publish_three()
-    _ = simulate(() => run_send())
+    _ = simulate(() => run_send(:list))
 
     // This run is cut off as soon as the relay has something from it.
-    mailed_before = inbox().size
+    mailed_before = inbox(announce).size
     set_peer("smtp", :slow(1s), optional: true)
-    _ = start_command(send_command())
-    _ = becomes_true(5s, () => inbox().size > mailed_before)
+    _ = start_command(send_command(:list))
+    _ = becomes_true(5s, () => inbox(announce).size > mailed_before)
     power_loss()
 
     set_peer("smtp", :ok)
     wait(5s)
-    expect run_send().exit_code == 0
-    expect_all_mailed_in_order()
+    expect run_send(:list).exit_code == 0
+    expect_all_in_order(announce)
   })
 }
 
@@ -488,14 +455,14 @@ test "a notice whose reply is lost is sent again as the same mail" {
   with_tool(() => {
     publish_three()
     set_peer("smtp", :drop)
-    result = run_send()
+    result = run_send(:list)
     expect result.exit_code == 1 and result.stderr.contains("db revision 1 may have been mailed")
 
     set_peer("smtp", :ok)
     wait(1h)
-    expect run_send().exit_code == 0
-    expect mailed_ids() == [db_1, dns_1, db_1, db_2, dns_1]
-    expect_all_mailed_in_order()
+    expect run_send(:list).exit_code == 0
+    expect mailed_ids(announce) == [db_1, dns_1, db_1, db_2, dns_1]
+    expect_all_in_order(announce)
   })
 }
 
@@ -503,9 +470,9 @@ test "a notice that is never confirmed doesn't use up the next window's time" {
   with_tool(() => {
     publish_three()
     set_peer("smtp", :stall)
-    sender = start_command(send_command())
+    sender = start_command(send_command(:list))
     wait(19m)
-    expect sender.exit_code() is none and mailed_ids() == [db_1, dns_1]
+    expect sender.exit_code() is none and mailed_ids(announce) == [db_1, dns_1]
     expect sender.wait_for_exit(2m) == 1
   })
 }
@@ -514,10 +481,10 @@ test "a second copy goes from and to the new run's addresses, with the same iden
   with_tool(() => {
     publish([revision("db", 1)])
     set_peer("smtp", :drop)
-    expect run_send().exit_code == 1
+    expect run_send(:list).exit_code == 1
 
     set_peer("smtp", :ok)
-    moved = send_command().replace("ops@", "noc@").replace("example.com", "example.org")
+    moved = send_with("--outbox outbox --from noc@example.org --to announce@example.org")
     expect run_command(moved).exit_code == 0
     [first, second] = Checkpoint {}.outgoing_calls("MAIL") else panic("two copies were sent")
     expect first.text.starts_with("MAIL announce@example.com from ops@example.com")
@@ -532,26 +499,18 @@ test "a window that is long over, or far off, is announced like any other" {
   with_tool(() => {
     start = at(each("0000-01-01T00:00:00Z", "9999-12-31T00:00:00Z"))
     publish([Revision { ..revision("db", 1), start, end: start + 1h }])
-    expect run_send() == CommandResult { stdout: "mailed db revision 1\n" }
-    expect run_send() == CommandResult {}
+    expect run_send(:list) == CommandResult { stdout: "mailed db revision 1\n" }
+    expect run_send(:list) == CommandResult {}
   })
 }
 
 test "runs at the same time mail each revision once" {
   with_tool(() => {
     publish_three()
-    results = simulate(only: [], () => tasks.map_index(3, _ => run_send()))
+    results = simulate(only: [], () => tasks.map_index(3, _ => run_send(:list)))
     expect results.all(result => result.exit_code == 0)
-    expect mailed_ids() == [db_1, db_2, dns_1]
+    expect mailed_ids(announce) == [db_1, db_2, dns_1]
   })
-}
-
-// Starts a run that holds the outbox's lock while the relay takes a minute over each notice.
-fn start_slow_send() -> HostProcess {
-  set_peer("smtp", :slow(1m))
-  sender = start_command(send_command())
-  wait(5s)
-  sender
 }
 
 test "a run that had to wait works from the windows file as it is after the wait" {
@@ -560,14 +519,14 @@ test "a run that had to wait works from the windows file as it is after the wait
     first = start_slow_send()
 
     publish([Revision { ..revision("db", 2), title: "Typo" }])
-    second = start_command(send_command())
+    second = start_command(send_command(:list))
     wait(5s)
     expect first.exit_code() is none and second.exit_code() is none
 
     publish([Revision { ..revision("db", 2), title: "Corrected" }, revision("dns", 1)])
     expect first.wait_for_exit(5m) == 0 and second.wait_for_exit(5m) == 0
-    expect mailed_ids() == [db_1, db_2, dns_1]
-    expect inbox()[1].header("subject") == "Maintenance: Corrected (revision 2)"
+    expect mailed_ids(announce) == [db_1, db_2, dns_1]
+    expect inbox(announce)[1].header("subject") == "Maintenance: Corrected (revision 2)"
   })
 }
 
@@ -575,14 +534,14 @@ test "a run whose outbox is emptied while it waits for the lock mails nothing" {
   with_tool(() => {
     publish([revision("db", 1)])
     set_peer("smtp", :stall)
-    first = start_command(send_command())
+    first = start_command(send_command(:list))
     wait(5s)
-    second = start_command(send_command())
+    second = start_command(send_command(:list))
     wait(5s)
 
     for name in ["window-notices.outbox", "6462.queue"] { remove_file("outbox/{name}") }
     expect first.wait_for_exit(16m) == 1 and second.wait_for_exit(1m) == 3
-    expect mailed_ids() == [db_1]
+    expect mailed_ids(announce) == [db_1]
   })
 }
 
@@ -598,7 +557,7 @@ test "a skip that had to wait works from the outbox as it is after the wait" {
 
 test "every command takes outbox/. for outbox, however else the path is spelled" {
   with_tool(() => {
-    queue_three()
+    queue_three(:list)
     path =
       each("outbox/.", "./outbox/./.", "outbox//.", "outbox/", "outbox/./", "outbox/../outbox/.")
     expect run_command("init --outbox {path}").exit_code == 1
@@ -606,7 +565,8 @@ test "every command takes outbox/. for outbox, however else the path is spelled"
       == CommandResult { stdout: "skipped dns revision 1\n" }
     expect run_command("unskip dns 1 --outbox {path}")
       == CommandResult { stdout: "unskipped dns revision 1\n" }
-    expect run_command(send_command(path)).exit_code == 0 and mailed_ids() == [db_1, db_2, dns_1]
+    expect run_command(send_command(:list, path)).exit_code == 0
+      and mailed_ids(announce) == [db_1, db_2, dns_1]
     expect run_command("status --outbox {path}") == run_command("status --outbox outbox")
   })
 }
@@ -615,46 +575,26 @@ test "runs that spell one outbox differently wait for each other" {
   with_tool(() => {
     publish([revision("db", 1)])
     sender = start_slow_send()
-    second = start_command(send_command(each("outbox/.", "./outbox/./.", "outbox/")))
+    second = start_command(send_command(:list, each("outbox/.", "./outbox/./.", "outbox/")))
     wait(5s)
     expect second.exit_code() is none
     expect sender.wait_for_exit(5m) == 0 and second.wait_for_exit(5m) == 0
-    expect mailed_ids() == [db_1]
+    expect mailed_ids(announce) == [db_1]
   })
 }
 
 test "a skip and a send can overlap at any file operation" {
   with_tool(() => {
-    queue_three()
+    queue_three(:list)
     publish([revision("db", 3)])
     set_peer("smtp", :down)
-    check_concurrent("skip db 1 --outbox outbox", send_command(), reads: ["status --outbox outbox"])
+    check_concurrent("skip db 1 --outbox outbox", send_command(:list), reads: [
+      "status --outbox outbox",
+    ])
   })
 }
 
 // ## Subscribers
-
-const ann_and_bob = `[{"address": "Bob@Example.com"}, {"address": "ann@example.com"}]`
-
-fn subscribe(file: Str) { write_file("subscribers.json", file) }
-
-fn subscribers_command() -> Text {
-  send_command().replace("--to announce@example.com", "--subscribers subscribers.json")
-}
-
-fn send_to_subscribers() -> CommandResult { run_command(subscribers_command()) }
-
-fn status_lines() -> List<Text> {
-  run_command("status --outbox outbox").stdout.lines().map(line => "{line}")
-}
-
-fn inbox_of(address: Str) -> List<OutgoingCall> { Checkpoint {}.outgoing_calls("MAIL {address} ") }
-
-fn ids_for(address: Str) -> List<Text> { inbox_of(address).map(mail => mail.header("message-id")) }
-
-fn about(window: Line, number: RevisionNumber, service: Line) -> Revision {
-  Revision { ..revision(window, number), services: [service] }
-}
 
 test "each subscriber gets a mail of their own about their services, until after they're dropped" {
   with_tool(() => {
@@ -662,7 +602,7 @@ test "each subscriber gets a mail of their own about their services, until after
       `[{"address": "Bob@Example.com"}, {"address": "ann@example.com", "services": ["api"]}]`
     )
     publish([about("db", 1, "api"), about("db", 2, "web"), about("dns", 1, "web")])
-    expect send_to_subscribers() == CommandResult {
+    expect run_send(:subscribers) == CommandResult {
       stdout: """
         mailed db revision 1 for ann@example.com
         mailed db revision 1 for bob@example.com
@@ -673,12 +613,12 @@ test "each subscriber gets a mail of their own about their services, until after
         """,
     }
 
-    expect send_to_subscribers() == CommandResult {}
-    expect ids_for("ann@example.com") == [db_1, db_2]
-    expect ids_for("Bob@Example.com") == [db_1, db_2, dns_1]
-    expect inbox_of("ann@example.com")[1].contains("No longer affected: api")
-    expect inbox_of("ann@example.com").all(mail => not mail.text.lower_ascii().contains("bob"))
-    expect inbox_of("Bob@Example.com")
+    expect run_send(:subscribers) == CommandResult {}
+    expect mailed_ids(ann) == [db_1, db_2]
+    expect mailed_ids(bob) == [db_1, db_2, dns_1]
+    expect inbox(ann)[1].contains("No longer affected: api")
+    expect inbox(ann).all(mail => not mail.text.lower_ascii().contains("bob"))
+    expect inbox(bob)
       .all(mail => mail.header("to") == "Bob@Example.com" and not mail.contains("ann@"))
   })
 }
@@ -687,31 +627,20 @@ test "a revision for nobody is queued, and named by that run alone" {
   with_tool(() => {
     subscribe(each("[]", `[{"address": "ann@example.com", "services": ["API"]}]`))
     publish([revision("web", 1)])
-    expect send_to_subscribers() == CommandResult {
+    expect run_send(:subscribers) == CommandResult {
       exit_code: 1,
       stderr: complaint("web revision 1 goes to nobody, since no subscriber follows it"),
     }
 
     subscribe(ann_and_bob)
-    expect send_to_subscribers() == CommandResult {}
+    expect run_send(:subscribers) == CommandResult {}
     expect status_lines() == ["web revision 1: no subscribers"]
   })
 }
 
-// Leaves the three revisions waiting for Ann and for Bob.
-fn queue_three_for_both() {
-  subscribe(ann_and_bob)
-  publish_three()
-  set_peer("smtp", :down)
-  result = send_to_subscribers()
-  expect result.exit_code == 1 and result.stderr.lines().size == 1
-  expect result.stderr.starts_with("window-notices: db revision 1 for ann@example.com stays queued")
-  set_peer("smtp", :ok)
-}
-
 test "a subscribers file that can't be used is named, and nothing is queued or mailed" {
   with_tool(() => {
-    queue_three_for_both()
+    queue_three(:subscribers)
     publish([revision("db", 3)])
     (file, named) = each(
       ("", "subscribers.json"),
@@ -722,7 +651,7 @@ test "a subscribers file that can't be used is named, and nothing is queued or m
 
     if file == "" { remove_file("subscribers.json") } else { subscribe(file) }
     before = disk_contents()
-    result = send_to_subscribers()
+    result = run_send(:subscribers)
     expect result.exit_code == 1 and result.stdout == "" and result.stderr.contains(named)
     expect disk_contents() == before and Checkpoint {}.outgoing_calls("MAIL").is_empty()
   })
@@ -730,24 +659,19 @@ test "a subscribers file that can't be used is named, and nothing is queued or m
 
 test "send takes either a list or subscribers" {
   with_tool(() => {
-    result = run_command(
-      each(
-        "{subscribers_command()} --to announce@example.com",
-        send_command().replace(" --to announce@example.com", ""),
-      )
-    )
-
+    both_or_neither = each("--subscribers subscribers.json --to {announce}", "")
+    result = run_command(send_with("--outbox outbox --from ops@example.com {both_or_neither}"))
     expect result.exit_code == 2 and result.stderr.contains("either --subscribers or --to")
   })
 }
 
 test "the move waits for the list's notices, goes on from them, and is one way" {
   with_tool(() => {
-    queue_three()
+    queue_three(:list)
     subscribe(`[{"address": "ann@example.com", "services": []}]`)
     publish([revision("db", 3)])
     waiting = disk_contents()
-    expect send_to_subscribers() == CommandResult {
+    expect run_send(:subscribers) == CommandResult {
       exit_code: 1,
       stderr: complaint(
         "nothing was queued or mailed, since a notice to the list is still waiting:"
@@ -759,24 +683,24 @@ test "the move waits for the list's notices, goes on from them, and is one way" 
 
     // A run that queues nothing doesn't make the move.
     publish([])
-    expect run_send().exit_code == 0 and send_to_subscribers() == CommandResult {}
-    expect run_send() == CommandResult {}
+    expect run_send(:list).exit_code == 0 and run_send(:subscribers) == CommandResult {}
+    expect run_send(:list) == CommandResult {}
 
     publish([revision("db", 3)])
-    expect send_to_subscribers().exit_code == 0
-    [mail] = inbox_of("ann@example.com") else panic("Ann has one mail")
+    expect run_send(:subscribers).exit_code == 0
+    [mail] = inbox(ann) else panic("Ann has one mail")
     expect mail.header("in-reply-to") == db_2 and mail.contains("Since revision 2")
 
     publish([revision("dns", 2)])
     moved = disk_contents()
-    expect run_send() == CommandResult {
+    expect run_send(:list) == CommandResult {
       exit_code: 1,
       stderr: complaint(
         "nothing was queued or mailed, since this outbox has moved from the list: use --subscribers"
       ),
     }
 
-    expect disk_contents() == moved and mailed_ids() == [db_1, db_2, dns_1]
+    expect disk_contents() == moved and mailed_ids(announce) == [db_1, db_2, dns_1]
   })
 }
 
@@ -786,7 +710,7 @@ test "status goes by window, revision and address, in byte order for text" {
     publish(
       [("é", 1), ("db-2", 1), ("db", 10), ("db", 9), ("DB", 1)].map(((id, n)) => revision(id, n))
     )
-    expect send_to_subscribers().exit_code == 0
+    expect run_send(:subscribers).exit_code == 0
 
     names = ["DB revision 1", "db revision 9", "db revision 10", "db-2 revision 1", "é revision 1"]
     expect status_lines()
@@ -794,19 +718,15 @@ test "status goes by window, revision and address, in byte order for text" {
   })
 }
 
-fn expect_both_have_all_in_order() {
-  for address in ["ann@example.com", "Bob@Example.com"] { expect_all_in_order(inbox_of(address)) }
-}
-
 test "whatever fails during a run to subscribers, the next one finishes the job" {
   set_time_limit(120s)
   with_tool(() => {
     subscribe(ann_and_bob)
     publish_three()
-    first = simulate(() => send_to_subscribers())
+    first = simulate(() => run_send(:subscribers))
     if each(false, true) { power_loss() }
-    expect send_to_subscribers().exit_code == 0
-    expect_both_have_all_in_order()
+    expect run_send(:subscribers).exit_code == 0
+    for address in [ann, bob] { expect_all_in_order(address) }
 
     // What was reported as mailed had been recorded, so it wasn't sent again.
     for (name, id) in [
@@ -814,27 +734,27 @@ test "whatever fails during a run to subscribers, the next one finishes the job"
       ("db revision 2", db_2),
       ("dns revision 1", dns_1),
     ] {
-      for address in ["ann@example.com", "Bob@Example.com"] {
+      for address in [ann, bob] {
         if first.stdout.contains("{name} for {address.lower_ascii()}") {
-          expect ids_for(address).count(mailed => mailed == id) == 1
+          expect mailed_ids(address).count(mailed => mailed == id) == 1
         }
       }
     }
 
     power_loss()
-    expect send_to_subscribers() == CommandResult {}
+    expect run_send(:subscribers) == CommandResult {}
   })
 }
 
 test "runs that can't write the outbox don't each mail the same copy" {
   with_tool(() => {
-    queue_three_for_both()
+    queue_three(:subscribers)
     set_disk_fault(each(:full, :error))
-    for _ in 0..3 { expect send_to_subscribers().exit_code == 3 }
+    for _ in 0..3 { expect run_send(:subscribers).exit_code == 3 }
 
     set_disk_fault(:ok)
-    expect send_to_subscribers().exit_code == 0
-    expect ids_for("ann@example.com") == [db_1, db_2, dns_1]
+    expect run_send(:subscribers).exit_code == 0
+    expect mailed_ids(ann) == [db_1, db_2, dns_1]
   })
 }
 
@@ -843,7 +763,7 @@ test "status loses no acceptance to a skip that saves the queue whole" {
     subscribe(ann_and_bob)
     publish([revision("db", 1)])
     set_peer("smtp", :slow(1m))
-    _ = start_command(subscribers_command())
+    _ = start_command(send_command(:subscribers))
     wait(90s)
     power_loss()
     expect status_lines() == [
@@ -858,17 +778,15 @@ test "runs at the same time mail each copy once" {
   with_tool(() => {
     subscribe(ann_and_bob)
     publish_three()
-    results = simulate(only: [], () => tasks.map_index(3, _ => send_to_subscribers()))
+    results = simulate(only: [], () => tasks.map_index(3, _ => run_send(:subscribers)))
     expect results.all(result => result.exit_code == 0)
-    expect ids_for(each("ann@example.com", "Bob@Example.com")) == [db_1, db_2, dns_1]
+    expect mailed_ids(each(ann, bob)) == [db_1, db_2, dns_1]
   })
 }
 
-fn run_skip(arguments: Str) -> CommandResult { run_command("skip {arguments} --outbox outbox") }
-
 test "skip gives up only copies that are their address's earliest waiting ones" {
   with_tool(() => {
-    queue_three_for_both()
+    queue_three(:subscribers)
     before = disk_contents()
     for_ann = stays_waiting("db revision 2 for ann@example.com", 1)
     for_bob = stays_waiting("db revision 2 for bob@example.com", 1)
@@ -893,13 +811,9 @@ test "skip gives up only copies that are their address's earliest waiting ones" 
       == "skipped dns revision 1 for ann@example.com\nskipped dns revision 1 for bob@example.com\n"
     expect run_skip("dns 1").exit_code == 1
 
-    expect send_to_subscribers().exit_code == 0
-    expect ids_for("ann@example.com") == [db_1, db_2] and ids_for("Bob@Example.com") == []
+    expect run_send(:subscribers).exit_code == 0
+    expect mailed_ids(ann) == [db_1, db_2] and mailed_ids(bob) == []
   })
-}
-
-fn stays_waiting(name: Str, earlier: RevisionNumber) -> Text {
-  complaint("{name} stays waiting, since revision {earlier} has to be mailed or skipped first")
 }
 
 test "skip names each copy that it leaves waiting, and still gives up the others" {
@@ -920,7 +834,7 @@ test "skip names each copy that it leaves waiting, and still gives up the others
 
 test "a list notice is nobody's to skip by address" {
   with_tool(() => {
-    queue_three()
+    queue_three(:list)
     expect run_skip("db 1 --address announce@example.com").exit_code == 1
     expect status_lines()[0] == "db revision 1: waiting"
   })
@@ -929,7 +843,7 @@ test "a list notice is nobody's to skip by address" {
 test "the ticket's outbox moves from the list, and keeps track of each copy" {
   with_tool(() => {
     publish([about("dns", 1, "dns")])
-    expect run_send().exit_code == 0
+    expect run_send(:list).exit_code == 0
     set_peer("smtp", :down)
 
     subscribe(
@@ -944,7 +858,7 @@ test "the ticket's outbox moves from the list, and keeps track of each copy" {
       about("dns", 1, "dns"),
       about("dns", 2, "dns"),
     ])
-    first = send_to_subscribers()
+    first = run_send(:subscribers)
     expect first.exit_code == 1 and first.stdout == "" and first.stderr.contains("nobody")
 
     subscribe(
@@ -952,7 +866,7 @@ test "the ticket's outbox moves from the list, and keeps track of each copy" {
         + `{"address": "di@example.com", "services": ["api"]}]`
     )
     publish([about("db", 3, "billing"), about("db", 10, "billing"), about("web", 1, "API")])
-    second = send_to_subscribers()
+    second = run_send(:subscribers)
     expect second.exit_code == 1 and second.stdout == "" and second.stderr.contains("queued")
 
     expect run_skip("db 2") == CommandResult {
@@ -965,10 +879,10 @@ test "the ticket's outbox moves from the list, and keeps track of each copy" {
       == CommandResult { stdout: "skipped dns revision 2 for ann@example.com\n" }
 
     publish([about("db", 11, "billing")])
-    to_list = run_send()
+    to_list = run_send(:list)
     expect to_list.exit_code == 1 and to_list.stderr.contains("--subscribers")
     subscribe(`[{"address": "cy@example.com"}, {"address": "CY@example.com", "services": ["api"]}]`)
-    repeated = send_to_subscribers()
+    repeated = run_send(:subscribers)
     expect repeated.exit_code == 1 and repeated.stderr.contains("cy@example.com")
 
     expect status_lines() == [
@@ -989,38 +903,16 @@ test "the ticket's outbox moves from the list, and keeps track of each copy" {
 
 test "a copy is skipped or mailed, and not both, when the two commands race" {
   with_tool(() => {
-    queue_three_for_both()
-    commands = [subscribers_command(), "skip db 1 --address ann@example.com --outbox outbox"]
+    queue_three(:subscribers)
+    commands = [send_command(:subscribers), "skip db 1 --address ann@example.com --outbox outbox"]
     results = simulate(only: [], () => tasks.map_index(2, i => run_command(commands[i])))
-    expect ids_for("Bob@Example.com") == [db_1, db_2, dns_1]
-    expect ids_for("ann@example.com")
+    expect mailed_ids(bob) == [db_1, db_2, dns_1]
+    expect mailed_ids(ann)
       == if results[1].exit_code == 0 { [db_2, dns_1] } else { [db_1, db_2, dns_1] }
   })
 }
 
 // ## Undoing a skip
-
-fn run_unskip(arguments: Str) -> CommandResult { run_command("unskip {arguments} --outbox outbox") }
-
-// Writes a queue as earlier releases did. Its revisions are numbered from 1, and have these fields.
-fn write_queue(window: Str, fields: [Str]) {
-  entries = List.filled_by(fields.size, at => {
-    `{"revision":{"window":"`
-      + window
-      + `","revision":`
-      + "{at + 1}"
-      + `,"title":"Upgrade",`
-      + `"start":"2027-03-06T22:00:00.000Z","end":"2027-03-07T02:00:00.000Z","services":["api"],`
-      + `"note":""},"queued_at":"2027-01-07T14:03:40.711887Z",`
-      + fields[at]
-      + "}"
-  })
-
-  write_file(
-    "outbox/{codec.hex(window)}.queue",
-    `{"window":"` + window + `","entries":[` + entries.join(",") + "]}",
-  )
-}
 
 test "unskip puts back the skipped copies that were asked for, but no list notice after the move" {
   with_tool(() => {
@@ -1068,12 +960,12 @@ test "a list notice that is put back holds up the move until it is mailed" {
     write_queue("db", [`"state":"accepted"`, `"state":"skipped"`])
     expect run_unskip("db 2 --address announce@example.com").exit_code == 1
     expect run_unskip("db 2") == CommandResult { stdout: "unskipped db revision 2\n" }
-    expect mailed_ids() == []
+    expect mailed_ids(announce) == []
 
     publish([])
     subscribe(ann_and_bob)
-    expect send_to_subscribers().stderr.contains("a notice to the list is still waiting")
-    expect run_send() == CommandResult { stdout: "mailed db revision 2\n" }
+    expect run_send(:subscribers).stderr.contains("a notice to the list is still waiting")
+    expect run_send(:list) == CommandResult { stdout: "mailed db revision 2\n" }
   })
 }
 
@@ -1088,7 +980,7 @@ test "a revision for nobody has made the move, so no list notice is put back" {
 
 test "unskip changes nothing if nothing that was asked for is skipped" {
   with_tool(() => {
-    queue_three_for_both()
+    queue_three(:subscribers)
     expect run_skip("dns 1 --address ann@example.com").exit_code == 0
     before = disk_contents()
     for arguments in ["db 1", "dns 2", "web 1", "dns 1 --address cy@example.com"] {
@@ -1106,20 +998,20 @@ test "a copy that is put back is the same mail as before, and goes to nobody els
   with_tool(() => {
     subscribe(ann_and_bob)
     publish([revision("db", 1)])
-    expect send_to_subscribers().exit_code == 0
+    expect run_send(:subscribers).exit_code == 0
 
     publish([revision("db", 2)])
     set_peer("smtp", :drop)
-    expect send_to_subscribers().exit_code == 1
+    expect run_send(:subscribers).exit_code == 1
     expect run_skip("db 2 --address ann@example.com").exit_code == 0
     set_peer("smtp", :ok)
-    expect send_to_subscribers().exit_code == 0
+    expect run_send(:subscribers).exit_code == 0
 
     wait(24h)
-    expect run_unskip("db 2").exit_code == 0 and ids_for("ann@example.com") == [db_1, db_2]
-    expect send_to_subscribers()
+    expect run_unskip("db 2").exit_code == 0 and mailed_ids(ann) == [db_1, db_2]
+    expect run_send(:subscribers)
       == CommandResult { stdout: "mailed db revision 2 for ann@example.com\n" }
-    [_, first, second] = inbox_of("ann@example.com") else panic("Ann has three mails")
+    [_, first, second] = inbox(ann) else panic("Ann has three mails")
     expect second.text == first.text
   })
 }
@@ -1129,7 +1021,7 @@ test "a copy isn't put back once a later one may have arrived, but the others ar
     subscribe(ann_and_bob)
     publish([revision("db", 1)])
     set_peer("smtp", :down)
-    _ = send_to_subscribers()
+    _ = run_send(:subscribers)
     expect run_skip("db 1").exit_code == 0
 
     // Revision 2 reaches Ann, whether or not the relay confirms it. Bob is away when it's queued.
@@ -1137,7 +1029,7 @@ test "a copy isn't put back once a later one may have arrived, but the others ar
     subscribe(`[{"address": "ann@example.com"}]`)
     publish([revision("db", 2)])
     set_peer("smtp", if state == "accepted" { :ok } else { :drop })
-    _ = send_to_subscribers()
+    _ = run_send(:subscribers)
     if state == "skipped" { expect run_skip("db 2").exit_code == 0 }
 
     fate = if state == "accepted" { "was accepted" } else { "is {state} but may have arrived" }
@@ -1158,15 +1050,15 @@ test "a copy isn't put back once a later one may have arrived, but the others ar
 
     set_peer("smtp", :ok)
     subscribe(ann_and_bob)
-    expect send_to_subscribers().exit_code == 0
-    expect ids_for("ann@example.com") == if state == "waiting" { [db_2, db_2] } else { [db_2] }
-    expect ids_for("Bob@Example.com") == [db_1, db_2]
+    expect run_send(:subscribers).exit_code == 0
+    expect mailed_ids(ann) == if state == "waiting" { [db_2, db_2] } else { [db_2] }
+    expect mailed_ids(bob) == [db_1, db_2]
   })
 }
 
 // Leaves db's revisions waiting for Ann and for Bob, and dns's skipped for both.
 fn skip_dns_for_both() {
-  queue_three_for_both()
+  queue_three(:subscribers)
   expect run_skip("dns 1").exit_code == 0
 }
 
@@ -1187,12 +1079,12 @@ test "whatever fails during an unskip, a copy that is reported as put back is ma
     skip_dns_for_both()
     result = simulate(() => run_unskip("dns 1 --address ann@example.com"))
     power_loss()
-    expect send_to_subscribers().exit_code == 0
-    expect ids_for("Bob@Example.com") == [db_1, db_2]
+    expect run_send(:subscribers).exit_code == 0
+    expect mailed_ids(bob) == [db_1, db_2]
     if result.exit_code == 0 or result.stdout.contains("unskipped") {
-      expect ids_for("ann@example.com") == [db_1, db_2, dns_1]
+      expect mailed_ids(ann) == [db_1, db_2, dns_1]
     } else {
-      expect ids_for("ann@example.com").filter(id => id != dns_1) == [db_1, db_2]
+      expect mailed_ids(ann).filter(id => id != dns_1) == [db_1, db_2]
     }
   })
 }
@@ -1202,23 +1094,23 @@ test "whatever fails during an unskip, it loses no acceptance that is beside the
     subscribe(ann_and_bob)
     publish([revision("db", 1)])
     set_peer("smtp", :down)
-    _ = send_to_subscribers()
+    _ = run_send(:subscribers)
     set_peer("smtp", :ok)
     expect run_skip("db 1 --address bob@example.com").exit_code == 0
-    expect send_to_subscribers().exit_code == 0
+    expect run_send(:subscribers).exit_code == 0
     expect read_file("outbox/6462.queue.recent") is not none
 
     _ = simulate(() => run_unskip("db 1"))
     power_loss()
     _ = run_unskip("db 1")
-    expect send_to_subscribers().exit_code == 0
-    expect ids_for("ann@example.com") == [db_1] and ids_for("Bob@Example.com") == [db_1]
+    expect run_send(:subscribers).exit_code == 0
+    expect mailed_ids(ann) == [db_1] and mailed_ids(bob) == [db_1]
   })
 }
 
 test "an unskip that had to wait works from the outbox as it is after the wait" {
   with_tool(() => {
-    queue_three()
+    queue_three(:list)
     expect run_skip("dns 1").exit_code == 0
     publish([])
     sender = start_slow_send()
@@ -1235,11 +1127,14 @@ test "a copy is put back before a later one is mailed, or not at all, when the t
   with_tool(() => {
     skip_dns_for_both()
     publish([revision("dns", 2)])
-    commands = [subscribers_command(), "unskip dns 1 --address ann@example.com --outbox outbox"]
+    commands = [
+      send_command(:subscribers),
+      "unskip dns 1 --address ann@example.com --outbox outbox",
+    ]
     results = simulate(only: [], () => tasks.map_index(2, i => run_command(commands[i])))
-    expect send_to_subscribers() == CommandResult {}
-    expect ids_for("Bob@Example.com") == [db_1, db_2, dns_2]
-    expect ids_for("ann@example.com")
+    expect run_send(:subscribers) == CommandResult {}
+    expect mailed_ids(bob) == [db_1, db_2, dns_2]
+    expect mailed_ids(ann)
       == if results[1].exit_code == 0 { [db_1, db_2, dns_1, dns_2] } else { [db_1, db_2, dns_2] }
   })
 }
@@ -1261,7 +1156,7 @@ test "a list notice's unskip and the move can overlap at any file operation" {
     subscribe(ann_and_bob)
     publish([revision("db", 1)])
     set_peer("smtp", :down)
-    check_concurrent("unskip dns 1 --outbox outbox", subscribers_command(), reads: [
+    check_concurrent("unskip dns 1 --outbox outbox", send_command(:subscribers), reads: [
       "status --outbox outbox",
     ])
   })
@@ -1274,56 +1169,26 @@ test "someone who returns is mailed the latest revision too, whatever the window
     subscribe(ann_and_bob)
     publish([revision("db", 1)])
     set_peer("smtp", :down)
-    _ = send_to_subscribers()
+    _ = run_send(:subscribers)
 
     set_peer("smtp", :ok)
     subscribe(`[{"address": "bob@example.com"}]`)
     publish([Revision { ..revision("db", 2), start: at("2027-03-05T22:00:00Z") }])
-    expect send_to_subscribers().exit_code == 0
+    expect run_send(:subscribers).exit_code == 0
 
     wait(24h)
     subscribe(ann_and_bob)
     windows_file = each("unchanged", "[]", "broken")
     if windows_file != "unchanged" { write_file("windows.json", windows_file) }
-    result = send_to_subscribers()
+    result = run_send(:subscribers)
     expect result.stdout
       == "mailed db revision 1 for ann@example.com\nmailed db revision 2 for ann@example.com\n"
     expect result.exit_code == if windows_file == "broken" { 1 } else { 0 }
 
     // But for its address, it is the mail that Bob had a day earlier.
-    expect inbox_of("ann@example.com")[1].text.replace("ann@", "bob@")
-      == inbox_of("bob@example.com")[1].text
-    expect send_to_subscribers().stdout == ""
+    expect inbox(ann)[1].text.replace("ann@", "bob@") == inbox("bob@example.com")[1].text
+    expect run_send(:subscribers).stdout == ""
   })
-}
-
-// Returns a queue entry's field for copies such as "ann:waiting".
-fn copies_field(copies: Str) -> Text {
-  pairs = copies.words().map(one => `"` + one.replace(":", `@example.com":"`) + `"`)
-  `"copies":{` + pairs.join(",") + "}"
-}
-
-const five_subscribers =
-  `[{"address": "ann@example.com", "services": ["api"]}, {"address": "bob@example.com"},`
-    + `{"address": "Cy@Example.com", "services": []},`
-    + `{"address": "di@example.com", "services": ["api"]}, {"address": "fay@example.com"}]`
-
-// Writes an outbox in which only Bob is up to date, and runs `send` on it while the relay is down.
-fn send_after_absences() {
-  to_bob = copies_field("bob:accepted")
-  write_queue("db", [
-    copies_field("ann:waiting bob:accepted cy:accepted di:skipped ed:accepted"),
-    to_bob,
-    to_bob,
-  ])
-
-  write_queue("dns", [`"state":"accepted"`, to_bob])
-  write_queue("web", [copies_field("bob:accepted cy:accepted"), to_bob])
-  publish([about("web", 3, "web")])
-  subscribe(five_subscribers)
-  set_peer("smtp", :down)
-  result = send_to_subscribers()
-  expect result.exit_code == 1 and result.stdout == "" and result.stderr.contains("queued")
 }
 
 test "only those in the file who had a copy of their own get one, and only of the latest revision" {
@@ -1357,7 +1222,7 @@ test "only those in the file who had a copy of their own get one, and only of th
     subscribe(
       five_subscribers.replace("}]", `}, {"address": "ed@example.com", "services": ["dns"]}]`)
     )
-    result = send_to_subscribers()
+    result = run_send(:subscribers)
     expect result.exit_code == 1 and result.stdout == "" and result.stderr.contains("windows")
     expect status_lines()
       == lines[..8]
@@ -1372,10 +1237,10 @@ test "only those in the file who had a copy of their own get one, and only of th
 
 // Ann has had revision 1 and Bob revision 2, whose acceptance is still beside the queue.
 fn return_after_revision_2() {
-  for (number, address) in [(1, "ann@example.com"), (2, "Bob@Example.com")] {
+  for (number, address) in [(1, ann), (2, bob)] {
     subscribe(`[{"address": "` + address + `"}]`)
     publish([revision("db", number)])
-    expect send_to_subscribers().exit_code == 0
+    expect run_send(:subscribers).exit_code == 0
   }
 
   subscribe(ann_and_bob)
@@ -1384,22 +1249,22 @@ fn return_after_revision_2() {
 test "whatever fails as someone returns, they get the latest revision and nobody else is mailed" {
   with_tool(() => {
     return_after_revision_2()
-    _ = simulate(() => send_to_subscribers())
+    _ = simulate(() => run_send(:subscribers))
     power_loss()
-    expect send_to_subscribers().exit_code == 0
+    expect run_send(:subscribers).exit_code == 0
 
-    var ids = ids_for("ann@example.com")
+    var ids = mailed_ids(ann)
     ids.dedup()
-    expect ids == [db_1, db_2] and ids_for("Bob@Example.com") == [db_2]
+    expect ids == [db_1, db_2] and mailed_ids(bob) == [db_2]
   })
 }
 
 test "runs at the same time mail someone who returns once, with what has changed" {
   with_tool(() => {
     return_after_revision_2()
-    results = simulate(only: [], () => tasks.map_index(3, _ => send_to_subscribers()))
+    results = simulate(only: [], () => tasks.map_index(3, _ => run_send(:subscribers)))
     expect results.all(result => result.exit_code == 0)
-    [_, second] = inbox_of("ann@example.com") else panic("Ann has two mails")
+    [_, second] = inbox(ann) else panic("Ann has two mails")
     expect second.header("in-reply-to") == db_1 and second.contains("Since revision 1")
   })
 }
