@@ -7,10 +7,10 @@ import server/scenarios {
 }
 import windows/samples { at, revision }
 import ./end_to_end/helpers {
-  about, ann, ann_and_bob, announce, bob, complaint, created, db_1, db_2, disk_contents, dns_1,
-  dns_2, five_subscribers, inbox, mailed_ids, publish, publish_three, queue_three, run_send,
-  run_skip, run_unskip, send_after_absences, send_command, send_with, start_slow_send, status_lines,
-  stays_waiting, subscribe, write_queue,
+  Mailing, copy_name, about, ann, ann_and_bob, announce, bob, complaint, created, db_1, db_2,
+  disk_contents, dns_1, dns_2, five_subscribers, inbox, mailed_ids, publish, publish_three,
+  queue_three, run_send, run_skip, run_unskip, send_after_absences, send_command, send_with,
+  start_slow_send, status_lines, stays_waiting, subscribe, write_queue,
 }
 
 with scenarios
@@ -248,15 +248,16 @@ test "status lists each revision, even while a run is sending" {
   })
 }
 
-test "runs that can't write the outbox don't each mail the same notice" {
+test "runs that can't write the outbox don't each mail the same copy" {
   with_tool(() => {
-    queue_three(:list)
+    mailing = each(Mailing.all)
+    queue_three(mailing)
     set_disk_fault(each(:full, :error))
-    for _ in 0..3 { expect run_send(:list).exit_code == 3 }
+    for _ in 0..3 { expect run_send(mailing).exit_code == 3 }
 
     set_disk_fault(:ok)
-    expect run_send(:list).exit_code == 0
-    expect mailed_ids(announce) == [db_1, db_2, dns_1]
+    expect run_send(mailing).exit_code == 0
+    for address in mailing.addresses() { expect mailed_ids(address) == [db_1, db_2, dns_1] }
   })
 }
 
@@ -350,13 +351,17 @@ test "a notice that undoes a skipped one doesn't say that nothing has changed" {
   })
 }
 
-test "a revision is skipped or mailed, and not both, when the two commands race" {
+test "a copy is skipped or mailed, and not both, when the two commands race" {
   with_tool(() => {
-    queue_three(:list)
-    commands = [send_command(:list), "skip db 1 --outbox outbox"]
+    mailing = each(Mailing.all)
+    queue_three(mailing)
+    asked = if mailing is :list { "db 1" } else { "db 1 --address {ann}" }
+    commands = [send_command(mailing), "skip {asked} --outbox outbox"]
     results = simulate(only: [], () => tasks.map_index(2, i => run_command(commands[i])))
-    expect mailed_ids(announce)
-      == if results[1].exit_code == 0 { [db_2, dns_1] } else { [db_1, db_2, dns_1] }
+    for address in mailing.addresses() {
+      is_skipped = results[1].exit_code == 0 and address != bob
+      expect mailed_ids(address) == if is_skipped { [db_2, dns_1] } else { [db_1, db_2, dns_1] }
+    }
   })
 }
 
@@ -410,25 +415,29 @@ fn expect_all_in_order(address: Str) {
 }
 
 test "whatever fails during a run, the next one finishes the job" {
+  set_time_limit(120s)
   with_tool(() => {
+    mailing = each(Mailing.all)
+    subscribe(ann_and_bob)
     publish_three()
-    first = simulate(() => run_send(:list))
-    expect run_send(:list).exit_code == 0
-    expect_all_in_order(announce)
+    first = simulate(() => run_send(mailing))
+    if each(false, true) { power_loss() }
+    expect run_send(mailing).exit_code == 0
 
-    // What was reported as mailed had been recorded, so it wasn't sent again.
-    for (name, id) in [
-      ("db revision 1", db_1),
-      ("db revision 2", db_2),
-      ("dns revision 1", dns_1),
-    ] {
-      if first.stdout.contains(name) {
-        expect mailed_ids(announce).count(mailed => mailed == id) == 1
+    notices = [("db revision 1", db_1), ("db revision 2", db_2), ("dns revision 1", dns_1)]
+    for address in mailing.addresses() {
+      expect_all_in_order(address)
+
+      // What was reported as mailed had been recorded, so it wasn't sent again.
+      for (name, id) in notices {
+        if first.stdout.contains(copy_name(name, address)) {
+          expect mailed_ids(address).count(mailed => mailed == id) == 1
+        }
       }
     }
 
     power_loss()
-    expect run_send(:list) == CommandResult {}
+    expect run_send(mailing) == CommandResult {}
   })
 }
 
@@ -504,12 +513,14 @@ test "a window that is long over, or far off, is announced like any other" {
   })
 }
 
-test "runs at the same time mail each revision once" {
+test "runs at the same time mail each copy once" {
   with_tool(() => {
+    mailing = each(Mailing.all)
+    subscribe(ann_and_bob)
     publish_three()
-    results = simulate(only: [], () => tasks.map_index(3, _ => run_send(:list)))
+    results = simulate(only: [], () => tasks.map_index(3, _ => run_send(mailing)))
     expect results.all(result => result.exit_code == 0)
-    expect mailed_ids(announce) == [db_1, db_2, dns_1]
+    for address in mailing.addresses() { expect mailed_ids(address) == [db_1, db_2, dns_1] }
   })
 }
 
@@ -718,46 +729,6 @@ test "status goes by window, revision and address, in byte order for text" {
   })
 }
 
-test "whatever fails during a run to subscribers, the next one finishes the job" {
-  set_time_limit(120s)
-  with_tool(() => {
-    subscribe(ann_and_bob)
-    publish_three()
-    first = simulate(() => run_send(:subscribers))
-    if each(false, true) { power_loss() }
-    expect run_send(:subscribers).exit_code == 0
-    for address in [ann, bob] { expect_all_in_order(address) }
-
-    // What was reported as mailed had been recorded, so it wasn't sent again.
-    for (name, id) in [
-      ("db revision 1", db_1),
-      ("db revision 2", db_2),
-      ("dns revision 1", dns_1),
-    ] {
-      for address in [ann, bob] {
-        if first.stdout.contains("{name} for {address.lower_ascii()}") {
-          expect mailed_ids(address).count(mailed => mailed == id) == 1
-        }
-      }
-    }
-
-    power_loss()
-    expect run_send(:subscribers) == CommandResult {}
-  })
-}
-
-test "runs that can't write the outbox don't each mail the same copy" {
-  with_tool(() => {
-    queue_three(:subscribers)
-    set_disk_fault(each(:full, :error))
-    for _ in 0..3 { expect run_send(:subscribers).exit_code == 3 }
-
-    set_disk_fault(:ok)
-    expect run_send(:subscribers).exit_code == 0
-    expect mailed_ids(ann) == [db_1, db_2, dns_1]
-  })
-}
-
 test "status loses no acceptance to a skip that saves the queue whole" {
   with_tool(() => {
     subscribe(ann_and_bob)
@@ -771,16 +742,6 @@ test "status loses no acceptance to a skip that saves the queue whole" {
       "db revision 1 for bob@example.com: waiting",
     ]
     check_concurrent("skip db 1 --outbox outbox", "status --outbox outbox")
-  })
-}
-
-test "runs at the same time mail each copy once" {
-  with_tool(() => {
-    subscribe(ann_and_bob)
-    publish_three()
-    results = simulate(only: [], () => tasks.map_index(3, _ => run_send(:subscribers)))
-    expect results.all(result => result.exit_code == 0)
-    expect mailed_ids(each(ann, bob)) == [db_1, db_2, dns_1]
   })
 }
 
@@ -898,17 +859,6 @@ test "the ticket's outbox moves from the list, and keeps track of each copy" {
       "dns revision 2 for bob@example.com: waiting",
       "web revision 1: no subscribers",
     ]
-  })
-}
-
-test "a copy is skipped or mailed, and not both, when the two commands race" {
-  with_tool(() => {
-    queue_three(:subscribers)
-    commands = [send_command(:subscribers), "skip db 1 --address ann@example.com --outbox outbox"]
-    results = simulate(only: [], () => tasks.map_index(2, i => run_command(commands[i])))
-    expect mailed_ids(bob) == [db_1, db_2, dns_1]
-    expect mailed_ids(ann)
-      == if results[1].exit_code == 0 { [db_2, dns_1] } else { [db_1, db_2, dns_1] }
   })
 }
 

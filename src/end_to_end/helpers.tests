@@ -36,6 +36,11 @@ pub table Mailing | option: Str {
   subscribers     | "--subscribers subscribers.json"
 }
 
+// Returns whom it mails, if the subscribers are Ann and Bob.
+pub fn Mailing.addresses(self) -> List<Text> {
+  if self is :list { [announce] } else { [ann, bob] }
+}
+
 // Returns a `send` that has the windows file, the relay and these options.
 pub fn send_with(options: Str) -> Text {
   "send windows.json --relay {mail_relay_address("smtp")} {options}"
@@ -67,6 +72,11 @@ pub const created = CommandResult { stdout: "created the outbox\n" }
 
 pub fn complaint(message: Str) -> Text { "window-notices: {message}\n" }
 
+// Returns what the program calls this address's copy of a revision such as "db revision 1".
+pub fn copy_name(name: Str, address: Str) -> Text {
+  if address == announce { name } else { "{name} for {address.lower_ascii()}" }
+}
+
 pub fn stays_waiting(name: Str, earlier: RevisionNumber) -> Text {
   complaint("{name} stays waiting, since revision {earlier} has to be mailed or skipped first")
 }
@@ -95,11 +105,11 @@ pub fn mailed_ids(address: Str) -> List<Text> {
 
 // Leaves the three revisions waiting for the list, or for Ann and for Bob.
 pub fn queue_three(mailing: Mailing) {
-  if mailing is :subscribers { subscribe(ann_and_bob) }
+  subscribe(ann_and_bob)
   publish_three()
   set_peer("smtp", :down)
   result = run_send(mailing)
-  first = if mailing is :list { "db revision 1" } else { "db revision 1 for {ann}" }
+  first = copy_name("db revision 1", mailing.addresses()[0])
   expect result.exit_code == 1 and result.stderr.lines().size == 1
   expect result.stderr.starts_with("window-notices: {first} stays queued")
   set_peer("smtp", :ok)
