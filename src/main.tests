@@ -1,13 +1,13 @@
 // These tests run the real main on a simulated machine, beside a relay.
 import tasks
 import server/scenarios {
-  CommandResult, Checkpoint, HostProcess, OutgoingCall, becomes_true, check_concurrent,
-  mail_relay_address, main_host, power_loss, read_file, remove_file, run_command,
-  set_certificate_problem, set_disk_fault, set_peer, start_command, wait, write_file,
+  CommandResult, Checkpoint, becomes_true, check_concurrent, mail_relay_address, power_loss,
+  read_file, remove_file, run_command, set_certificate_problem, set_disk_fault, set_peer,
+  start_command, wait, write_file,
 }
 import windows/samples { at, revision }
 import ./end_to_end/helpers {
-  Mailing, copy_name, about, ann, ann_and_bob, announce, bob, complaint, created, db_1, db_2,
+  Mailing, about, ann, ann_and_bob, announce, bob, complaint, copy_name, created, db_1, db_2,
   disk_contents, dns_1, dns_2, five_subscribers, inbox, mailed_ids, publish, publish_three,
   queue_three, run_send, run_skip, run_unskip, send_after_absences, send_command, send_with,
   start_slow_send, status_lines, stays_waiting, subscribe, write_queue,
@@ -16,51 +16,12 @@ import ./end_to_end/helpers {
 with scenarios
 
 // The scene begins with nothing queued in the folder `outbox`.
-fn with_tool(settings: [Str] = [], scene: fn()) {
+pub fn with_tool(settings: [Str] = [], scene: fn()) {
   _ = mail_relay_address("smtp")
   scenarios.run(main, autostart: false, settings: settings, () => {
     expect run_command("init --outbox outbox") == created
     scene()
   })
-}
-
-test "init starts an outbox with nothing queued, and only once" {
-  with_tool(() => {
-    expect run_command("init --outbox mail/box") == created
-    power_loss()
-    expect run_command("status --outbox mail/box") == CommandResult {}
-    expect run_command("init --outbox mail/box")
-      == CommandResult { exit_code: 1, stderr: complaint(`"mail/box" is already an outbox`) }
-  })
-}
-
-test "init exits with 3 if it can't write, and can then be run again" {
-  with_tool(() => {
-    write_file("taken", "a file")
-    expect run_command("init --outbox {each("taken", "taken/box")}").exit_code == 3
-    expect read_file("taken") == "a file"
-
-    set_disk_fault(each(:full, :error))
-    result = run_command("init --outbox box")
-    expect result.exit_code == 3 and result.stdout == ""
-
-    set_disk_fault(:ok)
-    expect run_command("init --outbox box") == created
-  })
-}
-
-test "whatever fails during init, an outbox that is reported as created lasts" {
-  with_tool(() => {
-    first = simulate(() => run_command("init --outbox mail/box"))
-    power_loss()
-    second = run_command("init --outbox mail/box")
-    if first.exit_code == 0 or first.stdout.contains("created") { expect second.exit_code == 1 }
-    expect run_command("status --outbox mail/box") == CommandResult {}
-  })
-}
-
-test "two runs of init can overlap at any file operation" {
-  with_tool(() => check_concurrent("init --outbox mail/box", "init --outbox mail/box"))
 }
 
 test "each revision is mailed once, whether the file keeps old ones or not" {
@@ -138,113 +99,6 @@ test "a sender whose domain can't greet the relay ends the run's sending" {
           "db revision 1 stays queued, like all that aren't mailed yet: the sender's domain isn't a host name"
         ),
       }
-  })
-}
-
-test "a mistyped outbox or an empty mount point doesn't mail everything again" {
-  with_tool(() => {
-    publish_three()
-    expect run_send(:list).exit_code == 0
-
-    main_host().edit_disk(disk => { disk.folders["mnt"] = true })
-    result = run_command(send_command(:list, each("outbxo", "mnt")))
-    expect mailed_ids(announce) == [db_1, db_2, dns_1]
-    expect result.exit_code == 3
-  })
-}
-
-test "without an outbox, a command creates nothing, mails nothing, and points to init" {
-  with_tool(() => {
-    publish_three()
-    main_host().edit_disk(disk => { disk.folders["empty"] = true })
-    for name in ["other.txt", ".6462.queue", "below/6462.queue"] { write_file("mnt/{name}", "") }
-    before = disk_contents()
-
-    for path in ["box", "mail/box", "empty", "mnt", "mnt/other.txt"] {
-      others = ["status", "skip db 1", "unskip db 1"].map(start => "{start} --outbox {path}")
-      for command in [send_command(:list, path)] + others {
-        expect run_command(command) == CommandResult {
-          exit_code: 3,
-          stderr: complaint(
-            "the outbox can't be used: there is none at {path}:"
-              + " check the path and its disk, or start a new outbox with init"
-          ),
-        }
-      }
-    }
-
-    expect disk_contents() == before and mailed_ids(announce) == []
-  })
-}
-
-test "an outbox from before init goes on working, and init leaves it as it is" {
-  with_tool(() => {
-    write_file(
-      "old/6462.queue",
-      `{"window":"db","entries":[{"revision":{"window":"db","revision":1,"title":"Database upgrade",`
-        + `"start":"2027-03-06T22:00:00.000Z","end":"2027-03-07T02:00:00.000Z","services":["api"],`
-        + `"note":""},"queued_at":"2027-01-07T12:25:15.413523Z","state":"accepted"}]}`,
-    )
-
-    before = disk_contents()
-    expect run_command("init --outbox old").exit_code == 1
-    expect disk_contents() == before
-
-    publish([Revision { ..revision("db", 1), services: ["api"] }])
-    expect run_command(send_command(:list, "old")) == CommandResult {}
-    publish([revision("db", 2)])
-    expect run_command(send_command(:list, "old"))
-      == CommandResult { stdout: "mailed db revision 2\n" }
-  })
-}
-
-test "init keeps what is queued, and doesn't wait for a run that is sending" {
-  with_tool(() => {
-    publish([revision("db", 1)])
-    sender = start_slow_send()
-    expect run_command("init --outbox outbox").exit_code == 1
-    expect run_command("status --outbox outbox").stdout == "db revision 1: waiting\n"
-    expect sender.wait_for_exit(5m) == 0
-  })
-}
-
-test "init and a send can overlap at any file operation" {
-  with_tool(() => {
-    publish([revision("db", 1)])
-    set_peer("smtp", :down)
-    check_concurrent("init --outbox box", send_command(:list, "box"), reads: [
-      "status --outbox box",
-    ])
-  })
-}
-
-test "a damaged outbox stops every command, and nothing is mailed again" {
-  with_tool(() => {
-    publish([revision("db", 1)])
-    _ = run_send(:list)
-    write_file("outbox/6462.queue", "")
-    others = ["status", "skip dns 1", "unskip dns 1"].map(start => "{start} --outbox outbox")
-    for command in [send_command(:list)] + others {
-      result = run_command(command)
-      expect result.exit_code == 3 and result.stderr.contains(`"6462.queue" is damaged`)
-    }
-
-    expect mailed_ids(announce) == [db_1]
-  })
-}
-
-test "status lists each revision, even while a run is sending" {
-  with_tool(() => {
-    publish([revision("db", 1)])
-    _ = run_send(:list)
-
-    publish([revision("db", 2)])
-    set_peer("smtp", :stall)
-    sender = start_command(send_command(:list))
-    wait(5s)
-    expect run_command("status --outbox outbox")
-      == CommandResult { stdout: "db revision 1: accepted\ndb revision 2: waiting\n" }
-    expect sender.wait_for_exit(16m) == 1
   })
 }
 
@@ -513,49 +367,6 @@ test "a window that is long over, or far off, is announced like any other" {
   })
 }
 
-test "runs at the same time mail each copy once" {
-  with_tool(() => {
-    mailing = each(Mailing.all)
-    subscribe(ann_and_bob)
-    publish_three()
-    results = simulate(only: [], () => tasks.map_index(3, _ => run_send(mailing)))
-    expect results.all(result => result.exit_code == 0)
-    for address in mailing.addresses() { expect mailed_ids(address) == [db_1, db_2, dns_1] }
-  })
-}
-
-test "a run that had to wait works from the windows file as it is after the wait" {
-  with_tool(() => {
-    publish([revision("db", 1)])
-    first = start_slow_send()
-
-    publish([Revision { ..revision("db", 2), title: "Typo" }])
-    second = start_command(send_command(:list))
-    wait(5s)
-    expect first.exit_code() is none and second.exit_code() is none
-
-    publish([Revision { ..revision("db", 2), title: "Corrected" }, revision("dns", 1)])
-    expect first.wait_for_exit(5m) == 0 and second.wait_for_exit(5m) == 0
-    expect mailed_ids(announce) == [db_1, db_2, dns_1]
-    expect inbox(announce)[1].header("subject") == "Maintenance: Corrected (revision 2)"
-  })
-}
-
-test "a run whose outbox is emptied while it waits for the lock mails nothing" {
-  with_tool(() => {
-    publish([revision("db", 1)])
-    set_peer("smtp", :stall)
-    first = start_command(send_command(:list))
-    wait(5s)
-    second = start_command(send_command(:list))
-    wait(5s)
-
-    for name in ["window-notices.outbox", "6462.queue"] { remove_file("outbox/{name}") }
-    expect first.wait_for_exit(16m) == 1 and second.wait_for_exit(1m) == 3
-    expect mailed_ids(announce) == [db_1]
-  })
-}
-
 test "a skip that had to wait works from the outbox as it is after the wait" {
   with_tool(() => {
     publish([revision("db", 1)])
@@ -563,34 +374,6 @@ test "a skip that had to wait works from the outbox as it is after the wait" {
     skipper = start_command("skip db 1 --outbox outbox")
     expect sender.wait_for_exit(5m) == 0 and skipper.wait_for_exit(5m) == 1
     expect run_command("status --outbox outbox").stdout == "db revision 1: accepted\n"
-  })
-}
-
-test "every command takes outbox/. for outbox, however else the path is spelled" {
-  with_tool(() => {
-    queue_three(:list)
-    path =
-      each("outbox/.", "./outbox/./.", "outbox//.", "outbox/", "outbox/./", "outbox/../outbox/.")
-    expect run_command("init --outbox {path}").exit_code == 1
-    expect run_command("skip dns 1 --outbox {path}")
-      == CommandResult { stdout: "skipped dns revision 1\n" }
-    expect run_command("unskip dns 1 --outbox {path}")
-      == CommandResult { stdout: "unskipped dns revision 1\n" }
-    expect run_command(send_command(:list, path)).exit_code == 0
-      and mailed_ids(announce) == [db_1, db_2, dns_1]
-    expect run_command("status --outbox {path}") == run_command("status --outbox outbox")
-  })
-}
-
-test "runs that spell one outbox differently wait for each other" {
-  with_tool(() => {
-    publish([revision("db", 1)])
-    sender = start_slow_send()
-    second = start_command(send_command(:list, each("outbox/.", "./outbox/./.", "outbox/")))
-    wait(5s)
-    expect second.exit_code() is none
-    expect sender.wait_for_exit(5m) == 0 and second.wait_for_exit(5m) == 0
-    expect mailed_ids(announce) == [db_1]
   })
 }
 
@@ -604,8 +387,6 @@ test "a skip and a send can overlap at any file operation" {
     ])
   })
 }
-
-// ## Subscribers
 
 test "each subscriber gets a mail of their own about their services, until after they're dropped" {
   with_tool(() => {
@@ -712,36 +493,6 @@ test "the move waits for the list's notices, goes on from them, and is one way" 
     }
 
     expect disk_contents() == moved and mailed_ids(announce) == [db_1, db_2, dns_1]
-  })
-}
-
-test "status goes by window, revision and address, in byte order for text" {
-  with_tool(() => {
-    subscribe(`[{"address": "Z@x.test"}, {"address": "a@x.test"}, {"address": "_@x.test"}]`)
-    publish(
-      [("é", 1), ("db-2", 1), ("db", 10), ("db", 9), ("DB", 1)].map(((id, n)) => revision(id, n))
-    )
-    expect run_send(:subscribers).exit_code == 0
-
-    names = ["DB revision 1", "db revision 9", "db revision 10", "db-2 revision 1", "é revision 1"]
-    expect status_lines()
-      == names.flat_map(name => ["_", "a", "z"].map(user => "{name} for {user}@x.test: accepted"))
-  })
-}
-
-test "status loses no acceptance to a skip that saves the queue whole" {
-  with_tool(() => {
-    subscribe(ann_and_bob)
-    publish([revision("db", 1)])
-    set_peer("smtp", :slow(1m))
-    _ = start_command(send_command(:subscribers))
-    wait(90s)
-    power_loss()
-    expect status_lines() == [
-      "db revision 1 for ann@example.com: accepted",
-      "db revision 1 for bob@example.com: waiting",
-    ]
-    check_concurrent("skip db 1 --outbox outbox", "status --outbox outbox")
   })
 }
 
@@ -861,8 +612,6 @@ test "the ticket's outbox moves from the list, and keeps track of each copy" {
     ]
   })
 }
-
-// ## Undoing a skip
 
 test "unskip puts back the skipped copies that were asked for, but no list notice after the move" {
   with_tool(() => {
@@ -1111,8 +860,6 @@ test "a list notice's unskip and the move can overlap at any file operation" {
     ])
   })
 }
-
-// ## Coming back to the subscribers file
 
 test "someone who returns is mailed the latest revision too, whatever the windows file holds" {
   with_tool(() => {
