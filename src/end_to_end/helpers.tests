@@ -117,15 +117,19 @@ pub fn queue_three(mailing: Mailing) {
 
 // Writes a queue as earlier releases did. Its revisions are numbered from 1, and have these fields.
 pub fn write_queue(window: Str, fields: [Str]) {
-  entries = List.filled_by(fields.size, at => {
+  write_numbered_queue(window, List.filled_by(fields.size, at => (at + 1, "{fields[at]}")))
+}
+
+fn write_numbered_queue(window: Str, fields: [(Int, Text)]) {
+  entries = fields.map(((number, field)) => {
     `{"revision":{"window":"`
       + window
       + `","revision":`
-      + "{at + 1}"
+      + "{number}"
       + `,"title":"Upgrade",`
       + `"start":"2027-03-06T22:00:00.000Z","end":"2027-03-07T02:00:00.000Z","services":["api"],`
       + `"note":""},"queued_at":"2027-01-07T14:03:40.711887Z",`
-      + fields[at]
+      + field
       + "}"
   })
 
@@ -162,4 +166,18 @@ pub fn send_after_absences() {
   set_peer("smtp", :down)
   result = run_send(:subscribers)
   expect result.exit_code == 1 and result.stdout == "" and result.stderr.contains("queued")
+}
+
+// Writes an outbox with db's revisions 1 and 3, in which Ann's acceptances are beside the queue.
+pub fn write_queue_and_recent() {
+  write_numbered_queue("db", [
+    (1, copies_field("ann:waiting bob:skipped cy:skipped")),
+    (3, copies_field("ann:waiting bob:waiting")),
+  ])
+
+  write_file(
+    "outbox/6462.queue.recent",
+    `{"accepted":[{"number":1,"address":"ann@example.com"},`
+      + `{"number":3,"address":"ann@example.com"}]}`,
+  )
 }

@@ -7,8 +7,9 @@ import server/scenarios {
 import windows/samples { at, revision }
 import ../main { with_tool }
 import ./helpers {
-  Mailing, ann_and_bob, announce, complaint, copy_name, db_1, db_2, dns_1, inbox, mailed_ids,
-  publish, publish_three, queue_three, run_send, send_command, send_with, subscribe,
+  Mailing, about, ann, ann_and_bob, announce, complaint, copy_name, db_1, db_2, disk_contents,
+  dns_1, inbox, mailed_ids, publish, publish_three, queue_three, run_send, send_command, send_with,
+  subscribe, write_queue_and_recent,
 }
 
 with scenarios
@@ -51,6 +52,27 @@ test "a late or edited revision is reported and not mailed" {
     }
 
     expect mailed_ids(announce) == [db_2]
+  })
+}
+
+test "a late, edited or ambiguous revision is reported, and changes no subscriber's copies" {
+  with_tool(() => {
+    write_queue_and_recent()
+    subscribe(`[{"address": "ann@example.com"}]`)
+    upgrades =
+      [2, 3, 4, 5].map(number => Revision { ..about("db", number, "api"), title: "Upgrade" })
+    [second, third, fourth, fifth] = upgrades else panic("there are four")
+    (published, words): (List<Revision>, Text) = each(
+      ([second], "revision 3 was queued first"),
+      ([Revision { ..third, title: "Oops" }], "was edited after it was queued"),
+      ([fourth, fifth, Revision { ..fifth, title: "Other" }], "two different revisions numbered 5"),
+    )
+
+    publish(published)
+    before = disk_contents()
+    result = run_send(:subscribers)
+    expect result.exit_code == 1 and result.stdout == "" and result.stderr.contains(words)
+    expect disk_contents() == before and inbox(ann).is_empty()
   })
 }
 

@@ -1,10 +1,13 @@
 // Listing the outbox.
 import server/scenarios {
   CommandResult, check_concurrent, power_loss, run_command, set_peer, start_command, wait,
+  write_file,
 }
 import windows/samples { revision }
 import ../main { with_tool }
-import ./helpers { ann_and_bob, publish, run_send, send_command, status_lines, subscribe }
+import ./helpers {
+  ann_and_bob, publish, run_send, send_command, status_lines, subscribe, write_queue_and_recent,
+}
 
 with scenarios
 
@@ -19,6 +22,23 @@ test "status goes by window, revision and address, in byte order for text" {
     names = ["DB revision 1", "db revision 9", "db revision 10", "db-2 revision 1", "é revision 1"]
     expect status_lines()
       == names.flat_map(name => ["_", "a", "z"].map(user => "{name} for {user}@x.test: accepted"))
+  })
+}
+
+test "status counts the acceptances beside a queue, and refuses one that can't have happened" {
+  with_tool(() => {
+    write_queue_and_recent()
+    expect status_lines() == [
+      "db revision 1 for ann@example.com: accepted",
+      "db revision 1 for bob@example.com: skipped",
+      "db revision 1 for cy@example.com: skipped",
+      "db revision 3 for ann@example.com: accepted",
+      "db revision 3 for bob@example.com: waiting",
+    ]
+
+    write_file("outbox/6462.queue.recent", `{"accepted":[{"number":3,"address":"cy@example.com"}]}`)
+    result = run_command("status --outbox outbox")
+    expect result.exit_code == 3 and result.stdout == "" and result.stderr.contains("damaged")
   })
 }
 

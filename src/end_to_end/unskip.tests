@@ -9,7 +9,7 @@ import ../main { with_tool }
 import ./helpers {
   ann, ann_and_bob, announce, bob, complaint, db_1, db_2, disk_contents, dns_1, dns_2, inbox,
   mailed_ids, publish, queue_three, run_send, run_skip, run_unskip, send_command, start_slow_send,
-  status_lines, subscribe, write_queue,
+  status_lines, subscribe, write_queue, write_queue_and_recent,
 }
 
 with scenarios
@@ -159,6 +159,22 @@ test "a copy isn't put back once a later one may have arrived, but the others ar
     expect run_send(:subscribers).exit_code == 0
     expect mailed_ids(ann) == if state == "waiting" { [db_2, db_2] } else { [db_2] }
     expect mailed_ids(bob) == [db_1, db_2]
+  })
+}
+
+test "an unskip that puts back only some copies keeps the acceptances beside the queue" {
+  with_tool(() => {
+    write_queue_and_recent()
+    result = run_unskip("db 1")
+    expect result.exit_code == 1 and result.stderr.contains("bob@example.com stays skipped")
+    expect result.stdout == "unskipped db revision 1 for cy@example.com\n"
+    expect status_lines() == [
+      "db revision 1 for ann@example.com: accepted",
+      "db revision 1 for bob@example.com: skipped",
+      "db revision 1 for cy@example.com: waiting",
+      "db revision 3 for ann@example.com: accepted",
+      "db revision 3 for bob@example.com: waiting",
+    ]
   })
 }
 
