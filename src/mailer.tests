@@ -71,7 +71,7 @@ fn is_in(queue: Queue, mail: Notice, state: State) -> Bool {
 }
 
 fn accepted_for(entry: Entry) -> List<Recipient> {
-  copies = entry.copies else return if entry.state == :accepted { [:list] } else { [] }
+  copies = entry.copies else return if entry.list_state == :accepted { [:list] } else { [] }
   copies.filter((_, state) => state is :accepted).keys().map(key => Recipient.subscriber(key))
 }
 

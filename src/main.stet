@@ -216,7 +216,7 @@ fn status(folder: storage.Folder) -> u8 {
   for _, queue in queues {
     for entry in queue.entries {
       number = entry.revision.number
-      if entry.state is some(state) {
+      if entry.list_state is some(state) {
         Console.print("{name_of(queue.window, number, :list)}: {state.name}")
       }
 

@@ -14,33 +14,37 @@ pub type State = waiting | accepted | skipped
 pub data Entry {
   revision: Revision,
   queued_at: Moment,
-  state: State? = none,                    // It was queued as one notice, to the list.
+  list_state: State? = none,               // It was queued as one notice, to the list.
   copies: Map<AddressKey, State>? = none,  // It was queued for these subscribers, if any.
 }
 
-// Returns none if the recipient has no copy of this revision.
+pub Entry is Json { list_state as "state" }
+
+// Returns the state of the recipient's own copy of this revision, or none if they have none.
 pub fn Entry.state_for(self, recipient: Recipient) -> State? {
   match recipient {
-    :list => @state
+    :list => @list_state
     :subscriber(key) => (try @copies).get(key)
   }
 }
 
 // In choosing, threading and wording later copies, a list notice counts as every subscriber's.
-pub fn Entry.counts_for(self, recipient: Recipient) -> State? { @state else @state_for(recipient) }
+pub fn Entry.list_or_own_state(self, recipient: Recipient) -> State? {
+  @list_state else @state_for(recipient)
+}
 
 fn Entry.set_state(edit self, recipient: Recipient, outcome: State) {
   require @state_for(recipient) is not none
 
   claim @revision == old @revision and @queued_at == old @queued_at
   claim (@copies is none) == (old @copies is none)
-  claim @state == if recipient is :list { outcome } else { old @state }
+  claim @list_state == if recipient is :list { outcome } else { old @list_state }
   claim every other: Recipient {
     @state_for(other) == if other == recipient { outcome } else { (old self).state_for(other) }
   }
 
   match recipient {
-    :list => @state = outcome
+    :list => @list_state = outcome
     :subscriber(key) => {
       edit copies = @copies else panic("the subscriber has a copy")
       copies[key] = outcome
@@ -52,7 +56,7 @@ fn Entry.add_copies(edit self, keys: Set<AddressKey>) {
   require @copies is not none
 
   claim @revision == old @revision and @queued_at == old @queued_at
-  claim @copies is not none and @state == old @state
+  claim @copies is not none and @list_state == old @list_state
   claim every other: Recipient {
     is_added = other is :subscriber(key) and keys.has(key)
     @state_for(other) == if is_added { :waiting } else { (old self).state_for(other) }
@@ -78,7 +82,7 @@ pub fn Entry.recipients(self, wanted: State) -> List<Recipient> {
   claim every recipient: Recipient { result.has(recipient) == (@state_for(recipient) == wanted) }
 
   var recipients = List<Recipient>()
-  if @state == wanted { recipients.push(:list) }
+  if @list_state == wanted { recipients.push(:list) }
   copies = @copies else return recipients
   keys = copies.filter((_, state) => state == wanted).keys().sorted()
   prove every key in keys { copies.get(key) == wanted }
@@ -87,7 +91,7 @@ pub fn Entry.recipients(self, wanted: State) -> List<Recipient> {
 
 pub type Queue { pub readonly window: WindowId, pub readonly entries: List<Entry> = [] }
   claim every entry in @entries { entry.revision.window == @window }
-  claim every entry in @entries { (entry.state is none) != (entry.copies is none) }
+  claim every entry in @entries { (entry.list_state is none) != (entry.copies is none) }
   claim every at in 1..@entries.size { may_follow(@entries[at - 1], @entries[at]) }
   claim every at in 0..@entries.size { is_not_overtaken(@entries, at) }
   claim every method except [catch_up, unskip, unskip_copies] { keeps_history(old self, self) }
@@ -99,7 +103,9 @@ pub Queue is Json { is_saved = true }
 // or subscribers' copies.
 fn may_follow(earlier: Entry, later: Entry) -> Bool {
   earlier.revision.number < later.revision.number
-    and (earlier.state == :accepted or earlier.state == :skipped or later.state == earlier.state)
+    and (earlier.list_state == :accepted
+      or earlier.list_state == :skipped
+      or later.list_state == earlier.list_state)
 }
 
 // No subscriber whose copy of this entry waits has a later one that is settled.
@@ -162,7 +168,7 @@ pub spec fn repeats_and_reorders_nothing(was: Queue, now: Queue) -> Bool {
       (entry.state_for(recipient) != :accepted or state == :accepted)
         and if state == :waiting and entry.state_for(recipient) != :waiting {
           every later in at + 1..was.entries.size {
-            was.entries[later].counts_for(recipient) is none
+            was.entries[later].list_or_own_state(recipient) is none
           }
         }
     }
@@ -174,13 +180,13 @@ pub fn Queue.new(window: WindowId) -> Queue { Queue { window } }
 // The move from the list to subscribers is one way, and can't be made while a list notice waits.
 pub fn Queue.allows(self, audience: Audience) -> Bool {
   claim result == every entry in @entries {
-    if audience is :list(_) { entry.copies is none } else { entry.state != :waiting }
+    if audience is :list(_) { entry.copies is none } else { entry.list_state != :waiting }
   }
 
   latest = @entries.last() else return true
   match audience {
     :list(_) => latest.copies is none
-    :subscribers(_) => latest.state != :waiting
+    :subscribers(_) => latest.list_state != :waiting
   }
 }
 
@@ -232,7 +238,7 @@ pub fn Queue.add(edit self, revision: Revision, audience: Audience, now: Moment)
 
   match audience {
     :list(_) => {
-      added = Entry { revision, queued_at: now, state: :waiting }
+      added = Entry { revision, queued_at: now, list_state: :waiting }
       prove added.state_for(:list) is not none
       @entries.push(added)
       :queued
@@ -261,7 +267,8 @@ fn Queue.copies_of(self, revision: Revision, subscribers: Subscribers) -> Map<Ad
   var copies = Map<AddressKey, State>()
   for key, subscriber in subscribers {
     recipient = Recipient.subscriber(key)
-    if subscriber.follows(revision) or @entries.any(was => was.counts_for(recipient) is not none) {
+    if subscriber.follows(revision)
+        or @entries.any(was => was.list_or_own_state(recipient) is not none) {
       copies[key] = :waiting
     }
   }
@@ -291,7 +298,7 @@ spec fn is_due(
   subscriber = subscribers.get(key) else return false
   followed = subscriber.services else return true
   (any service in revision.services { followed.has(service) }) or any entry in earlier {
-    entry.state is not none or entry.state_for(recipient) is not none
+    entry.list_state is not none or entry.state_for(recipient) is not none
   }
 }
 
@@ -642,7 +649,7 @@ pub fn Queue.last_accepted(self, recipient: Recipient) -> Revision? {
   claim @is_last_accepted(recipient, result)
 
   proof all_pairs_in_order(@entries)
-  @entries.last_where(entry => entry.counts_for(recipient) == :accepted)?.revision
+  @entries.last_where(entry => entry.list_or_own_state(recipient) == :accepted)?.revision
 }
 
 // Of the revisions that were accepted for the recipient or the list, it has the highest number. It
@@ -656,7 +663,7 @@ pub spec fn Queue.is_last_accepted(self, recipient: Recipient, revision: Revisio
 }
 
 pub spec fn has_reached(entry: Entry, recipient: Recipient) -> Bool {
-  entry.state == :accepted or entry.state_for(recipient) == :accepted
+  entry.list_state == :accepted or entry.state_for(recipient) == :accepted
 }
 
 // Returns whether the recipient's next copy isn't their first, and yet the window's revision just
@@ -681,8 +688,8 @@ pub fn Queue.next_follows_gap(self, recipient: Recipient) -> Bool {
     @last_accepted(recipient) == @entries[at - 1].revision
   }
 
-  @entries[..at].any(entry => entry.counts_for(recipient) is not none)
-    and @entries[at - 1].counts_for(recipient) != :accepted
+  @entries[..at].any(entry => entry.list_or_own_state(recipient) is not none)
+    and @entries[at - 1].list_or_own_state(recipient) != :accepted
 }
 
 pub spec fn follows_accepted(
@@ -703,7 +710,7 @@ pub spec fn follows_gap(queue: Queue, revision: Revision, recipient: Recipient) 
     queue.entries[at].revision.number == revision.number
       and not has_reached(queue.entries[at - 1], recipient)
       and any earlier in 0..at {
-        queue.entries[earlier].state is not none
+        queue.entries[earlier].list_state is not none
           or queue.entries[earlier].state_for(recipient) is not none
       }
   }
