@@ -7,87 +7,7 @@ import json { Json }
 import subscribers { AddressKey, Audience, Recipient, Subscribers }
 import windows { Revision, RevisionNumber, WindowId }
 
-// A copy is `waiting` until the relay's acceptance is recorded, so it may have been sent already.
-// It is `skipped` if the operator has given it up, which may have been after such a try.
-pub type State = waiting | accepted | skipped
-
-pub data Entry {
-  revision: Revision,
-  queued_at: Moment,
-  list_state: State? = none,               // It was queued as one notice, to the list.
-  copies: Map<AddressKey, State>? = none,  // It was queued for these subscribers, if any.
-}
-
-pub Entry is Json { list_state as "state" }
-
-// Returns the state of the recipient's own copy of this revision, or none if they have none.
-pub fn Entry.state_for(self, recipient: Recipient) -> State? {
-  match recipient {
-    :list => @list_state
-    :subscriber(key) => (try @copies).get(key)
-  }
-}
-
-// In choosing, threading and wording later copies, a list notice counts as every subscriber's.
-pub fn Entry.list_or_own_state(self, recipient: Recipient) -> State? {
-  @list_state else @state_for(recipient)
-}
-
-fn Entry.set_state(edit self, recipient: Recipient, outcome: State) {
-  require @state_for(recipient) is not none
-
-  claim @revision == old @revision and @queued_at == old @queued_at
-  claim (@copies is none) == (old @copies is none)
-  claim @list_state == if recipient is :list { outcome } else { old @list_state }
-  claim every other: Recipient {
-    @state_for(other) == if other == recipient { outcome } else { (old self).state_for(other) }
-  }
-
-  match recipient {
-    :list => @list_state = outcome
-    :subscriber(key) => {
-      edit copies = @copies else panic("the subscriber has a copy")
-      copies[key] = outcome
-    }
-  }
-}
-
-fn Entry.add_copies(edit self, keys: Set<AddressKey>) {
-  require @copies is not none
-
-  claim @revision == old @revision and @queued_at == old @queued_at
-  claim @copies is not none and @list_state == old @list_state
-  claim every other: Recipient {
-    is_added = other is :subscriber(key) and keys.has(key)
-    @state_for(other) == if is_added { :waiting } else { (old self).state_for(other) }
-  }
-
-  edit copies = @copies else panic("it was queued for subscribers")
-  for key in keys {
-    invariant every other: AddressKey {
-      copies.get(other)
-        == if keys.has(other) and not _rest.has(other) {
-          :waiting
-        } else {
-          (old self).state_for(:subscriber(other))
-        }
-    }
-
-    copies[key] = :waiting
-  }
-}
-
-// Returns those whose copies are in this state, in order of address.
-pub fn Entry.recipients(self, wanted: State) -> List<Recipient> {
-  claim every recipient: Recipient { result.has(recipient) == (@state_for(recipient) == wanted) }
-
-  var recipients = List<Recipient>()
-  if @list_state == wanted { recipients.push(:list) }
-  copies = @copies else return recipients
-  keys = copies.filter((_, state) => state == wanted).keys().sorted()
-  prove every key in keys { copies.get(key) == wanted }
-  recipients + keys.map(key => Recipient.subscriber(key))
-}
+part queue/entry, queue/queuing, queue/catching_up
 
 pub type Queue { pub readonly window: WindowId, pub readonly entries: List<Entry> = [] }
   claim every entry in @entries { entry.revision.window == @window }
@@ -115,10 +35,6 @@ fn is_not_overtaken(entries: [Entry], at: Size) -> Bool {
     state is not :waiting
       or every later in at..entries.size { not is_settled(entries[later], :subscriber(key)) }
   }
-}
-
-pub fn is_settled(entry: Entry, recipient: Recipient) -> Bool {
-  entry.state_for(recipient) is some(:accepted | :skipped)
 }
 
 // The claim on Queue compares only neighbors, so that it's quick to test when a queue is read.
@@ -176,203 +92,6 @@ pub spec fn repeats_and_reorders_nothing(was: Queue, now: Queue) -> Bool {
 }
 
 pub fn Queue.new(window: WindowId) -> Queue { Queue { window } }
-
-// The move from the list to subscribers is one way, and can't be made while a list notice waits.
-pub fn Queue.allows(self, audience: Audience) -> Bool {
-  claim result == every entry in @entries {
-    if audience is :list(_) { entry.copies is none } else { entry.list_state != :waiting }
-  }
-
-  latest = @entries.last() else return true
-  match audience {
-    :list(_) => latest.copies is none
-    :subscribers(_) => latest.list_state != :waiting
-  }
-}
-
-// Returns whether a revision has been queued for subscribers, even if it was for none of them.
-pub fn Queue.has_moved(self) -> Bool {
-  claim result == any entry in @entries { entry.copies is not none }
-
-  @entries.any(entry => entry.copies is not none)
-}
-
-// What came of offering a revision to its queue.
-pub type Addition =
-  | queued
-  | queued_for_nobody
-  | known
-  | reworded                       // Its number was queued before, with other contents.
-  | overtaken(by: RevisionNumber)  // It is new, but a later revision was queued first.
-
-pub fn Queue.add(edit self, revision: Revision, audience: Audience, now: Moment) -> Addition {
-  require revision.window == @window, @allows(audience)
-
-  claim (result is :queued | :queued_for_nobody)
-    == every entry in old @entries { entry.revision.number < revision.number }
-  claim if result is :queued | :queued_for_nobody {
-    @entries.last() is some(added)
-      and identical(@entries, old @entries + [added])
-      and added.revision == revision
-      and added.queued_at == now
-      and has_right_copies(added, old @entries, audience)
-      and (result is :queued) == any recipient: Recipient { added.state_for(recipient) is not none }
-  } else {
-    identical(@entries, old @entries)
-  }
-
-  // Nobody in the file who had a copy of this window is left to rely on an outdated notice.
-  claim if @entries.size > (old @entries).size and audience is :subscribers(subscribers) {
-    every key, _ in subscribers {
-      if any entry in old @entries { entry.state_for(:subscriber(key)) is not none } {
-        @entries[@entries.size - 1].state_for(:subscriber(key)) == :waiting
-      }
-    }
-  }
-
-  if @entries.last() is some(latest) and latest.revision.number >= revision.number {
-    same = @entries.first_where(entry => entry.revision.number == revision.number)
-      else return :overtaken(latest.revision.number)
-    return if same.revision.says_the_same_as(revision) { :known } else { :reworded }
-  }
-
-  match audience {
-    :list(_) => {
-      added = Entry { revision, queued_at: now, list_state: :waiting }
-      prove added.state_for(:list) is not none
-      @entries.push(added)
-      :queued
-    }
-    :subscribers(subscribers) => {
-      copies = @copies_of(revision, subscribers)
-      is_for_nobody = copies.is_empty()
-      spec keys = copies.keys()
-      added = Entry { revision, queued_at: now, copies }
-      prove is_for_nobody or added.state_for(:subscriber(keys[0])) is not none
-      @entries.push(added)
-      if is_for_nobody { :queued_for_nobody } else { :queued }
-    }
-  }
-}
-
-fn Queue.copies_of(self, revision: Revision, subscribers: Subscribers) -> Map<AddressKey, State> {
-  claim every key: AddressKey {
-    if is_due(:subscriber(key), revision, @entries, :subscribers(subscribers)) {
-      result.get(key) == :waiting
-    } else {
-      not result.has(key)
-    }
-  }
-
-  var copies = Map<AddressKey, State>()
-  for key, subscriber in subscribers {
-    recipient = Recipient.subscriber(key)
-    if subscriber.follows(revision)
-        or @entries.any(was => was.list_or_own_state(recipient) is not none) {
-      copies[key] = :waiting
-    }
-  }
-
-  copies
-}
-
-// A new entry has a waiting copy for each recipient who is due one, and no other.
-pub spec fn has_right_copies(added: Entry, earlier: [Entry], audience: Audience) -> Bool {
-  every recipient: Recipient {
-    if is_due(recipient, added.revision, earlier, audience) {
-      added.state_for(recipient) == :waiting
-    } else {
-      added.state_for(recipient) is none
-    }
-  }
-}
-
-spec fn is_due(
-  recipient: Recipient,
-  revision: Revision,
-  earlier: [Entry],
-  audience: Audience,
-) -> Bool {
-  :subscribers(subscribers) = audience else return recipient is :list
-  :subscriber(key) = recipient else return false
-  subscriber = subscribers.get(key) else return false
-  followed = subscriber.services else return true
-  (any service in revision.services { followed.has(service) }) or any entry in earlier {
-    entry.list_state is not none or entry.state_for(recipient) is not none
-  }
-}
-
-// Queues a copy of the latest revision for everyone who is behind. Returns whether anyone was.
-pub fn Queue.catch_up(edit self, audience: Audience) -> Bool {
-  claim only_catches_up(old self, self, audience)
-  claim if result { not @entries.is_empty() } else { identical(self, old self) }
-
-  :subscribers(subscribers) = audience else return false
-  behind = @keys_behind(subscribers)
-  if behind.is_empty() { return false }
-
-  proof all_pairs_in_order(@entries)
-  @entries[@entries.size - 1].add_copies(behind)
-  prove every at in 0..@entries.size { is_not_overtaken(old @entries, at) }
-  true
-}
-
-// This goes through the window's copies, since most subscribers may have none of them.
-fn Queue.keys_behind(self, subscribers: Subscribers) -> Set<AddressKey> {
-  claim every key: AddressKey {
-    result.has(key) == is_behind(self, :subscribers(subscribers), :subscriber(key))
-  }
-
-  // If the latest entry is a list notice, so are all the others.
-  proof all_pairs_in_order(@entries)
-  var behind = Set<AddressKey>()
-  latest = @entries.last()?.copies else return behind
-  for done, entry in @entries {
-    invariant every key: AddressKey {
-      behind.has(key)
-        == (subscribers.has(key)
-          and not latest.has(key)
-          and any was in @entries[..done] { was.state_for(:subscriber(key)) is not none })
-    }
-
-    copies = entry.copies else continue
-    for key, _ in copies {
-      if not latest.has(key) and subscribers.has(key) { behind.add(key) }
-    }
-  }
-
-  behind
-}
-
-// The recipient is in the subscribers file, and has a copy of their own of the window, but none of
-// its latest revision.
-pub spec fn is_behind(queue: Queue, audience: Audience, recipient: Recipient) -> Bool {
-  :subscribers(subscribers) = audience else return false
-  :subscriber(key) = recipient else return false
-  latest = queue.entries.last() else return false
-  subscribers.has(key)
-    and latest.state_for(recipient) is none
-    and any entry in queue.entries { entry.state_for(recipient) is not none }
-}
-
-pub spec fn leaves_nobody_behind(queue: Queue, audience: Audience) -> Bool {
-  every recipient: Recipient { not is_behind(queue, audience, recipient) }
-}
-
-// Those who were behind have a waiting copy of the latest revision, and nothing else has changed.
-pub spec fn only_catches_up(was: Queue, now: Queue, audience: Audience) -> Bool {
-  now.window == was.window
-    and now.entries.size == was.entries.size
-    and every at, entry in was.entries {
-      now.entries[at].revision == entry.revision
-        and now.entries[at].queued_at == entry.queued_at
-        and every recipient: Recipient {
-          is_added = at == was.entries.size - 1 and is_behind(was, audience, recipient)
-          now.entries[at].state_for(recipient)
-            == if is_added { :waiting } else { entry.state_for(recipient) }
-        }
-    }
-}
 
 // Returns the entry to mail next to this recipient.
 pub fn Queue.next(self, recipient: Recipient) -> read Entry? {
