@@ -6,8 +6,9 @@ import smtp
 import subscribers { Audience, Recipient }
 import windows { Revision, RevisionNumber, WindowId, is_ascending }
 import outbox/queue {
-  Acceptance, Entry, Queue, follows_accepted, follows_gap, has_right_copies, is_behind, is_settled,
-  keeps_history, leaves_nobody_behind, only_catches_up,
+  Acceptance, Entry, Queue, changes_only, follows_accepted, follows_gap, has_right_copies,
+  is_behind, is_settled, keeps_history, keeps_history_or_catches_up, leaves_nobody_behind,
+  only_catches_up, only_sets,
 }
 import outbox/storage
 
@@ -84,7 +85,7 @@ pub fn run(
   // No save loses what the outbox had, or what an earlier save added to it.
   claim before storage.save(queue) {
     any storage.load() returned loaded {
-      only_gains(queue_of(loaded, queue.window), queue, audience)
+      keeps_history_or_catches_up(queue_of(loaded, queue.window), queue, audience)
     }
   }
 
@@ -296,8 +297,9 @@ fn mail_waiting(
 
   // The outbox is told of a single change only if nothing else has changed since the last save.
   claim before storage.save(queue, only_change) {
-    if only_change is some(acceptance) {
-      last storage.save(latest) returned _ and accepts_only(acceptance, latest, queue)
+    if only_change is some(Acceptance { number, address }) {
+      last storage.save(latest) returned _
+        and only_sets(latest, queue, number, [:subscriber(address)], :accepted)
     }
   }
 
@@ -593,24 +595,6 @@ spec fn adds_all_new(revisions: [Revision], was: Queue, now: Queue) -> Bool {
   }
 }
 
-// This is `keeps_history`, except that whoever was behind may gain a copy of the latest revision.
-spec fn only_gains(was: Queue, now: Queue, audience: Audience) -> Bool {
-  now.window == was.window
-    and now.entries.size >= was.entries.size
-    and every at, entry in was.entries {
-      now.entries[at].revision == entry.revision
-        and now.entries[at].queued_at == entry.queued_at
-        and every recipient: Recipient {
-          if entry.state_for(recipient) == :waiting {
-            now.entries[at].state_for(recipient) is not none
-          } else {
-            now.entries[at].state_for(recipient) == entry.state_for(recipient)
-              or (at == was.entries.size - 1 and is_behind(was, audience, recipient))
-          }
-        }
-    }
-}
-
 spec fn is_waiting(queue: Queue, number: Int, recipient: Recipient) -> Bool {
   any entry in queue.entries {
     entry.revision.number == number and entry.state_for(recipient) == :waiting
@@ -630,23 +614,9 @@ spec fn is_accepted(queue: Queue, mail: notice.Notice) -> Bool {
 }
 
 spec fn marks_only_accepted(was: Queue, now: Queue) -> Bool {
-  now.entries.size == was.entries.size and every at, entry in was.entries {
-    every recipient: Recipient {
-      now.entries[at].state_for(recipient) == entry.state_for(recipient)
-        or relay_accepted(entry.revision.number, recipient)
-    }
-  }
-}
-
-spec fn accepts_only(acceptance: Acceptance, was: Queue, now: Queue) -> Bool {
-  now.entries.size == was.entries.size and every at, entry in was.entries {
-    every recipient: Recipient {
-      is_named =
-        entry.revision.number == acceptance.number and recipient == :subscriber(acceptance.address)
-      now.entries[at].state_for(recipient)
-        == if is_named { :accepted } else { entry.state_for(recipient) }
-    }
-  }
+  now.entries.size == was.entries.size and changes_only(was, now, change => {
+    change.after == change.before or relay_accepted(change.number, change.recipient)
+  })
 }
 
 spec fn relay_accepted(number: Int, recipient: Recipient) -> Bool {

@@ -8,8 +8,8 @@ import subscribers { AddressKey, Audience, Recipient }
 import system
 import windows { Line, Revision, RevisionNumber, WindowId }
 import outbox/queue {
-  Obstacle, Queue, Unskipping, can_skip, is_asked_and_waiting, is_right_unskipping,
-  repeats_and_reorders_nothing, skips_only, unskips_only,
+  Obstacle, Queue, Unskipping, can_skip, is_asked_and_waiting, is_right_unskipping, keeps_history,
+  only_sets, repeats_and_reorders_nothing,
 }
 import outbox/storage { Storage }
 import ./mailer
@@ -253,9 +253,11 @@ fn skip(folder: storage.Folder, window: WindowId, number: RevisionNumber, only: 
     any storage.load() returned queues {
       queues.get(window) is some(was)
         and any Queue.skip_copies(_, _, _) returned skipped {
-          skips_only(number, skipped, was, now) and every recipient: Recipient {
-            skipped.has(recipient) == can_skip(was, number, only, recipient)
-          }
+          keeps_history(was, now)
+            and only_sets(was, now, number, skipped, :skipped)
+            and every recipient: Recipient {
+              skipped.has(recipient) == can_skip(was, number, only, recipient)
+            }
         }
     }
   }
@@ -316,7 +318,7 @@ fn unskip(
     any storage.load() returned queues {
       queues.get(window) is some(was)
         and any Queue.unskip_copies(_, _, _, _) returned outcome {
-          unskips_only(number, outcome.put_back, was, now)
+          only_sets(was, now, number, outcome.put_back, :waiting)
             and is_right_unskipping(outcome, was, number, only, has_any_moved(queues))
         }
     }

@@ -7,7 +7,7 @@ import json { Json }
 import subscribers { AddressKey, Audience, Recipient, Subscribers }
 import windows { Revision, RevisionNumber, WindowId }
 
-part queue/entry, queue/queuing, queue/catching_up, queue/skipping, queue/threading
+part queue/entry, queue/queuing, queue/catching_up, queue/skipping, queue/threading, queue/changes
 
 pub type Queue { pub readonly window: WindowId, pub readonly entries: List<Entry> = [] }
   claim every entry in @entries { entry.revision.window == @window }
@@ -66,14 +66,8 @@ fn Queue.next_at(self, recipient: Recipient) -> Size? {
 pub fn Queue.settle_next(edit self, recipient: Recipient, outcome: State) {
   require @next(recipient) is not none
 
-  claim @entries.size == (old @entries).size
-  claim every at, entry in old @entries {
-    every other: Recipient {
-      is_next = (old self).next(recipient)?.revision.number == entry.revision.number
-      @entries[at].state_for(other)
-        == if is_next and other == recipient { outcome } else { entry.state_for(other) }
-    }
-  }
+  claim (old self).next(recipient) is some(next)
+    and only_sets(old self, self, next.revision.number, [recipient], outcome)
 
   proof all_pairs_in_order(@entries)
   at = @next_at(recipient) else panic("a copy is waiting")
@@ -101,37 +95,4 @@ proof fn all_pairs_in_order(entries: [Entry]) {
   }
 
   if entries.size > 0 { all_pairs_in_order(entries[..entries.size - 1]) }
-}
-
-// No entry is lost or reworded, none gains or loses a copy, and a settled copy stays as it is.
-pub spec fn keeps_history(was: Queue, now: Queue) -> Bool {
-  now.window == was.window
-    and now.entries.size >= was.entries.size
-    and every at, entry in was.entries {
-      now.entries[at].revision == entry.revision
-        and now.entries[at].queued_at == entry.queued_at
-        and every recipient: Recipient {
-          if entry.state_for(recipient) == :waiting {
-            now.entries[at].state_for(recipient) is not none
-          } else {
-            now.entries[at].state_for(recipient) == entry.state_for(recipient)
-          }
-        }
-    }
-}
-
-// An accepted copy stays accepted. Any copy may have arrived, so none begins to wait again if its
-// recipient has a later one.
-pub spec fn repeats_and_reorders_nothing(was: Queue, now: Queue) -> Bool {
-  now.entries.size >= was.entries.size and every at, entry in was.entries {
-    every recipient: Recipient {
-      state = now.entries[at].state_for(recipient)
-      (entry.state_for(recipient) != :accepted or state == :accepted)
-        and if state == :waiting and entry.state_for(recipient) != :waiting {
-          every later in at + 1..was.entries.size {
-            was.entries[later].list_or_own_state(recipient) is none
-          }
-        }
-    }
-  }
 }

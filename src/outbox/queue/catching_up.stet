@@ -59,18 +59,3 @@ pub spec fn is_behind(queue: Queue, audience: Audience, recipient: Recipient) ->
 pub spec fn leaves_nobody_behind(queue: Queue, audience: Audience) -> Bool {
   every recipient: Recipient { not is_behind(queue, audience, recipient) }
 }
-
-// Those who were behind have a waiting copy of the latest revision, and nothing else has changed.
-pub spec fn only_catches_up(was: Queue, now: Queue, audience: Audience) -> Bool {
-  now.window == was.window
-    and now.entries.size == was.entries.size
-    and every at, entry in was.entries {
-      now.entries[at].revision == entry.revision
-        and now.entries[at].queued_at == entry.queued_at
-        and every recipient: Recipient {
-          is_added = at == was.entries.size - 1 and is_behind(was, audience, recipient)
-          now.entries[at].state_for(recipient)
-            == if is_added { :waiting } else { entry.state_for(recipient) }
-        }
-    }
-}

@@ -38,12 +38,12 @@ pub fn Queue.skip_copies(edit self, number: RevisionNumber, only: AddressKey?) -
     result.has(recipient) == can_skip(old self, number, only, recipient)
   }
 
-  claim skips_only(number, result, old self, self)
+  claim only_sets(old self, self, number, result, :skipped)
 
   var skipped = List<Recipient>()
   recipients = @waiting_for(number, only)
   for done, recipient in recipients {
-    invariant skips_only(number, skipped, old self, self)
+    invariant keeps_history(old self, self) and only_sets(old self, self, number, skipped, :skipped)
     invariant every other: Recipient {
       skipped.has(other)
         == (recipients[..done].has(other) and can_skip(old self, number, only, other))
@@ -74,14 +74,14 @@ pub fn Queue.unskip_copies(
   require has_moved or not @has_moved()
 
   claim is_right_unskipping(result, old self, number, only, has_moved)
-  claim unskips_only(number, result.put_back, old self, self)
+  claim only_sets(old self, self, number, result.put_back, :waiting)
 
   proof all_pairs_in_order(@entries)
   var outcome = Unskipping {}
   at = @entries.find_where(entry => entry.revision.number == number) else return outcome
   recipients = @entries[at].recipients(:skipped)
   for done, recipient in recipients {
-    invariant unskips_only(number, outcome.put_back, old self, self)
+    invariant only_sets(old self, self, number, outcome.put_back, :waiting)
     invariant has_moved or not @has_moved()
     invariant every other: Recipient {
       outcome.put_back.has(other)
@@ -116,7 +116,7 @@ fn Queue.unskip(edit self, at: Size, recipient: Recipient, has_moved: Bool) -> O
   claim (result is none)
     == may_wait_again(old self, (old @entries)[at].revision.number, has_moved, recipient)
   claim if result is none {
-    unskips_only((old @entries)[at].revision.number, [recipient], old self, self)
+    only_sets(old self, self, (old @entries)[at].revision.number, [recipient], :waiting)
   } else {
     identical(self, old self)
   }
@@ -155,18 +155,6 @@ pub spec fn can_skip(queue: Queue, number: Int, only: AddressKey?, recipient: Re
   }
 }
 
-pub spec fn skips_only(number: Int, skipped: [Recipient], was: Queue, now: Queue) -> Bool {
-  keeps_history(was, now)
-    and now.entries.size == was.entries.size
-    and every at, entry in was.entries {
-      every recipient: Recipient {
-        is_named = entry.revision.number == number and skipped.has(recipient)
-        now.entries[at].state_for(recipient)
-          == if is_named { :skipped } else { entry.state_for(recipient) }
-      }
-    }
-}
-
 // Each skipped copy that was asked for is put back if it may wait again, and is refused otherwise.
 pub spec fn is_right_unskipping(
   outcome: Unskipping,
@@ -203,19 +191,4 @@ spec fn may_wait_again(queue: Queue, number: Int, has_moved: Bool, recipient: Re
   not (recipient is :list and has_moved) and every entry in queue.entries {
     entry.revision.number <= number or entry.state_for(recipient) is none
   }
-}
-
-pub spec fn unskips_only(number: Int, put_back: [Recipient], was: Queue, now: Queue) -> Bool {
-  now.window == was.window
-    and now.entries.size == was.entries.size
-    and every at, entry in was.entries {
-      now.entries[at].revision == entry.revision
-        and now.entries[at].queued_at == entry.queued_at
-        and (now.entries[at].copies is none) == (entry.copies is none)
-        and every recipient: Recipient {
-          is_named = entry.revision.number == number and put_back.has(recipient)
-          now.entries[at].state_for(recipient)
-            == if is_named { :waiting } else { entry.state_for(recipient) }
-        }
-    }
 }
