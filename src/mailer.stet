@@ -63,7 +63,7 @@ pub fn run(
 
   // Nothing is queued that wasn't published.
   claim before enqueue(queue, revisions, _, _) {
-    (published.get(queue.window) else []) == revisions
+    published.get(queue.window) is some(listed) and listed == revisions
   }
 
   // Every new revision is saved, even if its window doesn't get a turn.
@@ -122,11 +122,13 @@ pub fn run(
   if not queues.all((_, queue) => queue.allows(audience)) { fail WrongAudience {} }
 
   spec loaded = queues
-  listed = with_every_window(published, queues)
-  for window, revisions in listed {
+
+  // Someone may be behind in a window that is no longer published.
+  window_ids = Set.of(published.keys() + queues.keys())
+  for window in window_ids {
     invariant storage.is_keyed_by_window(queues)
     invariant every key, _ in loaded { queues.has(key) }
-    invariant every key, _ in listed { _rest.has(key) or queues.has(key) }
+    invariant every key in window_ids { _rest.has(key) or queues.has(key) }
     invariant every storage.save(saved) returned _ {
       not _rest.has(saved.window)
         and queues.get(saved.window) is some(queue)
@@ -143,10 +145,17 @@ pub fn run(
     }
 
     edit queue = queues.get_or_insert(window, Queue(window))
-    enqueue(edit queue, revisions, audience, report)
+    if published.get(window) is some(revisions) {
+      has_new_revision = enqueue(edit queue, revisions, audience, report)
+
+      // That already has a copy for everyone who was behind.
+      if has_new_revision { continue }
+    }
+
+    catch_up(edit queue, audience)
   }
 
-  prove every window, _ in published { listed.has(window) and queues.has(window) }
+  prove every window, _ in published { window_ids.has(window) and queues.has(window) }
   prove every window, queue in queues {
     queue.window == window and is_up_to_date(queue, loaded, published, audience)
   }
@@ -180,44 +189,28 @@ pub fn run(
   }
 }
 
-// Someone may be behind in a window that is no longer published, so that is added with no
-// revisions.
-fn with_every_window(
-  published: Map<WindowId, List<Revision>>,
-  queues: storage.Queues,
-) -> Map<WindowId, List<Revision>> {
-  claim every window: WindowId {
-    result.has(window) == (published.has(window) or queues.has(window))
-  }
-
-  claim every window, revisions in result { (published.get(window) else []) == revisions }
-
-  var listed = copy published
-  for window, _ in queues {
-    if not listed.has(window) { listed[window] = [] }
-  }
-
-  listed
-}
-
+// Adds the new revisions to their queue, and saves it. Returns whether there were any.
 fn enqueue(
   edit queue: Queue,
   revisions: [Revision],
   audience: Audience,
   report: fn(WindowId, RevisionNumber, Recipient?, Event),
-) {
-  claim queues_what_is_due(revisions, old queue, queue, audience)
-  claim before storage.save(saved) { queues_what_is_due(revisions, old queue, saved, audience) }
-  claim leaves_nobody_behind(queue, audience)
+) -> Bool {
+  claim only_adds(revisions, old queue, queue, audience)
+  claim before storage.save(saved) { only_adds(revisions, old queue, saved, audience) }
+
+  // Nobody is behind once a revision has been added.
+  claim identical(queue, old queue) or leaves_nobody_behind(queue, audience)
 
   // Every revision that is later than all that were queued is added.
   claim if succeeds and is_ascending(revisions) { adds_all_new(revisions, old queue, queue) }
 
   // What was added is saved.
-  claim if succeeds {
-    identical(queue, old queue) or any storage.save(saved) returned _ { identical(saved, queue) }
+  claim if succeeds and result {
+    queue.entries.size > (old queue).entries.size and storage.save returned _
   }
 
+  claim if succeeds and not result { identical(queue, old queue) and storage.save never called }
   claim every storage.save(saved) returned _ { identical(saved, queue) }
 
   size_before = queue.entries.size
@@ -234,9 +227,26 @@ fn enqueue(
     }
   }
 
-  // A new revision already has a copy for everyone who was behind.
-  has_changed = queue.entries.size > size_before or queue.catch_up(audience)
-  if has_changed { storage.save(queue) }
+  if queue.entries.size == size_before { return false }
+  storage.save(queue)
+  true
+}
+
+// Adds a copy of the latest revision for everyone who is behind, and saves the queue if anyone was.
+fn catch_up(edit queue: Queue, audience: Audience) {
+  claim only_catches_up(old queue, queue, audience)
+  claim before storage.save(saved) { only_catches_up(old queue, saved, audience) }
+  claim leaves_nobody_behind(queue, audience)
+
+  // What was added is saved.
+  claim if succeeds {
+    identical(queue, old queue) or any storage.save(saved) returned _ { identical(saved, queue) }
+  }
+
+  claim every storage.save(saved) returned _ { identical(saved, queue) }
+
+  was_anyone_behind = queue.catch_up(audience)
+  if was_anyone_behind { storage.save(queue) }
 }
 
 type Ending = finished | relay_unavailable
@@ -534,14 +544,14 @@ spec fn is_up_to_date(
 ) -> Bool {
   was = queue_of(loaded, queue.window)
   revisions = published.get(queue.window) else []
-  queues_what_is_due(revisions, was, queue, audience)
+  (only_adds(revisions, was, queue, audience) or only_catches_up(was, queue, audience))
     and leaves_nobody_behind(queue, audience)
     and if is_ascending(revisions) { adds_all_new(revisions, was, queue) }
 }
 
 spec fn saves_all_new(revisions: [Revision], was: Queue, audience: Audience) -> Bool {
   adds_all_new(revisions, was, was) or any storage.save(now) returned _ {
-    queues_what_is_due(revisions, was, now, audience) and adds_all_new(revisions, was, now)
+    only_adds(revisions, was, now, audience) and adds_all_new(revisions, was, now)
   }
 }
 
@@ -559,19 +569,6 @@ spec fn is_relay_unavailable() -> Bool { mail_waiting returned :relay_unavailabl
 
 fn queue_of(queues: storage.Queues, window: WindowId) -> Queue {
   queues.get(window) else Queue(window)
-}
-
-spec fn queues_what_is_due(
-  revisions: [Revision],
-  was: Queue,
-  now: Queue,
-  audience: Audience,
-) -> Bool {
-  if now.entries.size > was.entries.size {
-    only_adds(revisions, was, now, audience)
-  } else {
-    only_catches_up(was, now, audience)
-  }
 }
 
 // No earlier entry is lost or changed, and nothing is added but these revisions, each with a

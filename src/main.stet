@@ -19,10 +19,17 @@ claim never uses Relay.send except [mailer.mail_waiting]
 claim never uses mailer.mail_waiting except [mailer.run]
 claim never uses mailer.run except [send]
 
-// The claims of `enqueue`, `mail_waiting`, `skip` and `unskip` cover every change to a queue's
-// file.
-claim never uses storage.save except [mailer.enqueue, mailer.mail_waiting, skip, unskip]
+// The claims of these five functions cover every change to a queue's file.
+claim never uses storage.save except [
+  mailer.enqueue,
+  mailer.catch_up,
+  mailer.mail_waiting,
+  skip,
+  unskip,
+]
+
 claim never uses mailer.enqueue except [mailer.run]
+claim never uses mailer.catch_up except [mailer.run]
 claim never uses Storage.save except [storage.save]
 
 claim never uses files except [files.read, Storage.save, storage.Folder.init, storage.Folder.lock]
