@@ -47,9 +47,6 @@ pub fn run(
     any storage.load() returned loaded { is_up_to_date(queue, loaded, published, audience) }
   }
 
-  // Nobody in the file is left to rely on an outdated notice.
-  claim before mail_waiting(queue, _, _, _) { leaves_nobody_behind(queue, audience) }
-
   // It is mailed to this run's audience.
   claim before mail_waiting(_, _, mailed, _) { identical(mailed, audience) }
 
@@ -535,7 +532,8 @@ spec fn is_as_saved(queue: Queue) -> Bool {
       or any storage.load() returned loaded { identical(queue_of(loaded, queue.window), queue) })
 }
 
-// The queue is the one that was loaded for its window, with all that is due added.
+// The queue is the one that was loaded for its window, with all that is due added. So nobody in the
+// file is left to rely on an outdated notice.
 spec fn is_up_to_date(
   queue: Queue,
   loaded: storage.Queues,

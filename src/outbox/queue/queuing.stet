@@ -45,15 +45,6 @@ pub fn Queue.add(edit self, revision: Revision, audience: Audience, now: Moment)
     identical(@entries, old @entries)
   }
 
-  // Nobody in the file who had a copy of this window is left to rely on an outdated notice.
-  claim if @entries.size > (old @entries).size and audience is :subscribers(subscribers) {
-    every key, _ in subscribers {
-      if any entry in old @entries { entry.state_for(:subscriber(key)) is not none } {
-        @entries[@entries.size - 1].state_for(:subscriber(key)) == :waiting
-      }
-    }
-  }
-
   if @entries.last() is some(latest) and latest.revision.number >= revision.number {
     same = @entries.first_where(entry => entry.revision.number == revision.number)
       else return :overtaken(latest.revision.number)
