@@ -51,11 +51,12 @@ pub fn run(
   claim before mail_waiting(_, _, mailed, _) { identical(mailed, audience) }
 
   // That happens once for each window, unless the relay is unavailable.
-  claim before mail_waiting(queue, _, _, _) { not has_had_turn(queue.window) }
+  claim before mail_waiting(queue, _, _, _) { not has_tried_window(queue.window) }
   claim if succeeds and not is_relay_unavailable() {
-    (every window, _ in published { has_had_turn(window) }) and any storage.load() returned loaded {
-      every window, _ in loaded { has_had_turn(window) }
-    }
+    (every window, _ in published { has_tried_window(window) })
+      and any storage.load() returned loaded {
+        every window, _ in loaded { has_tried_window(window) }
+      }
   }
 
   // Nothing is queued that wasn't published.
@@ -63,7 +64,7 @@ pub fn run(
     published.get(queue.window) is some(listed) and listed == revisions
   }
 
-  // Every new revision is saved, even if its window doesn't get a turn.
+  // Every new revision is saved, even if the run ends before its window is tried.
   claim if succeeds {
     any storage.load() returned loaded {
       every window, revisions in published {
@@ -169,7 +170,7 @@ pub fn run(
     }
 
     invariant every mail_waiting(earlier, _, _, _) returned _ { not _rest.has(earlier.window) }
-    invariant every key, _ in queues { _rest.has(key) or has_had_turn(key) }
+    invariant every key, _ in queues { _rest.has(key) or has_tried_window(key) }
     invariant every Relay.send(earlier) returned _ { not _rest.has(earlier.window) }
 
     // This carries what `mail_waiting` claims of its queue over to the one that was loaded.
@@ -559,7 +560,7 @@ spec fn saves_all_behind(was: Queue, audience: Audience) -> Bool {
   }
 }
 
-spec fn has_had_turn(window: WindowId) -> Bool {
+spec fn has_tried_window(window: WindowId) -> Bool {
   any mail_waiting(queue, _, _, _) returned _ { queue.window == window }
 }
 
