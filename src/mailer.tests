@@ -218,7 +218,7 @@ test "one window that has moved, or can't, refuses the whole run" {
 
 fn skip_saved(window: WindowId, number: RevisionNumber) {
   var queue = copy queue_of(storage.load(), window)
-  expect queue.skip(number, :list)
+  expect queue.skip_copies(number, none).changed == [:list]
   storage.save(queue)
 }
 
@@ -426,13 +426,14 @@ fn skip_in_both(edit model: Model, number: RevisionNumber, only: Person?) {
     person => (only else person) == person and model.is_earliest_waiting(number, person)
   )
   for person in skipped { model.copies[(number, person)] = :skipped }
-
-  var queue = copy queue_of(storage.load(), "db")
-  expect queue.skip_copies(number, only.map(key)) == recipients_of(skipped)
   left = Person.all.filter(
     person => (only else person) == person and model.copies.get((number, person)) == :waiting
   )
-  expect queue.waiting_for(number, only.map(key)) == recipients_of(left)
+
+  var queue = copy queue_of(storage.load(), "db")
+  outcome = queue.skip_copies(number, only.map(key))
+  expect outcome.changed == recipients_of(skipped)
+  expect outcome.refused.map(((recipient, _)) => recipient) == recipients_of(left)
   if not skipped.is_empty() { storage.save(queue) }
 }
 
@@ -446,7 +447,7 @@ fn unskip_in_both(edit model: Model, number: RevisionNumber, only: Person?) {
 
   var queue = copy queue_of(storage.load(), "db")
   outcome = queue.unskip_copies(number, only.map(key), true)
-  expect outcome.put_back == recipients_of(put_back)
+  expect outcome.changed == recipients_of(put_back)
   expect outcome.refused.map(((recipient, _)) => recipient) == recipients_of(refused)
   if not put_back.is_empty() { storage.save(queue) }
 }
@@ -512,7 +513,7 @@ test "whoever comes and goes, and whatever is answered or skipped, the mails mat
       } else {
         // The model has the list notice as everyone's copy, but it's nobody's to put back.
         var queue = copy queue_of(storage.load(), "db")
-        expect queue.unskip_copies(0, only.map(key), true).put_back.is_empty()
+        expect queue.unskip_copies(0, only.map(key), true).changed.is_empty()
       }
     }
   }

@@ -8,7 +8,7 @@ import subscribers { AddressKey, Audience, Recipient }
 import system
 import windows { Line, Revision, RevisionNumber, WindowId }
 import outbox/queue {
-  Obstacle, Queue, Unskipping, can_skip, is_asked_and_waiting, is_right_unskipping, keeps_history,
+  Obstacle, Outcome, Queue, State, is_asked, is_right_skipping, is_right_unskipping, keeps_history,
   only_sets, repeats_and_reorders_nothing,
 }
 import outbox/storage { Storage }
@@ -251,20 +251,18 @@ fn skip(folder: storage.Folder, window: WindowId, number: RevisionNumber, only: 
   // It reports success only if no copy that was asked for is left to be mailed.
   claim if succeeds and result == 0 {
     every storage.save(now) returned _ {
-      every recipient: Recipient { not is_asked_and_waiting(now, number, only, recipient) }
+      every recipient: Recipient { not is_asked(now, number, only, recipient, :waiting) }
     }
   }
 
-  // It saves a queue that it has read, with just the copies that were asked for given up.
+  // It saves a queue that it has read, with just the asked-for copies given up that may be.
   claim before storage.save(now) {
     any storage.load() returned queues {
       queues.get(window) is some(was)
-        and any Queue.skip_copies(_, _, _) returned skipped {
-          keeps_history(was, now)
-            and only_sets(was, now, number, skipped, :skipped)
-            and every recipient: Recipient {
-              skipped.has(recipient) == can_skip(was, number, only, recipient)
-            }
+        and keeps_history(was, now)
+        and any Queue.skip_copies(_, _, _) returned outcome {
+          only_sets(was, now, number, outcome.changed, :skipped)
+            and is_right_skipping(outcome, was, number, only)
         }
     }
   }
@@ -272,38 +270,8 @@ fn skip(folder: storage.Folder, window: WindowId, number: RevisionNumber, only: 
   _lock = folder.lock()
   with Storage = folder {
     var queue = copy storage.load().get(window) else Queue(window)
-    skipped = queue.skip_copies(number, only)
-    left = queue.waiting_for(number, only)
-    if skipped.is_empty() and left.is_empty() {
-      name = name_of(window, number, only.map(key => Recipient.subscriber(key)))
-      complain("{system.unquoted_line(name)} isn't the next one waiting in its window")
-      return exit_needs_attention
-    }
-
-    for recipient in left {
-      name = name_of(window, number, recipient)
-      earlier = queue.next(recipient)?.revision.number else panic("one of their copies is waiting")
-      reason: LogLine = "revision {earlier} has to be mailed or skipped first"
-      complain("{system.unquoted_line(name)} stays waiting, since {reason}")
-    }
-
-    if not skipped.is_empty() { storage.save(queue) }
-    for recipient in skipped {
-      Console.print("skipped {name_of(window, number, recipient)}")
-    }
-
-    if left.is_empty() { 0 } else { exit_needs_attention }
-  }
-}
-
-spec fn is_skip_saved(window: WindowId, number: RevisionNumber) -> Bool {
-  any Queue.skip_copies(_, _, _) returned skipped {
-    not skipped.is_empty() and any storage.save(queue) returned _ {
-      queue.window == window and any entry in queue.entries {
-        entry.revision.number == number
-          and every recipient in skipped { entry.state_for(recipient) == :skipped }
-      }
-    }
+    outcome = queue.skip_copies(number, only)
+    save_and_report(queue, number, only, outcome, :skip)
   }
 }
 
@@ -320,12 +288,12 @@ fn unskip(
   claim before Console.print(_) { is_unskip_saved(window, number) }
   claim if succeeds and result == 0 { is_unskip_saved(window, number) }
 
-  // It saves a queue that it has read, with just the asked-for copies put back that may wait again.
+  // It saves a queue that it has read, with just the asked-for copies put back that may be.
   claim before storage.save(now) {
     any storage.load() returned queues {
       queues.get(window) is some(was)
         and any Queue.unskip_copies(_, _, _, _) returned outcome {
-          only_sets(was, now, number, outcome.put_back, :waiting)
+          only_sets(was, now, number, outcome.changed, :waiting)
             and is_right_unskipping(outcome, was, number, only, has_any_moved(queues))
         }
     }
@@ -343,50 +311,80 @@ fn unskip(
     queues = storage.load()
     has_moved = queues.any((_, queue) => queue.has_moved())
     var queue = copy queues.get(window) else Queue(window)
-    Unskipping { put_back, refused } = queue.unskip_copies(number, only, has_moved)
-    if put_back.is_empty() and refused.is_empty() {
-      name = name_of(window, number, only.map(key => Recipient.subscriber(key)))
-      complain("{system.unquoted_line(name)} has no skipped copy")
-      return exit_needs_attention
-    }
+    outcome = queue.unskip_copies(number, only, has_moved)
+    save_and_report(queue, number, only, outcome, :unskip)
+  }
+}
 
-    for (recipient, obstacle) in refused {
-      name = name_of(window, number, recipient)
-      complain("{system.unquoted_line(name)} stays skipped, since {why_not_put_back(obstacle)}")
-    }
+table Wording | changed: Str | refused: LogLine | not_found: LogLine {
+  skip        | "skipped"    | "stays waiting"  | "isn't the next one waiting in its window"
+  unskip      | "unskipped"  | "stays skipped"  | "has no skipped copy"
+}
 
-    if not put_back.is_empty() { storage.save(queue) }
-    for recipient in put_back {
-      Console.print("unskipped {name_of(window, number, recipient)}")
-    }
+// Ends `skip` or `unskip`, and returns its exit code.
+fn save_and_report(
+  queue: Queue,
+  number: RevisionNumber,
+  only: AddressKey?,
+  outcome: Outcome,
+  wording: Wording,
+) -> u8 {
+  proved require outcome.changed.is_empty() or not queue.entries.is_empty()
 
-    if refused.is_empty() { 0 } else { exit_needs_attention }
+  if outcome.changed.is_empty() and outcome.refused.is_empty() {
+    name = name_of(queue.window, number, only.map(key => Recipient.subscriber(key)))
+    complain("{system.unquoted_line(name)} {wording.not_found}")
+    return exit_needs_attention
+  }
+
+  for (recipient, obstacle) in outcome.refused {
+    name = name_of(queue.window, number, recipient)
+    complain("{system.unquoted_line(name)} {wording.refused}, since {why_unchanged(obstacle)}")
+  }
+
+  if not outcome.changed.is_empty() { storage.save(queue) }
+  for recipient in outcome.changed {
+    Console.print("{wording.changed} {name_of(queue.window, number, recipient)}")
+  }
+
+  if outcome.refused.is_empty() { 0 } else { exit_needs_attention }
+}
+
+fn why_unchanged(obstacle: Obstacle) -> LogLine {
+  match obstacle {
+    :earlier_copy(earlier) => "revision {earlier} has to be mailed or skipped first"
+    :later_copy(later, :accepted) => "it can't be mailed after revision {later}, which was accepted"
+    :later_copy(later, state) =>
+      "it can't be mailed after revision {later}, which is {state.name} but may have arrived"
+    :moved => "this outbox has moved from the list"
+  }
+}
+
+spec fn is_skip_saved(window: WindowId, number: RevisionNumber) -> Bool {
+  any Queue.skip_copies(_, _, _) returned outcome {
+    is_saved(window, number, outcome.changed, :skipped)
+  }
+}
+
+spec fn is_unskip_saved(window: WindowId, number: RevisionNumber) -> Bool {
+  any Queue.unskip_copies(_, _, _, _) returned outcome {
+    is_saved(window, number, outcome.changed, :waiting)
+  }
+}
+
+// There are such copies, and they have been saved in this state.
+spec fn is_saved(window: WindowId, number: Int, recipients: [Recipient], state: State) -> Bool {
+  not recipients.is_empty() and any storage.save(queue) returned _ {
+    queue.window == window and any entry in queue.entries {
+      entry.revision.number == number
+        and every recipient in recipients { entry.state_for(recipient) == state }
+    }
   }
 }
 
 spec fn has_any_moved(queues: storage.Queues) -> Bool {
   any _, queue in queues {
     any entry in queue.entries { entry.copies is not none }
-  }
-}
-
-spec fn is_unskip_saved(window: WindowId, number: RevisionNumber) -> Bool {
-  any Queue.unskip_copies(_, _, _, _) returned outcome {
-    not outcome.put_back.is_empty() and any storage.save(queue) returned _ {
-      queue.window == window and any entry in queue.entries {
-        entry.revision.number == number
-          and every recipient in outcome.put_back { entry.state_for(recipient) == :waiting }
-      }
-    }
-  }
-}
-
-fn why_not_put_back(obstacle: Obstacle) -> LogLine {
-  match obstacle {
-    :moved => "this outbox has moved from the list"
-    :later_copy(later, :accepted) => "it can't be mailed after revision {later}, which was accepted"
-    :later_copy(later, state) =>
-      "it can't be mailed after revision {later}, which is {state.name} but may have arrived"
   }
 }
 

@@ -13,6 +13,12 @@ fn queue_of(numbers: [RevisionNumber]) -> Queue {
   queue
 }
 
+// Asks for this recipient's copy to be skipped, and returns whether it was.
+fn Queue.skip_one(edit self, number: RevisionNumber, recipient: Recipient) -> Bool {
+  only: AddressKey? = if recipient is :subscriber(key) { key } else { none }
+  @skip_copies(number, only).changed.has(recipient)
+}
+
 test "revisions come out in order, each until it is accepted" {
   var queue = queue_of([1, 2, 5])
   expect queue.last_accepted(:list) is none
@@ -54,8 +60,8 @@ test "an edit to anything that a notice says is a rewording" {
 test "only the next revision can be skipped, and subscribers aren't taken to know it" {
   var queue = queue_of([1, 2, 3])
   queue.settle_next(:list, :accepted)
-  expect not queue.skip(each(1, 3, 4), :list)
-  expect queue.skip(2, :list)
+  expect not queue.skip_one(each(1, 3, 4), :list)
+  expect queue.skip_one(2, :list)
   expect queue.next(:list)?.revision == revision("db", 3)
   expect queue.last_accepted(:list) == revision("db", 1)
 }
@@ -94,7 +100,7 @@ test "a copy is queued for followers, and for those in the file who had an earli
   var queue = Queue("db")
   expect queue.add(about(1, "dns"), people(["ann:api", "cy:"]), now) == :queued_for_nobody
   expect queue.add(about(2, "api"), people(["ann:api", "bob:web", "cy:"]), now) == :queued
-  if each(false, true) { expect queue.skip(2, ann) }
+  if each(false, true) { expect queue.skip_one(2, ann) }
   _ = queue.add(about(3, "web"), people(["ann:api", "bob:web", "cy:"]), now)
   _ = queue.add(about(4, "dns"), people(["bob:web", "di"]), now)
   _ = queue.add(about(5, "dns"), people(["Ann:", "cy:"]), now)
@@ -110,8 +116,8 @@ test "each subscriber's copies come out in order, whatever became of the others'
 
   queue.settle_next(ann, :accepted)
   expect queue.next(ann)?.revision.number == 2 and queue.next(bob)?.revision.number == 1
-  expect queue.next(:list) is none and not queue.skip(2, bob)
-  expect queue.skip(1, bob)
+  expect queue.next(:list) is none and not queue.skip_one(2, bob)
+  expect queue.skip_one(1, bob)
   expect queue.last_accepted(ann) == revision("db", 1) and not queue.next_follows_gap(ann)
   expect queue.last_accepted(bob) is none and queue.next_follows_gap(bob)
   expect json.decode_saved<Queue>(json.encode(queue)) == queue
@@ -140,21 +146,31 @@ test "a list notice counts as every subscriber's copy, and the move is one way" 
   expect queue.allows(people([])) and not queue.allows(the_list())
 }
 
+test "a copy isn't skipped ahead of my earlier ones, and the earliest of those is named" {
+  var queue = Queue("db")
+  for number in [1, 2] { _ = queue.add(revision("db", number), people(["ann"]), now) }
+  _ = queue.add(revision("db", 5), people(["ann", "bob"]), now)
+  expect queue.skip_copies(5, none)
+    == Outcome { changed: [bob], refused: [(ann, :earlier_copy(1))] }
+  expect queue.skip_copies(5, "bob@example.com") == Outcome {}
+  expect queue.skip_copies(4, none) == Outcome {}
+}
+
 test "skipped copies are put back as they were queued, and no others change" {
   var queue = Queue("db")
   _ = queue.add(revision("db", 1), people(["di", "cy", "bob", "ann"]), now)
   queue.settle_next(:subscriber("cy@example.com"), :accepted)
   before = copy queue
-  expect queue.skip(1, ann) and queue.skip(1, bob)
+  expect queue.skip_one(1, ann) and queue.skip_one(1, bob)
 
-  expect queue.unskip_copies(2, none, true) == Unskipping {}
+  expect queue.unskip_copies(2, none, true) == Outcome {}
   for name in ["cy", "di", "ed"] {
-    expect queue.unskip_copies(1, "{name}@example.com", true) == Unskipping {}
+    expect queue.unskip_copies(1, "{name}@example.com", true) == Outcome {}
   }
 
-  expect queue.unskip_copies(1, "bob@example.com", true) == Unskipping { put_back: [bob] }
-  expect queue.next(ann) is none and queue.skip(1, bob)
-  expect queue.unskip_copies(1, none, true) == Unskipping { put_back: [ann, bob] }
+  expect queue.unskip_copies(1, "bob@example.com", true) == Outcome { changed: [bob] }
+  expect queue.next(ann) is none and queue.skip_one(1, bob)
+  expect queue.unskip_copies(1, none, true) == Outcome { changed: [ann, bob] }
   expect queue == before
 }
 
@@ -163,27 +179,27 @@ test "a copy isn't put back behind a later one of mine, whatever became of that"
   _ = queue.add(revision("db", 1), people(["ann", "bob"]), now)
   _ = queue.add(revision("db", 2), people(["cy"]), now)
   _ = queue.add(revision("db", 3), people(["ann"]), now)
-  expect queue.skip_copies(1, none) == [ann, bob]
+  expect queue.skip_copies(1, none) == Outcome { changed: [ann, bob] }
 
   state = each(State.all)
   if state is not :waiting { queue.settle_next(ann, state) }
   expect queue.unskip_copies(1, none, true)
-    == Unskipping { put_back: [bob], refused: [(ann, :later_copy(3, state))] }
+    == Outcome { changed: [bob], refused: [(ann, :later_copy(3, state))] }
   expect queue.entries[0].state_for(ann) == :skipped
   expect json.decode_saved<Queue>(json.encode(queue)) == queue
 }
 
 test "only the latest list notice is put back, and only before the move" {
   var queue = queue_of([1, 2, 3])
-  for number in [1, 2, 3] { expect queue.skip(number, :list) }
+  for number in [1, 2, 3] { expect queue.skip_one(number, :list) }
   before = copy queue
   expect queue.unskip_copies(1, none, false)
-    == Unskipping { refused: [(:list, :later_copy(3, :skipped))] }
-  expect queue.unskip_copies(3, none, true) == Unskipping { refused: [(:list, :moved)] }
-  expect queue.unskip_copies(3, "announce@example.com", false) == Unskipping {}
+    == Outcome { refused: [(:list, :later_copy(3, :skipped))] }
+  expect queue.unskip_copies(3, none, true) == Outcome { refused: [(:list, :moved)] }
+  expect queue.unskip_copies(3, "announce@example.com", false) == Outcome {}
   expect queue == before
 
-  expect queue.unskip_copies(3, none, false) == Unskipping { put_back: [:list] }
+  expect queue.unskip_copies(3, none, false) == Outcome { changed: [:list] }
   expect queue.next(:list)?.revision.number == 3 and not queue.allows(people([]))
 }
 

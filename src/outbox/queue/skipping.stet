@@ -1,67 +1,37 @@
-// Giving up waiting copies, and putting skipped ones back.
+// Giving up a revision's waiting copies, and putting its skipped ones back. Both take the copies
+// that were asked for one at a time, and change each unless something is in its way.
 part of queue
 
-// Gives up the recipient's copy of a revision, if it is their next. Returns whether it was.
-pub fn Queue.skip(edit self, number: RevisionNumber, recipient: Recipient) -> Bool {
-  claim result == ((old self).next(recipient)?.revision.number == number)
-  claim @entries.size == (old @entries).size
-  claim every at, entry in old @entries {
-    every other: Recipient {
-      is_named = entry.revision.number == number and other == recipient
-      @entries[at].state_for(other)
-        == if result and is_named { :skipped } else { entry.state_for(other) }
-    }
-  }
+// What came of the copies that were asked for. Both lists are in order of address.
+pub data Outcome { changed: List<Recipient> = [], refused: List<(Recipient, Obstacle)> = [] }
 
-  if @next(recipient)?.revision.number != number { return false }
-  @settle_next(recipient, :skipped)
-  true
-}
+// Why a copy stays as it is.
+pub type Obstacle =
+  | earlier_copy(number: RevisionNumber)  // This is its recipient's earliest that waits.
+  | later_copy(number: RevisionNumber, state: State)  // This is its recipient's latest.
+  | moved  // It is a list notice, and the outbox has moved to subscribers.
 
-// Returns whose copies of a revision are waiting, in order of address, or looks at only one
-// address.
-pub fn Queue.waiting_for(self, number: RevisionNumber, only: AddressKey?) -> List<Recipient> {
-  claim every recipient: Recipient {
-    result.has(recipient) == is_asked_and_waiting(self, number, only, recipient)
-  }
+// Gives up a revision's waiting copies, or only the one for an address.
+pub fn Queue.skip_copies(edit self, number: RevisionNumber, only: AddressKey?) -> Outcome {
+  claim is_right_skipping(result, old self, number, only)
+  claim only_sets(old self, self, number, result.changed, :skipped)
 
   proof all_pairs_in_order(@entries)
-  entry = @entries.first_where(entry => entry.revision.number == number) else return []
-  key = only else return entry.recipients(:waiting)
-  if entry.state_for(:subscriber(key)) == :waiting { [:subscriber(key)] } else { [] }
-}
-
-// Gives up each copy of a revision that is its recipient's next, or only the one for an address.
-// Returns whose they were, in order of address.
-pub fn Queue.skip_copies(edit self, number: RevisionNumber, only: AddressKey?) -> List<Recipient> {
-  claim every recipient: Recipient {
-    result.has(recipient) == can_skip(old self, number, only, recipient)
-  }
-
-  claim only_sets(old self, self, number, result, :skipped)
-
-  var skipped = List<Recipient>()
-  recipients = @waiting_for(number, only)
-  for done, recipient in recipients {
-    invariant keeps_history(old self, self) and only_sets(old self, self, number, skipped, :skipped)
+  var outcome = Outcome {}
+  at = @position_of(number) else return outcome
+  asked = @entries[at].asked_for(only, :waiting)
+  for done, recipient in asked {
+    invariant keeps_history(old self, self)
+    invariant only_sets(old self, self, number, outcome.changed, :skipped)
     invariant every other: Recipient {
-      skipped.has(other)
-        == (recipients[..done].has(other) and can_skip(old self, number, only, other))
+      outcome.sorts(other, asked[..done].has(other), may_skip(old self, number, other))
     }
 
-    if @skip(number, recipient) { skipped.push(recipient) }
+    outcome.record(recipient, @skip(at, recipient))
   }
 
-  skipped
+  outcome
 }
-
-// Why a skipped copy can't be put back.
-pub type Obstacle =
-  | moved  // It is a list notice, and the outbox has moved to subscribers.
-  | later_copy(number: RevisionNumber, state: State)  // This is its recipient's latest.
-
-// What came of the skipped copies that were asked for. Both lists are in order of address.
-pub data Unskipping { put_back: List<Recipient> = [], refused: List<(Recipient, Obstacle)> = [] }
 
 // Puts a revision's skipped copies back to waiting, or only the one for an address. `has_moved` is
 // about the whole outbox.
@@ -70,53 +40,60 @@ pub fn Queue.unskip_copies(
   number: RevisionNumber,
   only: AddressKey?,
   has_moved: Bool,
-) -> Unskipping {
+) -> Outcome {
   require has_moved or not @has_moved()
 
   claim is_right_unskipping(result, old self, number, only, has_moved)
-  claim only_sets(old self, self, number, result.put_back, :waiting)
+  claim only_sets(old self, self, number, result.changed, :waiting)
 
   proof all_pairs_in_order(@entries)
-  var outcome = Unskipping {}
-  at = @entries.find_where(entry => entry.revision.number == number) else return outcome
-  recipients = @entries[at].recipients(:skipped)
-  for done, recipient in recipients {
-    invariant only_sets(old self, self, number, outcome.put_back, :waiting)
+  var outcome = Outcome {}
+  at = @position_of(number) else return outcome
+  asked = @entries[at].asked_for(only, :skipped)
+  for done, recipient in asked {
     invariant has_moved or not @has_moved()
+    invariant only_sets(old self, self, number, outcome.changed, :waiting)
     invariant every other: Recipient {
-      outcome.put_back.has(other)
-        == (recipients[..done].has(other)
-          and is_asked_and_skipped(old self, number, only, other)
-          and may_wait_again(old self, number, has_moved, other))
+      outcome.sorts(other, asked[..done].has(other), may_unskip(old self, number, has_moved, other))
     }
 
-    invariant every other: Recipient {
-      is_refused(outcome, other)
-        == (recipients[..done].has(other)
-          and is_asked_and_skipped(old self, number, only, other)
-          and not may_wait_again(old self, number, has_moved, other))
-    }
-
-    if only is some(key) and recipient != :subscriber(key) { continue }
-
-    if @unskip(at, recipient, has_moved) is some(obstacle) {
-      outcome.refused.push((recipient, obstacle))
-    } else {
-      outcome.put_back.push(recipient)
-    }
+    outcome.record(recipient, @unskip(at, recipient, has_moved))
   }
 
   outcome
+}
+
+// Gives up one waiting copy, or returns why it can't.
+fn Queue.skip(edit self, at: Size, recipient: Recipient) -> Obstacle? {
+  require @entries.get(at)?.state_for(recipient) == :waiting
+
+  spec number = (old @entries)[at].revision.number
+  claim (result is none) == may_skip(old self, number, recipient)
+  claim if result is none {
+    only_sets(old self, self, number, [recipient], :skipped)
+  } else {
+    identical(self, old self)
+  }
+
+  claim if result is some(:earlier_copy(earliest)) { @next(recipient)?.revision.number == earliest }
+
+  proof all_pairs_in_order(@entries)
+  if @next_at(recipient) is some(earliest) and earliest < at {
+    return :earlier_copy(@entries[earliest].revision.number)
+  }
+
+  @entries[at].set_state(recipient, :skipped)
+  none
 }
 
 // Puts one skipped copy back to waiting, or returns why it can't.
 fn Queue.unskip(edit self, at: Size, recipient: Recipient, has_moved: Bool) -> Obstacle? {
   require @entries.get(at)?.state_for(recipient) == :skipped, has_moved or not @has_moved()
 
-  claim (result is none)
-    == may_wait_again(old self, (old @entries)[at].revision.number, has_moved, recipient)
+  spec number = (old @entries)[at].revision.number
+  claim (result is none) == may_unskip(old self, number, has_moved, recipient)
   claim if result is none {
-    only_sets(old self, self, (old @entries)[at].revision.number, [recipient], :waiting)
+    only_sets(old self, self, number, [recipient], :waiting)
   } else {
     identical(self, old self)
   }
@@ -135,59 +112,95 @@ fn Queue.unskip(edit self, at: Size, recipient: Recipient, has_moved: Bool) -> O
   none
 }
 
+fn Queue.position_of(self, number: RevisionNumber) -> Size? {
+  @entries.find_where(entry => entry.revision.number == number)
+}
+
+// Returns those whose copies are in this state, in order of address, or looks at only one address.
+fn Entry.asked_for(self, only: AddressKey?, state: State) -> List<Recipient> {
+  claim every recipient: Recipient {
+    result.has(recipient) == (is_chosen(only, recipient) and @state_for(recipient) == state)
+  }
+
+  key = only else return @recipients(state)
+  if @state_for(:subscriber(key)) == state { [:subscriber(key)] } else { [] }
+}
+
+fn Outcome.record(edit self, recipient: Recipient, obstacle: Obstacle?) {
+  if obstacle is some(reason) {
+    @refused.push((recipient, reason))
+  } else {
+    @changed.push(recipient)
+  }
+}
+
 // ## Terms for the claims
 
-pub spec fn is_asked_and_waiting(
-  queue: Queue,
+// Each waiting copy that was asked for is given up if it may be, and is refused otherwise.
+pub spec fn is_right_skipping(
+  outcome: Outcome,
+  was: Queue,
   number: Int,
   only: AddressKey?,
-  recipient: Recipient,
 ) -> Bool {
-  (if only is some(key) { recipient == :subscriber(key) }) and any entry in queue.entries {
-    entry.revision.number == number and entry.state_for(recipient) == :waiting
+  every recipient: Recipient {
+    outcome.sorts(
+      recipient,
+      is_asked(was, number, only, recipient, :waiting),
+      may_skip(was, number, recipient),
+    )
   }
 }
 
-// The recipient is asked for, and this revision is the earliest of theirs that waits.
-pub spec fn can_skip(queue: Queue, number: Int, only: AddressKey?, recipient: Recipient) -> Bool {
-  is_asked_and_waiting(queue, number, only, recipient) and every entry in queue.entries {
-    entry.revision.number >= number or entry.state_for(recipient) != :waiting
-  }
-}
-
-// Each skipped copy that was asked for is put back if it may wait again, and is refused otherwise.
+// Each skipped copy that was asked for is put back if it may be, and is refused otherwise.
 pub spec fn is_right_unskipping(
-  outcome: Unskipping,
+  outcome: Outcome,
   was: Queue,
   number: Int,
   only: AddressKey?,
   has_moved: Bool,
 ) -> Bool {
   every recipient: Recipient {
-    is_asked = is_asked_and_skipped(was, number, only, recipient)
-    may_wait = may_wait_again(was, number, has_moved, recipient)
-    outcome.put_back.has(recipient) == (is_asked and may_wait)
-      and is_refused(outcome, recipient) == (is_asked and not may_wait)
+    outcome.sorts(
+      recipient,
+      is_asked(was, number, only, recipient, :skipped),
+      may_unskip(was, number, has_moved, recipient),
+    )
   }
 }
 
-spec fn is_refused(outcome: Unskipping, recipient: Recipient) -> Bool {
-  any refusal in outcome.refused { refusal.0 == recipient }
+// The recipient is in the right one of the two lists, or in neither if they weren't asked for.
+spec fn Outcome.sorts(self, recipient: Recipient, was_asked: Bool, may_change: Bool) -> Bool {
+  @changed.has(recipient) == (was_asked and may_change)
+    and (any refusal in @refused { refusal.0 == recipient }) == (was_asked and not may_change)
 }
 
-spec fn is_asked_and_skipped(
+// The recipient's copy of the revision is asked for, and is in this state.
+pub spec fn is_asked(
   queue: Queue,
   number: Int,
   only: AddressKey?,
   recipient: Recipient,
+  state: State,
 ) -> Bool {
-  (if only is some(key) { recipient == :subscriber(key) }) and any entry in queue.entries {
-    entry.revision.number == number and entry.state_for(recipient) == :skipped
+  is_chosen(only, recipient) and any entry in queue.entries {
+    entry.revision.number == number and entry.state_for(recipient) == state
+  }
+}
+
+spec fn is_chosen(only: AddressKey?, recipient: Recipient) -> Bool {
+  if only is some(key) { recipient == :subscriber(key) }
+}
+
+// None of the recipient's earlier copies waits.
+spec fn may_skip(queue: Queue, number: Int, recipient: Recipient) -> Bool {
+  every entry in queue.entries {
+    entry.revision.number >= number or entry.state_for(recipient) != :waiting
   }
 }
 
 // The recipient has no later copy, and isn't the list of an outbox that has moved.
-spec fn may_wait_again(queue: Queue, number: Int, has_moved: Bool, recipient: Recipient) -> Bool {
+spec fn may_unskip(queue: Queue, number: Int, has_moved: Bool, recipient: Recipient) -> Bool {
   not (recipient is :list and has_moved) and every entry in queue.entries {
     entry.revision.number <= number or entry.state_for(recipient) is none
   }
