@@ -160,6 +160,13 @@ pub fn run(
 
   prove every window, revisions in published {
     if is_ascending(revisions) { saves_all_new(revisions, queue_of(loaded, window), audience) }
+  } by {
+    was = queue_of(loaded, window)
+    now = queues[window]
+    prove is_as_saved(now) and is_up_to_date(now, loaded, published, audience)
+    prove if now.entries.size == was.entries.size and is_ascending(revisions) {
+      adds_all_new(revisions, was, was)
+    }
   }
 
   prove every _, was in loaded { saves_all_behind(was, audience) }
@@ -424,7 +431,9 @@ fn mail_waiting(
     mail = notice.write(entry.revision, history_for(recipient, queue), entry.queued_at, addresses)
     event = event_of(Relay.send(mail))
     if event is :mailed {
+      spec was = queue
       queue.settle_next(recipient, :accepted)
+      proof marks_accepted(was, queue, mail)
       storage.save(queue, acceptance_of(number, recipient))
     } else {
       held_up.add(recipient)
@@ -624,5 +633,17 @@ spec fn relay_accepted(number: Int, recipient: Recipient) -> Bool {
 spec fn is_held_up(recipient: Recipient) -> Bool {
   any Relay.send(mail) returned outcome {
     outcome is not :accepted and mail.addresses.recipient == recipient
+  }
+}
+
+proof fn marks_accepted(was: Queue, now: Queue, mail: notice.Notice) {
+  require is_waiting(was, mail.number, mail.addresses.recipient)
+  require only_sets(was, now, mail.number, [mail.addresses.recipient], :accepted)
+
+  claim is_accepted(now, mail) and not is_waiting(now, mail.number, mail.addresses.recipient)
+  claim every number: Int {
+    every recipient: Recipient {
+      if is_waiting(now, number, recipient) { is_waiting(was, number, recipient) }
+    }
   }
 }

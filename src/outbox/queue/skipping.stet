@@ -75,14 +75,16 @@ fn Queue.skip(edit self, at: Size, recipient: Recipient) -> Obstacle? {
     identical(self, old self)
   }
 
-  claim if result is some(:earlier_copy(earliest)) { @next(recipient)?.revision.number == earliest }
+  claim if result is some(obstacle) {
+    obstacle is :earlier_copy(earliest) and @next(recipient)?.revision.number == earliest
+  }
 
   proof all_pairs_in_order(@entries)
   if @next_at(recipient) is some(earliest) and earliest < at {
     return :earlier_copy(@entries[earliest].revision.number)
   }
 
-  @entries[at].set_state(recipient, :skipped)
+  @settle_next(recipient, :skipped)
   none
 }
 
