@@ -11,18 +11,42 @@ import ssl
 import subprocess
 import threading
 import time
+from typing import NamedTuple
+
+
+def start(*arguments, **environment):
+    return subprocess.Popen(
+        [os.environ["PROGRAM"], *arguments], env={**os.environ, **environment},
+        stdout=subprocess.PIPE, stderr=subprocess.PIPE, text=True)
+
+
+def finish(process):
+    """Waits for the program, and returns its exit code, its output and its errors."""
+    output, errors = process.communicate()
+    return process.returncode, output, errors
+
+
+def run(*arguments):
+    return finish(start(*arguments))
+
+
+class Trouble(NamedTuple):
+    words: bytes
+    hangs_up: bool
+
+
+UNKNOWN_ADDRESS = Trouble(b"550 who\r\n", hangs_up=False)
 
 
 class Relay:
     """Takes one connection at a time. `on_mail` is called before it confirms a mail, and may
-    return another reply. It refuses the addresses in `unknown`. `endings` maps a command and an
-    address to the last words before it hangs up."""
+    return another reply. `troubles` maps a command and an address to the Trouble that takes the
+    place of its usual reply."""
 
     def __init__(self, tls="off", context=None, audience=("--to", "announce@example.com")):
         self.tls, self.context, self.audience = tls, context, audience
         self.mails, self.logins, self.on_mail = [], [], lambda: None
-        self.recipients, self.unknown, self.pipelines = [], set(), False
-        self.endings = {}
+        self.recipients, self.troubles, self.pipelines = [], {}, False
         self.listener = socket.create_server(("127.0.0.1", 0))
         threading.Thread(target=self.serve, daemon=True).start()
 
@@ -48,8 +72,12 @@ class Relay:
             reply = b"250 ok"
             if line.startswith(b"RCPT"):
                 recipient = line.decode().strip().removeprefix("RCPT TO:<").removesuffix(">")
-            if (line[:4], recipient) in self.endings:
-                return connection.sendall(self.endings[line[:4], recipient])
+            if trouble := self.troubles.get((line[:4], recipient)):
+                connection.sendall(trouble.words)
+                if trouble.hangs_up:
+                    return
+                recipient = None
+                continue
             if line.startswith(b"EHLO"):
                 offer = b"AUTH PLAIN" if isinstance(connection, ssl.SSLSocket) else b"STARTTLS"
                 reply = b"250-hello\r\n" + b"250-PIPELINING\r\n" * self.pipelines + b"250 " + offer
@@ -60,9 +88,7 @@ class Relay:
                 login = base64.b64decode(line.split()[2])
                 self.logins.append(login)
                 reply = b"235 ok" if login == b"\0ops\0right" else b"535 not " + login[5:]
-            elif line.startswith(b"RCPT"):
-                reply = b"550 who" if recipient in self.unknown else reply
-            elif line.startswith(b"DATA") and recipient in self.unknown:
+            elif line.startswith(b"DATA") and recipient is None:
                 reply = b"554 no valid recipients"
             elif line.startswith(b"DATA"):
                 self.recipients.append(recipient)
@@ -75,17 +101,13 @@ class Relay:
             connection.sendall(reply + b"\r\n")
 
     def start_send(self, outbox, *options, **environment):
-        return subprocess.Popen(
-            [os.environ["PROGRAM"], "send", "windows.json", "--outbox", outbox, "--tls", self.tls,
-             "--relay", f"127.0.0.1:{self.listener.getsockname()[1]}",
-             "--from", "ops@example.com", *self.audience, *options],
-            env={**os.environ, **environment}, stdout=subprocess.DEVNULL, stderr=subprocess.PIPE,
-            text=True)
+        return start("send", "windows.json", "--outbox", outbox, "--tls", self.tls,
+                     "--relay", f"127.0.0.1:{self.listener.getsockname()[1]}",
+                     "--from", "ops@example.com", *self.audience, *options, **environment)
 
     def send(self, *arguments, **environment):
-        process = self.start_send(*arguments, **environment)
-        errors = process.communicate()[1]
-        return process.returncode, errors
+        code, _, errors = finish(self.start_send(*arguments, **environment))
+        return code, errors
 
     def parsed(self):
         return [email.message_from_bytes(mail, policy=email.policy.default) for mail in self.mails]
@@ -95,8 +117,8 @@ class Relay:
 
 
 def init(outbox):
-    subprocess.run([os.environ["PROGRAM"], "init", "--outbox", outbox], check=True,
-                   stdout=subprocess.DEVNULL)
+    code, _, errors = run("init", "--outbox", outbox)
+    assert code == 0, errors
 
 
 def publish(revisions, **fields):
@@ -156,13 +178,13 @@ def test_a_refused_address_holds_up_only_itself():
     publish([("db", 1), ("db", 2)])
     ann, bob = "Ann@example.com", "bob@example.com"
     relay = relay_for([ann, bob])
-    relay.unknown = {ann}
+    relay.troubles = {(b"RCPT", ann): UNKNOWN_ADDRESS}
     for pipelines in (False, True):
         relay.pipelines = pipelines
         assert relay.send("unknown") == (
             1, "window-notices: db revision 1 for ann@example.com wasn't accepted,"
                " and stays queued: the relay answered 550 who\n")
-    relay.unknown = set()
+    relay.troubles = {}
     assert relay.send("unknown") == (0, "")
     assert relay.recipients == [mail["To"] for mail in relay.parsed()] == [bob, bob, ann, ann]
     assert relay.ids() == [identity("db", number) for number in (1, 2, 1, 2)], relay.ids()
@@ -179,13 +201,14 @@ def test_other_trouble_with_an_address_holds_up_only_itself():
             outbox = f"trouble-{index}-{pipelines}"
             init(outbox)
             relay = relay_for([ann, bob])
-            relay.pipelines, relay.endings = pipelines, {(command, ann): words}
+            relay.pipelines = pipelines
+            relay.troubles = {(command, ann): Trouble(words, hangs_up=True)}
             code, errors = relay.send(outbox)
             assert relay.recipients == [bob] * 3, errors
             assert code == 1 and errors.splitlines() == [
                 f"window-notices: {window} revision 1 for {ann} wasn't accepted,"
                 f" and stays queued: {reason}" for window in ("db", "dns")], errors
-            relay.endings = {}
+            relay.troubles = {}
             assert relay.send(outbox) == (0, "")
             assert relay.recipients == [bob] * 3 + [ann] * 3
             assert relay.ids() == [identity("db", 1), identity("db", 2), identity("dns", 1)] * 2
@@ -240,17 +263,12 @@ def test_thousands_of_subscribers():
     publish([("db", 1), ("db", 2)])
     addresses = [f"User-{index:04}@example.com" for index in range(3000)]
     relay = relay_for(addresses[::-1])
-    relay.unknown = {addresses.pop(1000)}
+    relay.troubles = {(b"RCPT", addresses.pop(1000)): UNKNOWN_ADDRESS}
     for _ in range(2):
         code, errors = relay.send("thousands")
         assert code == 1 and errors.count("\n") == 1, errors
     assert relay.recipients == addresses * 2
     assert relay.ids() == [identity("db", number) for number in (1, 2) for _ in addresses]
-
-
-def run(*arguments):
-    result = subprocess.run([os.environ["PROGRAM"], *arguments], capture_output=True, text=True)
-    return result.returncode, result.stdout.splitlines(), result.stderr.splitlines()
 
 
 def test_every_spelling_of_an_outbox_waits_for_the_folders_lock():
@@ -280,8 +298,9 @@ def test_thousands_of_copies_are_put_back():
 
     code, put_back, refused = run("unskip", "db", "1", "--outbox", "unskipped")
     assert code == 1
-    assert put_back == [f"unskipped db revision 1 for {address}" for address in addresses[::2]]
-    assert [line.split()[5] for line in refused] == addresses[1::2]
+    assert put_back.splitlines() == [
+        f"unskipped db revision 1 for {address}" for address in addresses[::2]]
+    assert [line.split()[5] for line in refused.splitlines()] == addresses[1::2]
 
     relay = relay_for(addresses[:2])
     assert relay.send("unskipped") == (0, "")
@@ -289,13 +308,7 @@ def test_thousands_of_copies_are_put_back():
     assert relay.ids() == [identity("db", number) for number in (1, 2, 2)], relay.ids()
 
 
-test_kill_before_the_relay_confirms()
-test_a_refusal_holds_up_only_its_window()
-test_a_refused_address_holds_up_only_itself()
-test_other_trouble_with_an_address_holds_up_only_itself()
-test_tls_and_login()
-test_another_reader_gets_the_same_text()
-test_a_large_file()
-test_thousands_of_subscribers()
-test_every_spelling_of_an_outbox_waits_for_the_folders_lock()
-test_thousands_of_copies_are_put_back()
+for name, test in list(globals().items()):
+    if name.startswith("test_"):
+        print(name, flush=True)
+        test()
