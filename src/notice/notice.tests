@@ -63,7 +63,7 @@ test "a later notice says what changed, and follows the last one in its thread" 
   expect headers(notice).lines().has("In-Reply-To: <1.6462@window-notices.invalid>")
 }
 
-test "a notice after a skip replaces the earlier ones, whether any was accepted or not" {
+test "a notice after a gap replaces the earlier ones, whether any was accepted or not" {
   last_accepted: Revision? = if each(false, true) { revision("db", 1) } else { none }
   revised = Revision { ..revision("db", 3), services: ["search"], note: "Sorry." }
   expect body(revised, History { last_accepted, follows_gap: true }) == """

@@ -116,7 +116,7 @@ test "a notice is handed over whole" {
   expect body.ends_with("Before\r\n..\r\nAfter")
 }
 
-test "trouble before the notice means that the relay is unavailable" {
+test "any trouble before a list notice's text means that the relay is unavailable" {
   turn: Turn = each(:greeting, :hello, :sender, :to, :data)
   misstep: Misstep = each(:says("421 busy"), :says("what?"), :hangs_up, :resets, :stalls)
   expect send_with((turn, misstep)).outcome is :unavailable(_)
