@@ -312,6 +312,7 @@ fn unskip(
     has_moved = queues.any((_, queue) => queue.has_moved())
     var queue = copy queues.get(window) else Queue(window)
     outcome = queue.unskip_copies(number, only, has_moved)
+    prove outcome.changed.is_empty() or are_in_state(queue, number, outcome.changed, :waiting)
     save_and_report(queue, number, only, outcome, :unskip)
   }
 }
@@ -375,10 +376,14 @@ spec fn is_unskip_saved(window: WindowId, number: RevisionNumber) -> Bool {
 // There are such copies, and they have been saved in this state.
 spec fn is_saved(window: WindowId, number: Int, recipients: [Recipient], state: State) -> Bool {
   not recipients.is_empty() and any storage.save(queue) returned _ {
-    queue.window == window and any entry in queue.entries {
-      entry.revision.number == number
-        and every recipient in recipients { entry.state_for(recipient) == state }
-    }
+    queue.window == window and are_in_state(queue, number, recipients, state)
+  }
+}
+
+spec fn are_in_state(queue: Queue, number: Int, recipients: [Recipient], state: State) -> Bool {
+  any entry in queue.entries {
+    entry.revision.number == number
+      and every recipient in recipients { entry.state_for(recipient) == state }
   }
 }
 

@@ -64,7 +64,7 @@ fn Queue.next_at(self, recipient: Recipient) -> Size? {
 
 // Records what became of the recipient's copy of the entry that `next` returns.
 pub fn Queue.settle_next(edit self, recipient: Recipient, outcome: State) {
-  require @next(recipient) is not none
+  proved require @next(recipient) is not none
 
   claim (old self).next(recipient) is some(next)
     and only_sets(old self, self, next.revision.number, [recipient], outcome)

@@ -57,6 +57,7 @@ pub fn Queue.unskip_copies(
       outcome.sorts(other, asked[..done].has(other), may_unskip(old self, number, has_moved, other))
     }
 
+    prove @entries[at].revision.number == number
     outcome.record(recipient, @unskip(at, recipient, has_moved))
   }
 
