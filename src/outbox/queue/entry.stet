@@ -34,6 +34,7 @@ pub fn is_settled(entry: Entry, recipient: Recipient) -> Bool {
 // Returns those whose copies are in this state, in order of address.
 pub fn Entry.recipients(self, wanted: State) -> List<Recipient> {
   claim every recipient: Recipient { result.has(recipient) == (@state_for(recipient) == wanted) }
+  claim result.all_distinct(recipient => recipient)
 
   var recipients = List<Recipient>()
   if @list_state == wanted { recipients.push(:list) }

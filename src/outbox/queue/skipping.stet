@@ -27,7 +27,9 @@ pub fn Queue.skip_copies(edit self, number: RevisionNumber, only: AddressKey?) -
       outcome.sorts(other, asked[..done].has(other), may_skip(old self, number, other))
     }
 
-    outcome.record(recipient, @skip(at, recipient))
+    prove not asked[..done].has(recipient)
+    obstacle = @skip(at, recipient)
+    outcome.record(recipient, obstacle)
   }
 
   outcome
@@ -58,7 +60,9 @@ pub fn Queue.unskip_copies(
     }
 
     prove @entries[at].revision.number == number
-    outcome.record(recipient, @unskip(at, recipient, has_moved))
+    prove not asked[..done].has(recipient)
+    obstacle = @unskip(at, recipient, has_moved)
+    outcome.record(recipient, obstacle)
   }
 
   outcome
@@ -66,7 +70,7 @@ pub fn Queue.unskip_copies(
 
 // Gives up one waiting copy, or returns why it can't.
 fn Queue.skip(edit self, at: Size, recipient: Recipient) -> Obstacle? {
-  require @entries.get(at)?.state_for(recipient) == :waiting
+  proved require @entries.get(at)?.state_for(recipient) == :waiting
 
   spec number = (old @entries)[at].revision.number
   claim (result is none) == may_skip(old self, number, recipient)
@@ -91,7 +95,7 @@ fn Queue.skip(edit self, at: Size, recipient: Recipient) -> Obstacle? {
 
 // Puts one skipped copy back to waiting, or returns why it can't.
 fn Queue.unskip(edit self, at: Size, recipient: Recipient, has_moved: Bool) -> Obstacle? {
-  require @entries.get(at)?.state_for(recipient) == :skipped, has_moved or not @has_moved()
+  proved require @entries.get(at)?.state_for(recipient) == :skipped, has_moved or not @has_moved()
 
   spec number = (old @entries)[at].revision.number
   claim (result is none) == may_unskip(old self, number, has_moved, recipient)
@@ -125,11 +129,13 @@ fn Entry.asked_for(self, only: AddressKey?, state: State) -> List<Recipient> {
     result.has(recipient) == (is_chosen(only, recipient) and @state_for(recipient) == state)
   }
 
+  claim result.all_distinct(recipient => recipient)
+
   key = only else return @recipients(state)
   if @state_for(:subscriber(key)) == state { [:subscriber(key)] } else { [] }
 }
 
-fn Outcome.record(edit self, recipient: Recipient, obstacle: Obstacle?) {
+fn Outcome.record(edit self, take recipient: Recipient, obstacle: Obstacle?) {
   if obstacle is some(reason) {
     @refused.push((recipient, reason))
   } else {
