@@ -1,18 +1,22 @@
 # window-notices
 
-Mails one notice for each revision of a maintenance window, to each subscriber whom it concerns. It
-queues new revisions in an outbox on disk and mails them from there, so after a crash or a relay's
-outage you just run it again.
+This command tells subscribers about planned maintenance. Operators publish maintenance windows in a
+file, and often revise them. For each revision, the command mails one notice to each subscriber whom
+it concerns. It queues new revisions in a folder, the *outbox*, and mails them from there, so after
+a crash or a mail relay's outage you just run it again.
 
-## Running it
-Build it with `stet release`, which writes the program to out/main. Keep that folder together.
+## An example
+Build the program with `stet release`, which writes it to out/main. Keep that folder together.
 
 Begin by starting an outbox. Run this once, by hand, and never from cron, where it would start a
 second outbox whenever the first one's disk was missing:
 
-    out/main init --outbox outbox
+```console
+$ out/main init --outbox outbox
+created the outbox
+```
 
-List the revisions in a JSON file, such as windows.json:
+List the revisions in windows.json:
 
 ```json
 [
@@ -24,23 +28,89 @@ List the revisions in a JSON file, such as windows.json:
 ]
 ```
 
-To revise a window, add an entry with a higher number, in which only `note` is optional. An entry
-may be removed once it is queued. List the subscribers in another file, such as subscribers.json:
+List the subscribers in subscribers.json. Here Ann follows one service, and Cy another:
 
 ```json
-[{"address": "ann@example.com", "services": ["api"]}, {"address": "cy@example.com"}]
+[{"address": "ann@example.com", "services": ["api"]},
+ {"address": "cy@example.com", "services": ["billing"]}]
 ```
 
-Leaving out `services` follows every window, and an empty list follows none. Services are compared
-exactly. Addresses are compared without case, printed in lower case, and mailed as the file spells
-them. Then, by hand or from cron:
+The program hands its mail to an SMTP relay. This example needs one on port 2525 of your own
+machine, without TLS. Any will do. With Python 3.11 or earlier, this command in another terminal
+starts one that prints each mail and delivers none:
 
-    out/main send windows.json --outbox outbox --relay localhost:2525 --tls off \
-      --from ops@example.com --subscribers subscribers.json
-    out/main status --outbox outbox
-    out/main skip acme/db-upgrade 1 --address ann@example.com --outbox outbox
-    out/main unskip acme/db-upgrade 2 --outbox outbox
+```sh
+python3 -m smtpd -n -c DebuggingServer 127.0.0.1:2525
+```
 
+Now queue and mail the notices. This is the command to run again, by hand or from cron, whenever the
+files may have changed. If nothing is new, it mails and prints nothing.
+
+```console
+$ out/main send windows.json --outbox outbox --relay 127.0.0.1:2525 --tls off \
+    --from ops@example.com --subscribers subscribers.json
+mailed acme/db-upgrade revision 1 for ann@example.com
+mailed acme/db-upgrade revision 2 for ann@example.com
+mailed acme/db-upgrade revision 2 for cy@example.com
+$ out/main status --outbox outbox
+acme/db-upgrade revision 1 for ann@example.com: accepted
+acme/db-upgrade revision 2 for ann@example.com: accepted
+acme/db-upgrade revision 2 for cy@example.com: accepted
+```
+
+Each of those lines is one subscriber's *copy* of a revision. Ann reads her second one like this:
+
+```text
+From: ops@example.com
+To: ann@example.com
+Subject: Maintenance: Database upgrade (revision 2)
+
+Database upgrade
+
+Window:   acme/db-upgrade, revision 2
+Starts:   2027-03-06 22:00 UTC
+Ends:     2027-03-07 04:00 UTC
+Services: api, billing
+
+Since revision 1:
+- It ends later than 2027-03-07 02:00 UTC.
+- Now affected: billing
+- The note has changed.
+
+The copy is slower than we hoped.
+```
+
+To see what happens to a copy that can't be mailed, stop the relay, and replace windows.json with a
+third revision:
+
+```json
+[{"window": "acme/db-upgrade", "revision": 3, "title": "Database upgrade",
+  "start": "2027-03-13T22:00:00Z", "end": "2027-03-14T04:00:00Z", "services": ["api", "billing"]}]
+```
+
+This time `send` exits with 1, and both new copies wait for the next run. You can give one up with
+`skip`, and put it back with `unskip`:
+
+```console
+$ out/main send windows.json --outbox outbox --relay 127.0.0.1:2525 --tls off \
+    --from ops@example.com --subscribers subscribers.json
+window-notices: acme/db-upgrade revision 3 for ann@example.com stays queued, like all that aren't mailed yet: "127.0.0.1:2525": refused
+$ out/main skip acme/db-upgrade 3 --address ann@example.com --outbox outbox
+skipped acme/db-upgrade revision 3 for ann@example.com
+$ out/main unskip acme/db-upgrade 3 --outbox outbox
+unskipped acme/db-upgrade revision 3 for ann@example.com
+```
+
+## Using it
+### The two files
+To revise a window, add an entry with a higher number, in which only `note` is optional. An entry
+may be removed once it is queued.
+
+A subscriber who has no `services` follows every window, and one with an empty list follows none.
+Services are compared exactly. Addresses are compared without case, printed in lower case, and
+mailed as the file spells them.
+
+### The commands
 - `init` makes the folder and its parents if need be, and leaves any other files there alone. If the
   folder is an outbox already, it changes nothing. One that holds a window's queue file counts, so
   an outbox from before `init` needs no extra step.
@@ -59,16 +129,35 @@ them. Then, by hand or from cron:
   may have arrived, even if it is waiting or skipped. A list notice can't be put back after the move
   to subscribers. It names each copy that stays skipped, with the reason, and puts back the others.
 
-It exits with 0 if all went well, 1 if a revision, a copy or either file needs attention, the outbox
-needs the other of `--to` and `--subscribers`, `skip` has nothing to give up or leaves a copy
-waiting, `unskip` finds nothing skipped or can't put a copy back, or `init` finds an outbox, 2 for a
-wrong command line, and 3 if the outbox isn't there or can't be read or written.
+### Exit codes
+| Code | Meaning |
+|-|-|
+| 0 | All went well. |
+| 1 | Something needs your attention, and standard error says what. |
+| 2 | The command line is wrong. |
+| 3 | The outbox isn't there, or can't be read or written. |
+| 101 | Standard output couldn't be written, or the program crashed. What it had saved or mailed stays done. |
+| 141 | Standard output is a pipe that was closed, as by `head`. |
+
+Each command has its own reasons to exit with 1:
+- `init` does so if it finds an outbox.
+- `send` does so if a revision, a copy or either file needs attention. It also does if the outbox
+  needs the other of `--to` and `--subscribers`.
+- `skip` does so if it has nothing to give up, or leaves a copy waiting.
+- `unskip` does so if it finds nothing skipped, or can't put a copy back.
 
 ### Who gets a revision
 When a revision is queued, a copy is queued for each subscriber then in the file who follows every
 window, follows one of the revision's services, or had a copy of an earlier revision of that window.
 So people hear when their service is dropped, and someone who joins later starts at the next
 revision. A revision for nobody is still queued, and that run says so and exits with 1.
+
+Two mistakes can leave someone unmailed without a warning, and with an exit code of 0:
+- **A service is misspelled.** If Ann follows `api` and a new window lists `API`, she isn't mailed.
+  The run only says so if the revision goes to nobody at all, which never happens while someone
+  follows every window.
+- **An address changes.** The new address is a new subscriber, with no earlier copies. So it doesn't
+  get what was queued for the old one, or a later revision that drops its service.
 
 Each copy is its own mail, to one address. If the address leaves the file, its waiting copies aren't
 mailed or reported by `send`. They stay waiting, and go if it returns.
@@ -83,7 +172,8 @@ Once the relay has accepted the sender, any trouble with a subscriber's copy is 
 is reported and stays waiting, it holds up only that address's later copies of that window, and the
 run goes on. So a relay that fails everyone after accepting the sender is tried for each of them, in
 each window. Earlier trouble, as with the connection, TLS, the login or the sender, ends the run's
-sending. Either way the run exits with 1.
+sending. Either way the run exits with 1. Copies are mailed one at a time, so a relay that is slow
+over one delays the rest.
 
 For each copy, the relay has 10 seconds to take the connection, five minutes to ask for the notice,
 and ten more to confirm it. Within those, it has 30 seconds to read each 64 KB of the notice, and
@@ -192,3 +282,9 @@ do is up to them.
 src/windows and src/subscribers read the two files, src/outbox keeps the queues, src/notice writes a
 mail and src/relay sends it. src/mailer.stet puts those in order, and src/main.stet is the command
 line.
+
+src/outbox/queue.stet defines a window's queue, and src/outbox/queue has a file for each of its
+jobs. In that folder, changes.stet has the rules on what may change in a queue.
+
+A module's tests are beside it. The tests in src/end_to_end run the whole program on a simulated
+machine, with a file for each command or subject, and the scripts in test/ try the built program.
